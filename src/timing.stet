@@ -1,0 +1,71 @@
+// Works out the shape of the quickest trip, and how long its phases last.
+//
+// Time is in whole ticks, and distance may be in any unit, as long as the limits use the same ones.
+import big { Integer }
+import ./exact { Cubic, Natural, Positive, at_least, divide }
+
+pub data Limits { speed: Positive, acceleration: Positive, jerk: Positive }
+
+// Which limits a trip reaches. In the `slow` shapes the speed limit is so low that no trip,
+// however long, would reach full acceleration.
+pub table Shape  | reaches_speed: Bool | reaches_acceleration: Bool {
+  full           | true                | true
+  short          | false               | true
+  very_short     | false               | false
+  slow           | true                | false
+  slow_and_short | false               | false
+}
+
+// The car ramps its acceleration up, holds it, and ramps it down. Then it cruises, and brakes in
+// the mirror image of how it sped up. So a trip has four ramps, two holds and one cruise.
+pub data Timing { shape: Shape, ramp: Positive, hold: Natural, cruise: Natural }
+
+// In these comments d is the distance, and v, a and j are the limits. Each test is multiplied out,
+// so that it's exact.
+fn shape_of(distance: Positive, limits: Limits) -> Shape {
+  Limits { speed, acceleration, jerk } = limits
+
+  // Ramping up to full acceleration and straight down again gains a speed of a²/j.
+  if at_least(speed.mul(jerk), acceleration.mul(acceleration)) {
+    // Reaching v and stopping again takes a distance of v·(v/a + a/j).
+    to_cruise = speed.mul(speed.mul(jerk).add(acceleration.mul(acceleration)))
+    if at_least(distance.mul(acceleration).mul(jerk), to_cruise) { return :full }
+
+    // Four full ramps cover 2a³/j².
+    to_hold = acceleration.mul(acceleration).mul(acceleration).mul_int(2)
+    if at_least(distance.mul(jerk).mul(jerk), to_hold) { :short } else { :very_short }
+  } else {
+    // Reaching v by ramps alone and stopping again takes a distance of 2v·√(v/j).
+    to_cruise = speed.mul(speed).mul(speed).mul_int(4)
+    if at_least(distance.mul(distance).mul(jerk), to_cruise) { :slow } else { :slow_and_short }
+  }
+}
+
+// Each time is the ideal one, rounded up to a whole tick. Rounding up means that the car covers the
+// distance with a little less than the jerk limit, and so stays within the other limits too.
+pub fn quickest(distance: Positive, limits: Limits) -> Timing {
+  Limits { speed, acceleration, jerk } = limits
+  shape = shape_of(distance, limits)
+
+  ramp = match shape {
+    :full | :short => divide(acceleration, jerk, :ceiling)                             // j·t = a
+    :slow => Cubic { squared: jerk }.solve(speed)                                      // j·t² = v
+    :very_short | :slow_and_short => Cubic { cubed: jerk.mul_int(2) }.solve(distance)  // 2j·t³ = d
+  }
+
+  // The time from the start until the acceleration begins to fall.
+  rise = match shape {
+    :full => divide(speed, acceleration, :ceiling)  // a·t = v
+    :short => {                                     // a·t·(t + a/j) = d
+      covered = Cubic { squared: acceleration.mul(jerk), linear: acceleration.mul(acceleration) }
+      covered.solve(distance.mul(jerk))
+    }
+    :very_short | :slow | :slow_and_short => ramp
+  }
+
+  // Speeding up and braking together cover as much as cruising would in `ramp + rise`.
+  spare = divide(distance, speed, :ceiling).sub(ramp).sub(rise)
+  cruise = if shape.reaches_speed and spare.sign() > 0 { spare } else { Integer.from_int(0) }
+
+  Timing { shape, ramp, hold: rise.sub(ramp), cruise }
+}
