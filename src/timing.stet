@@ -20,6 +20,12 @@ pub table Shape  | reaches_speed: Bool | reaches_acceleration: Bool {
 // the mirror image of how it sped up. So a trip has four ramps, two holds and one cruise.
 pub data Timing { shape: Shape, ramp: Positive, hold: Natural, cruise: Natural }
 
+// How far the car travels for each unit of jerk in its ramps.
+pub fn Timing.leverage(self) -> Positive {
+  rise = @ramp.add(@hold)
+  @ramp.mul(rise).mul(@ramp.add(rise).add(@cruise))
+}
+
 // In these comments d is the distance, and v, a and j are the limits. Each test is multiplied out,
 // so that it's exact.
 fn shape_of(distance: Positive, limits: Limits) -> Shape {

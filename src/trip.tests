@@ -1,0 +1,59 @@
+const usual = Limits { speed: 2.5, acceleration: 1, jerk: 1.25 }
+
+fn whole(n: Int) -> Integer { Integer.from_int(n) }
+
+fn resting_at(height: Meters) -> Reading {
+  Reading { position: whole(height.units), speed: whole(0), acceleration: whole(0) }
+}
+
+test "a trip whose ideal times are whole microseconds uses the limits exactly" {
+  trip = plan(0, 30, usual)
+  expect trip.shape == :full
+  expect trip.phases.map(phase => phase.duration)
+    == [800, 1700, 800, 8700, 800, 1700, 800].map(ms => whole(ms * 1000))
+  expect trip.duration() == whole(15_300_000)
+  expect trip.phases[0].jerk == whole(1_250_000).mul(trip.precision.scale)
+  expect trip.reading(trip.phases[3].start)
+    == Reading { position: whole(4_125_000), speed: whole(2_500_000), acceleration: whole(0) }
+}
+
+test "a trip to the same height has no phases" {
+  trip = plan(-3.5, -3.5, usual)
+  expect trip.shape is none and trip.phases.is_empty()
+  expect trip.duration() == whole(0)
+  expect trip.reading(trip.end()) == resting_at(-3.5)
+}
+
+fn expect_safe_arrival(origin: Meters, destination: Meters, limits: Limits) {
+  trip = plan(origin, destination, limits)
+  expect trip.reading(trip.end()) == resting_at(destination)
+  for phase in trip.phases {
+    reading = trip.reading(phase.start)
+    expect at_least(whole(limits.speed.units), reading.speed.abs())
+    expect at_least(whole(limits.acceleration.units), reading.acceleration.abs())
+    expect at_least(whole(limits.jerk.units).mul(trip.precision.scale), phase.jerk.abs())
+  }
+}
+
+test "any trip arrives, within its limits" (origin: Meters, destination: Meters, limits: Limits) {
+  expect_safe_arrival(origin, destination, limits)
+}
+
+test "so do trips with the largest and smallest numbers" {
+  top = Int.max_value()
+  extremes = [Rate.units(1), Rate.units(top)]
+  for speed in extremes {
+    for acceleration in extremes {
+      for jerk in extremes {
+        limits = Limits { speed, acceleration, jerk }
+        expect_safe_arrival(Meters.units(top), Meters.units(Int.min_value()), limits)
+        expect_safe_arrival(Meters.units(top - 1), Meters.units(top), limits)
+      }
+    }
+  }
+}
+
+test "a trip down mirrors the trip up" (low: Meters, high: Meters, limits: Limits) {
+  expect plan(low, high, limits).phases.map(phase => (phase.duration, phase.jerk))
+    == plan(high, low, limits).phases.map(phase => (phase.duration, phase.jerk.neg()))
+}
