@@ -1,0 +1,44 @@
+const limit_lines = "speed 2.5\nacceleration 1\njerk 1.2\n"
+
+test "lines may come in any order, with comments, tabs, CR LF and a byte-order mark" {
+  text = "\u{feff}# Tower\r\nfloor 2\t7.25 # offices\r\n\r\n  jerk 1.2\nfloor B1 -3.5\n"
+    + "acceleration 1\nspeed 2.5"
+  expect parse(text) == Building {
+    limits: Limits { speed: 2.5, acceleration: 1, jerk: 1.2 },
+    floors: Map.of_pairs([("2", 7.25), ("B1", -3.5)]),
+  }
+}
+
+test "what's written is read back exactly" (limits: Limits, heights: List<Meters>) {
+  var text = "speed {limits.speed}\nacceleration {limits.acceleration}\njerk {limits.jerk}\n"
+  for index, height in heights { text.add("floor F{index} {height}\n") }
+  building = parse(text)
+  expect building.limits == limits
+  expect building.floors.values() == heights
+}
+
+test "a line that isn't understood is refused" {
+  line = each("sped 2", "speed", "speed 2 m/s", "floor 3", "floor Sky Lobby 80", "G 0 0")
+  expect parse("\n{line}\n{limit_lines}") fails :bad_line(2, :unknown_line)
+}
+
+test "a number is never rounded or guessed at" {
+  number = each("tall", "3,5", "3m", "nan", "inf", "0.0000001", "1e13")
+  expect parse("floor G {number}") fails :bad_line(1, :bad_number(_))
+  expect parse("jerk {number}") fails :bad_line(1, :bad_number(_))
+}
+
+test "a limit has to be above zero" {
+  expect parse("speed {each("0", "-1")}") fails :bad_line(1, :not_positive(:speed))
+}
+
+test "nothing may be given twice" {
+  expect parse("{limit_lines}jerk 1.2") fails :bad_line(4, :repeated_limit(:jerk))
+  expect parse("floor G 0\nfloor G 4") fails :bad_line(2, :repeated_floor("G"))
+}
+
+test "every limit is needed" {
+  expect parse("") fails :missing_limit(:speed)
+  expect parse("speed 1\njerk 1") fails :missing_limit(:acceleration)
+  expect parse("speed 1\nacceleration 1") fails :missing_limit(:jerk)
+}
