@@ -66,7 +66,7 @@ pub fn quickest(distance: Positive, limits: Limits) -> Timing {
       covered = Cubic { squared: acceleration.mul(jerk), linear: acceleration.mul(acceleration) }
       covered.solve(distance.mul(jerk))
     }
-    :very_short | :slow | :slow_and_short => ramp
+    :very_short | :slow | :slow_and_short => copy ramp
   }
 
   // Speeding up and braking together cover as much as cruising would in `ramp + rise`.

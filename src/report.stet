@@ -1,0 +1,75 @@
+// Writes a trip as text.
+import big { Integer }
+import printf
+import unicode
+import ./exact { at_least }
+import ./motion
+import ./timing { Shape }
+import ./trip { Reading, Trip, places }
+
+// Writes `units` / 10^`decimals` exactly.
+fn fixed(units: Integer, decimals: Size = places) -> Text {
+  digits = units.magnitude.decimal().pad_start(decimals + 1, '0')
+  point = digits.size - decimals
+  "{if units.negative { "-" } else { "" }}{digits[..point]}.{digits[point..]}"
+}
+
+fn brief(millionths: Integer) -> Text { fixed(millionths).without_trailing_zeros() }
+
+// The largest size that a speed or an acceleration reaches, which is always where a phase starts.
+fn peak(ride: Trip, quantity: fn(Reading) -> Integer) -> Integer {
+  var largest = Integer.from_int(0)
+  for phase in ride.phases {
+    size = quantity(ride.reading(phase.start)).abs()
+    if at_least(size, largest) { largest = size }
+  }
+
+  largest
+}
+
+table verdict(shape: Shape) -> Str {
+  :full           => "The car reaches full acceleration and cruising speed."
+  :short          => "The trip is too short for cruising speed, but reaches full acceleration."
+  :very_short     => "The trip is too short for cruising speed, or even full acceleration."
+  :slow           => "The car reaches cruising speed, which is too low to allow full acceleration."
+  :slow_and_short => "The trip is too short for cruising speed, which is too low to allow full acceleration."
+}
+
+fn floor_text(name: Str, height: trip.Meters) -> Text {
+  "floor {printf.replace_control_chars(name)} ({height.text().without_trailing_zeros()} m)"
+}
+
+// A phase keeps its number from 1 to 7 when others are dropped.
+fn phase_number(phase: motion.Phase) -> Text { "{Int(phase.stage) + 1}" }
+
+fn phase_table(ride: Trip) -> Text {
+  var rows: List<List<Text>> = [["Phase", "Duration (s)", "Jerk (m/s³)"]]
+  for phase in ride.phases {
+    rows.push([
+      "{phase_number(phase)} {phase.stage.title}",
+      fixed(phase.duration),
+      fixed(phase.jerk, places + ride.precision.extra_places),
+    ])
+  }
+
+  unicode.format_table(rows, [:left, :right, :right])
+}
+
+// Says what kind of trip it is, and lists its phases.
+pub fn summary(ride: Trip, origin_name: Str, destination_name: Str) -> Text {
+  route = "From {floor_text(origin_name, ride.origin)} "
+    + "to {floor_text(destination_name, ride.destination)}"
+  shape = ride.shape else return "{route}: the car doesn't move.\n"
+
+  direction = if ride.destination > ride.origin { "up" } else { "down" }
+  distance = Integer.from_int(ride.destination.units).sub_int(ride.origin.units).abs()
+  speed = peak(ride, reading => reading.speed)
+  acceleration = peak(ride, reading => reading.acceleration)
+  """
+    {route}: {brief(distance)} m {direction} in {brief(ride.duration())} s
+    {verdict(shape)}
+    Peak speed {brief(speed)} m/s, peak acceleration {brief(acceleration)} m/s²
+
+    {phase_table(ride)}
+    """
+}
