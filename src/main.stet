@@ -1,4 +1,5 @@
-// ride FILE FROM TO
+// ride FILE FROM TO [--step SECONDS]
+import big
 import cli
 import io
 import system
@@ -12,9 +13,14 @@ data Options {
   file: cli.File,     // has the lines `speed N`, `acceleration N`, `jerk N` and `floor NAME HEIGHT`
   origin: Text,       // the floor to leave
   destination: Text,  // the floor to stop at
+  step: Step = 0.1,   // the time between the table's rows
 }
 
-Options is cli.Cli { file as "FILE", origin as "FROM", destination as "TO" }
+Options is cli.Cli {
+  file as "FILE", origin as "FROM", destination as "TO", step as "--step SECONDS"
+}
+
+type Step = Decimal(6) where it > 0, "has to be above 0"
 
 type UnknownFloor { name: Text }
 
@@ -27,7 +33,8 @@ fn run(options: Options) {
   origin = height_of(site, options.origin)
   destination = height_of(site, options.destination)
   ride = trip.plan(origin, destination, site.limits)
-  io.with_stdout(add => add(report.summary(ride, options.origin, options.destination)))
+  step = big.Integer.from_int(options.step.units)
+  io.with_stdout(add => report.write(ride, options.origin, options.destination, step, add))
 }
 
 fn complain(exit_code: u8, message: Str) -> u8 {

@@ -1,5 +1,5 @@
 // These tests run the real main on a simulated machine.
-import server/scenarios { CommandResult, run_command, write_file }
+import server/scenarios { CommandResult, run_command, start_command, write_file }
 
 const tower: [u8] = embed "../examples/tower.txt"
 
@@ -35,6 +35,28 @@ test "a long trip has all seven phases" with scenarios {
   })
 }
 
+test "the table has a row for each step, each change of phase and the arrival" with scenarios {
+  with_tool(() => {
+    expect printed("tower Roof G --step 5").ends_with("""
+      7 ramp braking down           0.800000  -1.250000000
+
+       Time (s)  Position (m)  Speed (m/s)  Acceleration (m/s²)  Phase
+       0.000000     30.000000     0.000000             0.000000      1
+       0.800000     29.893333    -0.400000            -1.000000      2
+       2.500000     27.768333    -2.100000            -1.000000      3
+       3.300000     25.875000    -2.500000             0.000000      4
+       5.000000     21.625000    -2.500000             0.000000      4
+      10.000000      9.125000    -2.500000             0.000000      4
+      12.000000      4.125000    -2.500000             0.000000      5
+      12.800000      2.231667    -2.100000             1.000000      6
+      14.500000      0.106667    -0.400000             1.000000      7
+      15.000000      0.005625    -0.056250             0.375000      7
+      15.300000      0.000000     0.000000             0.000000    end
+
+      """)
+  })
+}
+
 // The second line of the output, and the numbers of the phases.
 fn verdict_and_phases(arguments: Str) -> (Text, Text) {
   output = printed(arguments)
@@ -66,8 +88,13 @@ test "a low speed limit isn't blamed on the trip's length" with scenarios {
 
 test "a trip to the same floor isn't an error" with scenarios {
   with_tool(() => {
-    expect printed("tower 2 2")
-      .starts_with("From floor 2 (8 m) to floor 2 (8 m): the car doesn't move.\n")
+    expect printed("tower 2 2") == """
+      From floor 2 (8 m) to floor 2 (8 m): the car doesn't move.
+
+      Time (s)  Position (m)  Speed (m/s)  Acceleration (m/s²)  Phase
+      0.000000      8.000000     0.000000             0.000000    end
+
+      """
   })
 }
 
@@ -84,6 +111,16 @@ test "each mistake has a message and an exit code" with scenarios {
     expect run_command("lost G 1")
       == CommandResult { exit_code: 2, stderr: "ride: lost: no such file or folder\n" }
     expect run_command("tower G").exit_code == 2
+    expect run_command("tower G 1 --step 0")
+      == CommandResult { exit_code: 2, stderr: "ride: --step: has to be above 0 (see --help)\n" }
     expect printed("--help").contains("usage")
+  })
+}
+
+test "a reader that goes away ends the tool with 141" with scenarios {
+  with_tool(() => {
+    process = start_command("tower G Roof")
+    process.close_output()
+    expect process.wait_for_exit(1m) == 141
   })
 }

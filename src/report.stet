@@ -2,8 +2,9 @@
 import big { Integer }
 import printf
 import unicode
-import ./exact { at_least }
-import ./motion
+import ./exact { Positive, at_least }
+import ./motion { Stage }
+import ./samples
 import ./timing { Shape }
 import ./trip { Reading, Trip, places }
 
@@ -40,13 +41,13 @@ fn floor_text(name: Str, height: trip.Meters) -> Text {
 }
 
 // A phase keeps its number from 1 to 7 when others are dropped.
-fn phase_number(phase: motion.Phase) -> Text { "{Int(phase.stage) + 1}" }
+fn phase_number(stage: Stage) -> Text { "{Int(stage) + 1}" }
 
 fn phase_table(ride: Trip) -> Text {
   var rows: List<List<Text>> = [["Phase", "Duration (s)", "Jerk (m/s³)"]]
   for phase in ride.phases {
     rows.push([
-      "{phase_number(phase)} {phase.stage.title}",
+      "{phase_number(phase.stage)} {phase.stage.title}",
       fixed(phase.duration),
       fixed(phase.jerk, places + ride.precision.extra_places),
     ])
@@ -56,7 +57,7 @@ fn phase_table(ride: Trip) -> Text {
 }
 
 // Says what kind of trip it is, and lists its phases.
-pub fn summary(ride: Trip, origin_name: Str, destination_name: Str) -> Text {
+fn summary(ride: Trip, origin_name: Str, destination_name: Str) -> Text {
   route = "From {floor_text(origin_name, ride.origin)} "
     + "to {floor_text(destination_name, ride.destination)}"
   shape = ride.shape else return "{route}: the car doesn't move.\n"
@@ -72,4 +73,50 @@ pub fn summary(ride: Trip, origin_name: Str, destination_name: Str) -> Text {
 
     {phase_table(ride)}
     """
+}
+
+const headings: [Text; 5] = [
+  "Time (s)",
+  "Position (m)",
+  "Speed (m/s)",
+  "Acceleration (m/s²)",
+  "Phase",
+]
+
+// The rows are written as they're made, so each column's width comes from its extremes.
+fn column_widths(ride: Trip) -> List<Int> {
+  longest = [
+    fixed(ride.duration()).size,
+    max(ride.origin.text().size, ride.destination.text().size),
+    fixed(peak(ride, reading => reading.speed).neg()).size,
+    fixed(peak(ride, reading => reading.acceleration).neg()).size,
+    0,
+  ]
+
+  List.filled_by(headings.size, column => max(longest[column], headings[column].char_count()))
+}
+
+fn row(cells: [Text; 5], widths: [Int]) -> Text {
+  List.filled_by(cells.size, column => cells[column].pad_start(widths[column])).join("  ") + "\n"
+}
+
+// Passes the whole report to `add`, a piece at a time. `step` is in microseconds.
+pub fn write<E>(
+  ride: Trip,
+  origin_name: Str,
+  destination_name: Str,
+  step: Positive,
+  add: fn([u8]) fails E,
+) {
+  add(summary(ride, origin_name, destination_name) + "\n")
+
+  widths = column_widths(ride)
+  add(row(headings, widths))
+  samples.for_each(ride, step, sample => {
+    Reading { position, speed, acceleration } = sample.reading
+    phase: Text = if sample.stage is some(stage) { phase_number(stage) } else { "end" }
+    add(
+      row([fixed(sample.time), fixed(position), fixed(speed), fixed(acceleration), phase], widths)
+    )
+  })
 }
