@@ -124,3 +124,91 @@ test "a reader that goes away ends the tool with 141" with scenarios {
     expect process.wait_for_exit(1m) == 141
   })
 }
+
+// The rest of this file does what the engineer would: it follows the printed phases, in floating
+// point and with none of the program's code.
+data Car { position: F64, speed: F64 = 0.0, acceleration: F64 = 0.0 }
+data PrintedPhase { duration: F64, jerk: F64 }
+
+fn number(word: Str) -> F64 { word.to_float() else panic("expected a number") }
+
+fn printed_phase(row: Str) -> PrintedPhase {
+  words = row.words().list()
+  PrintedPhase { duration: number(words[words.size - 2]), jerk: number(words[words.size - 1]) }
+}
+
+fn follow(phases: [PrintedPhase], height: F64, time: F64) -> Car {
+  var car = Car { position: height }, left = time
+  for PrintedPhase { duration, jerk } in phases {
+    t = min(left, duration)
+    car.position += car.speed * t + car.acceleration * t * t / 2.0 + jerk * t * t * t / 6.0
+    car.speed += car.acceleration * t + jerk * t * t / 2.0
+    car.acceleration += jerk * t
+    left -= t
+  }
+
+  car
+}
+
+fn is_near(a: Car, b: Car) -> Bool {
+  (a.position - b.position).abs() < 1e-6
+    and (a.speed - b.speed).abs() < 1e-6
+    and (a.acceleration - b.acceleration).abs() < 1e-6
+}
+
+fn expect_sound_ride(
+  origin: Height,
+  destination: Height,
+  speed: Cap,
+  acceleration: Cap,
+  jerk: Cap,
+) {
+  write_file(
+    "site",
+    "speed {speed}\nacceleration {acceleration}\njerk {jerk}\n"
+      + "floor A {origin}\nfloor B {destination}",
+  )
+  step = 0.25 + (F64(destination - origin).abs() / F64(speed) / 20.0).floor()
+  sections = printed("site A B --step {step}").split_text("\n\n").list().map(part => copy part)
+  phases = if origin == destination { [] } else { sections[1].lines()[1..].map(printed_phase) }
+  total = phases.sum(phase => phase.duration)
+
+  expect is_near(follow(phases, F64(origin), F64.infinity()), Car { position: F64(destination) })
+  expect phases.all(phase => phase.duration > 0.0 and phase.jerk.abs() <= F64(jerk))
+  for instant in 0..=500 {
+    car = follow(phases, F64(origin), total * F64(instant) / 500.0)
+    expect car.speed.abs() <= F64(speed) + 1e-12
+    expect car.acceleration.abs() <= F64(acceleration) + 1e-12
+  }
+
+  for row in sections[sections.size - 1].lines()[1..] {
+    cells = row.words().list()[..4].map(number)
+    shown = Car { position: cells[1], speed: cells[2], acceleration: cells[3] }
+    expect is_near(shown, follow(phases, F64(origin), cells[0]))
+  }
+}
+
+// These ranges keep the floats' own error well below a millionth. The tests of the trip module, and
+// test/follow.py, use exact numbers for the extremes.
+type Height = Decimal(3) where -500 <= it <= 500
+type Cap = Decimal(2) where 0.01 <= it <= 30
+
+test "the printed phases reach the floor within the limits, and the table matches them" (
+  origin: Height,
+  destination: Height,
+  speed: Cap,
+  acceleration: Cap,
+  jerk: Cap,
+) with scenarios {
+  with_tool(() => expect_sound_ride(origin, destination, speed, acceleration, jerk))
+}
+
+test "so do those of every shape of trip, up and down" with scenarios {
+  with_tool(() => {
+    heights: List<Height> = [0.001, 0.3, 3.7, 437.123]
+    for height in heights {
+      expect_sound_ride(0, height, 2.5, 1.1, 1.3)
+      expect_sound_ride(height, 0, 0.63, 1.1, 1.3)
+    }
+  })
+}
