@@ -1,6 +1,8 @@
 // Works out the shape of the quickest trip, and how long its phases last.
 //
 // Time is in whole ticks, and distance may be in any unit, as long as the limits use the same ones.
+part proofs/timing_fits
+
 import big { Integer }
 import ./exact { Cubic, Natural, Positive, at_least, divide }
 
@@ -20,8 +22,29 @@ pub table Shape  | reaches_speed: Bool | reaches_acceleration: Bool {
 // the mirror image of how it sped up. So a trip has four ramps, two holds and one cruise.
 pub data Timing { shape: Shape, ramp: Positive, hold: Natural, cruise: Natural }
 
+// The same times, measured from the start of the trip: the first ramp ends at `ramp`, the
+// acceleration begins to fall at `rise`, and braking begins at `span`.
+pub spec data Times { ramp: Int, rise: Int, span: Int }
+
+pub spec fn Timing.times(self) -> Times {
+  rise = @ramp.value() + @hold.value()
+  Times { ramp: @ramp.value(), rise, span: @ramp.value() + rise + @cruise.value() }
+}
+
+// Says that a trip with these times can cover the distance d within the limits v, a and j. Its top
+// speed is d / span. Dividing that by `rise` gives its top acceleration, and by `ramp` its jerk.
+pub spec fn Times.fit(self, d: Int, v: Int, a: Int, j: Int) -> Bool {
+  0 < @ramp <= @rise
+    and @ramp + @rise <= @span
+    and d <= v * @span
+    and d <= a * @rise * @span
+    and d <= j * @ramp * @rise * @span
+}
+
 // How far the car travels for each unit of jerk in its ramps.
 pub fn Timing.leverage(self) -> Positive {
+  claim result.value() == @times().ramp * @times().rise * @times().span
+
   rise = @ramp.add(@hold)
   @ramp.mul(rise).mul(@ramp.add(rise).add(@cruise))
 }
@@ -29,6 +52,14 @@ pub fn Timing.leverage(self) -> Positive {
 // In these comments d is the distance, and v, a and j are the limits. Each test is multiplied out,
 // so that it's exact.
 fn shape_of(distance: Positive, limits: Limits) -> Shape {
+  claim has_shape(
+    result,
+    distance.value(),
+    limits.speed.value(),
+    limits.acceleration.value(),
+    limits.jerk.value(),
+  )
+
   Limits { speed, acceleration, jerk } = limits
 
   // Ramping up to full acceleration and straight down again gains a speed of a²/j.
@@ -50,6 +81,14 @@ fn shape_of(distance: Positive, limits: Limits) -> Shape {
 // Each time is the ideal one, rounded up to a whole tick. Rounding up means that the car covers the
 // distance with a little less than the jerk limit, and so stays within the other limits too.
 pub fn quickest(distance: Positive, limits: Limits) -> Timing {
+  spec d = distance.value()
+  spec v = limits.speed.value()
+  spec a = limits.acceleration.value()
+  spec j = limits.jerk.value()
+  claim result.times().fit(d, v, a, j)
+  claim result.shape.reaches_speed or result.cruise.value() == 0
+  claim result.shape.reaches_acceleration or result.hold.value() == 0
+
   Limits { speed, acceleration, jerk } = limits
   shape = shape_of(distance, limits)
 
@@ -73,5 +112,12 @@ pub fn quickest(distance: Positive, limits: Limits) -> Timing {
   spare = divide(distance, speed, :ceiling).sub(ramp).sub(rise)
   cruise = if shape.reaches_speed and spare.sign() > 0 { spare } else { Integer.from_int(0) }
 
+  spec times = Times {
+    ramp: ramp.value(),
+    rise: rise.value(),
+    span: ramp.value() + rise.value() + cruise.value(),
+  }
+
+  proof rounded_up_times_fit(shape, d, v, a, j, times)
   Timing { shape, ramp, hold: rise.sub(ramp), cruise }
 }
