@@ -1,8 +1,10 @@
 // Exact arithmetic on whole numbers of any size, for what `big` doesn't have.
 import big { Integer }
 
-pub type Positive = Integer where it.sign() > 0
-pub type Natural = Integer where it.sign() >= 0
+pub const zero = Integer.from_int(0)
+
+pub type Positive = Integer where it.compare(zero) > 0
+pub type Natural = Integer where it.compare(zero) >= 0
 
 pub fn at_least(a: Integer, b: Integer) -> Bool {
   claim result == (a.value() >= b.value())
@@ -17,11 +19,8 @@ pub fn divide(dividend: Integer, divisor: Positive, rounding: Round) -> Integer 
 }
 
 // The polynomial cubed·t³ + squared·t² + linear·t, which rises with t.
-pub data Cubic {
-  cubed: Natural = Integer.from_int(0),
-  squared: Natural = Integer.from_int(0),
-  linear: Natural = Integer.from_int(0),
-} where cubed.sign() > 0 or squared.sign() > 0 or linear.sign() > 0
+pub data Cubic { cubed: Natural = zero, squared: Natural = zero, linear: Natural = zero }
+  where not (cubed.is_zero() and squared.is_zero() and linear.is_zero())
 
 pub spec fn Cubic.value_at(self, t: Int) -> Int {
   @cubed.value() * t * t * t + @squared.value() * t * t + @linear.value() * t
@@ -37,10 +36,11 @@ fn Cubic.at(self, t: Integer) -> Integer {
 pub fn Cubic.solve(self, target: Positive) -> Positive {
   claim @value_at(result.value() - 1) < target.value() <= @value_at(result.value())
 
-  var low = Integer.from_int(0), high: Integer = target
+  var low = zero, high: Integer = target
   while at_least(high, low.add_int(2)) {
     invariant 0 <= low.value() < high.value()
     invariant @value_at(low.value()) < target.value() <= @value_at(high.value())
+    decreases high.value() - low.value()
 
     middle = low.add(high).shr(1)
     if at_least(@at(middle), target) { high = middle } else { low = middle }

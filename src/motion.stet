@@ -1,14 +1,13 @@
 // How the car moves under constant jerk, and the phases that make up a trip. The units are the
 // caller's, as in the timing module.
 import big { Integer }
-import ./exact { Positive }
+import ./exact { Positive, zero }
 import ./timing { Timing }
 
 // The position is kept times 6 and the speed times 2, so that both stay whole numbers.
 pub data Motion { position_x6: Integer, speed_x2: Integer, acceleration: Integer }
 
 pub fn Motion.at_rest(position: Integer) -> Motion {
-  zero = Integer.from_int(0)
   Motion { position_x6: position.mul_int(6), speed_x2: zero, acceleration: zero }
 }
 

@@ -2,7 +2,7 @@
 import big { Integer }
 import printf
 import unicode
-import ./exact { Positive, at_least }
+import ./exact { Positive, at_least, zero }
 import ./motion { Stage }
 import ./samples
 import ./timing { Shape }
@@ -19,7 +19,7 @@ fn brief(millionths: Integer) -> Text { fixed(millionths).without_trailing_zeros
 
 // The largest size that a speed or an acceleration reaches, which is always where a phase starts.
 fn peak(ride: Trip, quantity: fn(Reading) -> Integer) -> Integer {
-  var largest = Integer.from_int(0)
+  var largest = zero
   for phase in ride.phases {
     size = quantity(ride.reading(phase.start)).abs()
     if at_least(size, largest) { largest = size }

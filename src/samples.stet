@@ -1,6 +1,6 @@
 // Chooses the instants that the table shows.
 import big { Integer }
-import ./exact { Positive, at_least, divide }
+import ./exact { Positive, at_least, divide, zero }
 import ./motion { Stage }
 import ./trip { Reading, Trip }
 
@@ -10,7 +10,7 @@ pub data Sample { time: Integer, stage: Stage?, reading: Reading }
 // Visits each multiple of `step`, the start of each phase and the arrival, in order. Each sample is
 // worked out from its phase's exact start, so errors can't build up, and nothing is kept.
 pub fn for_each<E>(ride: Trip, step: Positive, visit: fn(Sample) fails E) {
-  var phase_start = Integer.from_int(0)
+  var phase_start = zero
   for phase in ride.phases {
     phase_end = phase_start.add(phase.duration)
     var time = copy phase_start

@@ -1,10 +1,10 @@
 // Works out the shape of the quickest trip, and how long its phases last.
 //
 // Time is in whole ticks, and distance may be in any unit, as long as the limits use the same ones.
-part proofs/timing_fits
+part proofs/timing_fits, proofs/timing_quickest
 
 import big { Integer }
-import ./exact { Cubic, Natural, Positive, at_least, divide }
+import ./exact { Cubic, Natural, Positive, at_least, divide, zero }
 
 pub data Limits { speed: Positive, acceleration: Positive, jerk: Positive }
 
@@ -40,6 +40,14 @@ pub spec fn Times.fit(self, d: Int, v: Int, a: Int, j: Int) -> Bool {
     and d <= a * @rise * @span
     and d <= j * @ramp * @rise * @span
 }
+
+// The same, for times that are counted in fractions of a tick, with `parts` to a tick.
+pub spec fn Times.fit_in_parts(self, parts: Int, d: Int, v: Int, a: Int, j: Int) -> Bool {
+  @fit(d * parts * parts * parts, v * parts * parts, a * parts, j)
+}
+
+// Braking takes as long as speeding up, which is `ramp + rise`.
+pub spec fn Times.total(self) -> Int { @span + @ramp + @rise }
 
 // How far the car travels for each unit of jerk in its ramps.
 pub fn Timing.leverage(self) -> Positive {
@@ -85,7 +93,10 @@ pub fn quickest(distance: Positive, limits: Limits) -> Timing {
   spec v = limits.speed.value()
   spec a = limits.acceleration.value()
   spec j = limits.jerk.value()
+  claim never panics except ["deep recursion"]
+  claim terminates
   claim result.times().fit(d, v, a, j)
+  claim result.times().shortened().are_tight(d, v, a, j)
   claim result.shape.reaches_speed or result.cruise.value() == 0
   claim result.shape.reaches_acceleration or result.hold.value() == 0
 
@@ -110,7 +121,7 @@ pub fn quickest(distance: Positive, limits: Limits) -> Timing {
 
   // Speeding up and braking together cover as much as cruising would in `ramp + rise`.
   spare = divide(distance, speed, :ceiling).sub(ramp).sub(rise)
-  cruise = if shape.reaches_speed and spare.sign() > 0 { spare } else { Integer.from_int(0) }
+  cruise = if shape.reaches_speed and at_least(spare, zero) { spare } else { zero }
 
   spec times = Times {
     ramp: ramp.value(),
@@ -119,5 +130,21 @@ pub fn quickest(distance: Positive, limits: Limits) -> Timing {
   }
 
   proof rounded_up_times_fit(shape, d, v, a, j, times)
+  proof shortened_times_are_tight(shape, d, v, a, j, times)
   Timing { shape, ramp, hold: rise.sub(ramp), cruise }
+}
+
+// No trip that's made of these phases and fits the limits is more than 4 ticks quicker, however
+// finely it's timed.
+pub proof fn no_rival_is_quicker(distance: Positive, limits: Limits, rival: Times, parts: Int) {
+  spec d = distance.value()
+  spec v = limits.speed.value()
+  spec a = limits.acceleration.value()
+  spec j = limits.jerk.value()
+
+  require parts > 0, rival.fit_in_parts(parts, d, v, a, j)
+
+  claim (quickest(distance, limits).times().total() - 4) * parts <= rival.total()
+
+  tight_times_are_quickest(quickest(distance, limits).times().shortened(), rival, parts, d, v, a, j)
 }

@@ -4,7 +4,7 @@
 // every limit a whole number: with a scale of 1, a jerk of 0.000001 m/s³ is one unit per
 // microsecond³.
 import big { Integer }
-import ./exact { Positive, at_least, divide }
+import ./exact { Positive, at_least, divide, zero }
 import ./motion { Motion, Phase }
 import ./timing { Shape }
 
@@ -102,7 +102,7 @@ pub fn Trip.end(self) -> Motion {
 
 // In microseconds.
 pub fn Trip.duration(self) -> Integer {
-  var total = Integer.from_int(0)
+  var total = zero
   for phase in @phases { total = total.add(phase.duration) }
   total
 }
