@@ -1,18 +1,47 @@
 // How the car moves under constant jerk, and the phases that make up a trip. The units are the
 // caller's, as in the timing module.
+part proofs/motion_phases
+
 import big { Integer }
 import ./exact { Positive, zero }
-import ./timing { Timing }
+import ./timing { Times, Timing }
 
 // The position is kept times 6 and the speed times 2, so that both stay whole numbers.
 pub data Motion { position_x6: Integer, speed_x2: Integer, acceleration: Integer }
 
-pub fn Motion.at_rest(position: Integer) -> Motion {
-  Motion { position_x6: position.mul_int(6), speed_x2: zero, acceleration: zero }
+// A Motion in plain numbers, for claims.
+pub spec data State { position_x6: Int, speed_x2: Int, acceleration: Int }
+
+pub spec fn Motion.state(self) -> State {
+  State {
+    position_x6: @position_x6.value(),
+    speed_x2: @speed_x2.value(),
+    acceleration: @acceleration.value(),
+  }
+}
+
+pub spec fn resting_at(position: Int) -> State {
+  State { position_x6: 6 * position, speed_x2: 0, acceleration: 0 }
 }
 
 // x + v·t + a·t²/2 + j·t³/6, and its first two derivatives.
+pub spec fn State.after(self, j: Int, t: Int) -> State {
+  State {
+    position_x6: @position_x6 + 3 * @speed_x2 * t + 3 * @acceleration * t * t + j * t * t * t,
+    speed_x2: @speed_x2 + 2 * @acceleration * t + j * t * t,
+    acceleration: @acceleration + j * t,
+  }
+}
+
+pub fn Motion.at_rest(position: Integer) -> Motion {
+  claim result.state() == resting_at(position.value())
+
+  Motion { position_x6: position.mul_int(6), speed_x2: zero, acceleration: zero }
+}
+
 pub fn Motion.after(self, jerk: Integer, time: Integer) -> Motion {
+  claim result.state() == @state().after(jerk.value(), time.value())
+
   gained = jerk.mul(time)
   moved = gained.add(@acceleration.mul_int(3)).mul(time).add(@speed_x2.mul_int(3)).mul(time)
   Motion {
@@ -45,12 +74,74 @@ pub data Phase { stage: Stage, duration: Positive, jerk: Integer, start: Motion 
 
 pub fn Phase.after(self, elapsed: Integer) -> Motion { @start.after(@jerk, elapsed) }
 
+pub spec fn Phase.end(self) -> State { @start.state().after(@jerk.value(), @duration.value()) }
+
+// Says that following the phases takes the car from `start` to `end`, with no jump between them.
+pub spec fn leads(phases: [Phase], start: State, end: State) -> Bool {
+  last = phases.last() else return start == end
+  phases[0].start.state() == start
+    and last.end() == end
+    and every i in 1..phases.size { phases[i].start.state() == phases[i - 1].end() }
+}
+
+pub spec fn total_time(phases: [Phase]) -> Int { phases.sum(phase => phase.duration.value()) }
+
+// Speed has a bound on each side, so that a claim can also rule out moving the wrong way.
+pub spec data Bounds { min_speed: Int, max_speed: Int, acceleration: Int, jerk: Int }
+
+pub spec fn Bounds.contain(self, state: State) -> Bool {
+  2 * @min_speed <= state.speed_x2 <= 2 * @max_speed
+    and -@acceleration <= state.acceleration <= @acceleration
+}
+
+// Says that a phase is within the bounds at both ends, and that its acceleration doesn't change
+// sign. Then it's within them throughout.
+pub spec fn Bounds.allow(self, start: State, jerk: Int, end: State) -> Bool {
+  -@jerk <= jerk <= @jerk
+    and @contain(start)
+    and @contain(end)
+    and (min(start.acceleration, end.acceleration) >= 0
+      or max(start.acceleration, end.acceleration) <= 0)
+}
+
+pub spec fn Phase.is_within(self, bounds: Bounds) -> Bool {
+  bounds.allow(@start.state(), @jerk.value(), @end())
+}
+
+// The extremes of a trip whose first phase has the jerk j.
+pub spec fn peaks(j: Int, times: Times) -> Bounds {
+  acceleration = j * times.ramp
+  speed = acceleration * times.rise
+  Bounds {
+    min_speed: min(speed, 0),
+    max_speed: max(speed, 0),
+    acceleration: max(acceleration, -acceleration),
+    jerk: max(j, -j),
+  }
+}
+
 // Returns the phases of a trip from rest at `position`, without those that take no time. `jerk` is
 // that of the first phase, so it's negative for a trip down.
 pub fn lay_out(position: Integer, jerk: Integer, timing: Timing) -> List<Phase> {
+  spec x = position.value()
+  spec j = jerk.value()
+  spec times = timing.times()
+  claim leads(result, resting_at(x), resting_at(x + j * times.ramp * times.rise * times.span))
+  claim every phase in result { phase.is_within(peaks(j, times)) }
+  claim total_time(result) == times.total()
+
   var phases = List<Phase>(), start = Motion.at_rest(position)
-  for stage in Stage.all {
+  for index, stage in Stage.all {
+    invariant start.state() == state_after_stages(index, x, j, times)
+    invariant leads(phases, resting_at(x), start.state())
+    invariant every phase in phases { phase.is_within(peaks(j, times)) }
+    invariant total_time(phases) == time_after_stages(index, times)
+
     duration = stage.duration(timing)
+    prove index == Int(stage)
+    prove duration.value() == time_after_stages(index + 1, times) - time_after_stages(index, times)
+    proof stage_leads_to_next(stage, x, j, times)
+    proof stage_stays_within(stage, x, j, times)
     if duration.is_zero() { continue }
 
     phase = Phase { stage, duration, jerk: jerk.mul_int(stage.jerk_sign), start }
