@@ -1,6 +1,6 @@
 // How the car moves under constant jerk, and the phases that make up a trip. The units are the
 // caller's, as in the timing module.
-part proofs/motion_phases
+part proofs/motion_phases, proofs/motion_instants
 
 import big { Integer }
 import ./exact { Positive, zero }
@@ -106,6 +106,43 @@ pub spec fn Bounds.allow(self, start: State, jerk: Int, end: State) -> Bool {
 
 pub spec fn Phase.is_within(self, bounds: Bounds) -> Bool {
   bounds.allow(@start.state(), @jerk.value(), @end())
+}
+
+// To speak of an instant between two ticks, split each tick into `parts`, and each unit of length
+// into the cube of that. A jerk is the same number in those units.
+pub spec fn State.in_parts(self, parts: Int) -> State {
+  State {
+    position_x6: @position_x6 * parts * parts * parts,
+    speed_x2: @speed_x2 * parts * parts,
+    acceleration: @acceleration * parts,
+  }
+}
+
+pub spec fn Bounds.in_parts(self, parts: Int) -> Bounds {
+  Bounds {
+    min_speed: @min_speed * parts * parts,
+    max_speed: @max_speed * parts * parts,
+    acceleration: @acceleration * parts,
+    jerk: @jerk,
+  }
+}
+
+// Says that the car is within the bounds `elapsed / parts` ticks into the phase.
+pub spec fn Phase.is_within_at(self, bounds: Bounds, elapsed: Int, parts: Int) -> Bool {
+  -bounds.jerk <= @jerk.value() <= bounds.jerk
+    and bounds.in_parts(parts).contain(@start.state().in_parts(parts).after(@jerk.value(), elapsed))
+}
+
+pub proof fn ends_bound_every_instant(phase: Phase, bounds: Bounds, elapsed: Int, parts: Int) {
+  require phase.is_within(bounds), parts > 0, 0 <= elapsed <= phase.duration.value() * parts
+  claim phase.is_within_at(bounds, elapsed, parts)
+
+  start = phase.start.state().in_parts(parts)
+  duration = phase.duration.value() * parts
+  prove start.after(phase.jerk.value(), duration) == phase.end().in_parts(parts)
+  finer_ticks_keep_bounds(bounds, phase.start.state(), parts)
+  finer_ticks_keep_bounds(bounds, phase.end(), parts)
+  ends_bound_each_tick(bounds.in_parts(parts), start, phase.jerk.value(), duration, elapsed)
 }
 
 // The extremes of a trip whose first phase has the jerk j.
