@@ -3,10 +3,12 @@
 // Inside a trip, time is in microseconds. Length is in units of 10⁻²⁴ m / `scale`, which makes
 // every limit a whole number: with a scale of 1, a jerk of 0.000001 m/s³ is one unit per
 // microsecond³.
+part proofs/trip_jerk
+
 import big { Integer }
 import ./exact { Positive, at_least, divide, zero }
-import ./motion { Motion, Phase }
-import ./timing { Shape }
+import ./motion { Bounds, Motion, Phase, State }
+import ./timing { Shape, Times }
 
 pub const places = 6
 
@@ -33,14 +35,68 @@ pub type Trip {
   pub readonly phases: List<Phase>,
   pub readonly precision: Precision,
 }
+  // The car starts at rest at the origin, and each phase begins where the last one ended.
+  claim motion.leads(@phases, @first_state(), @last_state())
+  claim is_arrival(@last_state(), @origin, @destination, @precision.micrometer())
+  claim every phase in @phases { phase.is_within(@bounds()) }
+
+// The claims work the units out afresh, so that a slip in the constants above can't hide in them.
+const million = 1_000_000
+
+pub spec fn Precision.micrometer(self) -> Int { million * million * million * @scale.value() }
+
+pub spec fn Trip.first_state(self) -> State {
+  motion.resting_at(@origin.units * @precision.micrometer())
+}
+
+pub spec fn Trip.last_state(self) -> State {
+  if @phases.last() is some(last) { last.end() } else { @first_state() }
+}
+
+// The car is at rest, at the floor or less than a tenth of a micrometer short of it.
+pub spec fn is_arrival(state: State, origin: Meters, destination: Meters, micrometer: Int) -> Bool {
+  below_x6 = 6 * destination.units * micrometer - state.position_x6
+  short_x6 = if destination >= origin { below_x6 } else { -below_x6 }
+  state.speed_x2 == 0 and state.acceleration == 0 and 0 <= 10 * short_x6 < 6 * micrometer
+}
+
+// The engineer's limits. The speed may not point away from the destination.
+pub spec fn Limits.bounds(self, origin: Meters, destination: Meters, scale: Int) -> Bounds {
+  speed = @speed.units * million * million * scale
+  Bounds {
+    min_speed: if destination < origin { -speed } else { 0 },
+    max_speed: if destination > origin { speed } else { 0 },
+    acceleration: @acceleration.units * million * scale,
+    jerk: @jerk.units * scale,
+  }
+}
+
+pub spec fn Trip.bounds(self) -> Bounds {
+  @limits.bounds(@origin, @destination, @precision.scale.value())
+}
+
+// The instant is `elapsed / parts` microseconds into the phase.
+pub proof fn limits_hold_at_every_instant(ride: Trip, index: Size, elapsed: Int, parts: Int) {
+  require index < ride.phases.size, parts > 0
+  require 0 <= elapsed <= ride.phases[index].duration.value() * parts
+  claim ride.phases[index].is_within_at(ride.bounds(), elapsed, parts)
+
+  motion.ends_bound_every_instant(ride.phases[index], ride.bounds(), elapsed, parts)
+}
 
 // A phase's jerk, in m/s³, is a decimal with `places + extra_places` places. It's never rounded for
 // printing, so the printed phases are the trip itself.
-pub data Precision { extra_places: Size = 0, scale: Positive = Integer.from_int(1) }
+pub type Precision {
+  pub readonly extra_places: Size = 0,
+  pub readonly scale: Positive = Integer.from_int(1),
+}
+  claim @scale.value() == 10.power(@extra_places)
 
 // Returns the fewest places that land the car within the tolerance. `leverage` is how far the car
 // travels for each unit of jerk.
 fn precision_for(leverage: Positive) -> Precision {
+  claim leverage.value() <= result.scale.value() * landing_tolerance
+
   var precision = Precision {}
   while not at_least(precision.scale.mul_int(landing_tolerance), leverage) {
     precision = Precision {
@@ -63,6 +119,8 @@ fn Limits.in_units(self) -> timing.Limits {
 }
 
 pub fn plan(origin: Meters, destination: Meters, limits: Limits) -> Trip {
+  claim result.origin == origin, result.destination == destination, result.limits == limits
+
   if origin == destination {
     return Trip { origin, destination, limits, shape: none, phases: [], precision: Precision {} }
   }
@@ -75,9 +133,22 @@ pub fn plan(origin: Meters, destination: Meters, limits: Limits) -> Trip {
   leverage = times.leverage()
   precision = precision_for(leverage)
   jerk = divide(distance.mul(precision.scale), leverage, :floor)
-
+  spec j = jerk.value()
   first_jerk = if destination > origin { jerk } else { jerk.neg() }
   phases = motion.lay_out(start.mul(precision.scale), first_jerk, times)
+
+  spec d = distance.value()
+  spec scale = precision.scale.value()
+  prove 0 <= d * scale - j * leverage.value() < leverage.value()
+  prove j >= 0
+  proof phases_keep_limits(phases, origin, destination, limits, times.times(), scale, d, j)
+
+  spec unit = precision.micrometer()
+  spec traveled = j * leverage.value()
+  spec stop = origin.units * unit + signed(traveled, origin, destination)
+  prove d * scale == signed(destination.units - origin.units, origin, destination) * unit
+  prove phases.last() is some(last) and last.end() == motion.resting_at(stop)
+  proof nearly_all_the_way_arrives(origin, destination, unit, traveled)
   Trip { origin, destination, limits, shape: times.shape, phases, precision }
 }
 

@@ -1,0 +1,62 @@
+// Why the jerk, once it's rounded down, keeps the car within the limits and lands it at the floor.
+// j is that jerk, without its sign. d is the distance, before it's multiplied by the scale.
+part of trip
+
+spec fn signed(size: Int, origin: Meters, destination: Meters) -> Int {
+  if destination > origin { size } else { -size }
+}
+
+proof fn phases_keep_limits(
+  phases: [Phase],
+  origin: Meters,
+  destination: Meters,
+  limits: Limits,
+  times: Times,
+  scale: Int,
+  d: Int,
+  j: Int,
+) {
+  spec v = limits.speed.units * speed_unit
+  spec a = limits.acceleration.units * acceleration_unit
+  spec peaks = motion.peaks(signed(j, origin, destination), times)
+  spec bounds = limits.bounds(origin, destination, scale)
+
+  require origin != destination, j >= 0, scale > 0, times.fit(d, v, a, limits.jerk.units)
+  require j * (times.ramp * times.rise * times.span) <= d * scale
+  require every phase in phases { phase.is_within(peaks) }
+
+  claim every phase in phases { phase.is_within(bounds) }
+
+  Times { ramp, rise, span } = times
+  mul_monotonic(d, v * span, scale)
+  cancel(j * ramp * rise, v * scale, span)
+  mul_monotonic(d, a * rise * span, scale)
+  cancel(j * ramp, a * scale, rise * span)
+  mul_monotonic(d, limits.jerk.units * ramp * rise * span, scale)
+  cancel(j, limits.jerk.units * scale, ramp * rise * span)
+  mul_nonnegative(j, ramp)
+  mul_nonnegative(j * ramp, rise)
+  wider_bounds_hold(phases, peaks, bounds)
+}
+
+proof fn cancel(x: Int, y: Int, factor: Int) {
+  require factor > 0, x * factor <= y * factor
+  claim x <= y
+}
+
+proof fn wider_bounds_hold(phases: [Phase], inner: Bounds, outer: Bounds) {
+  require outer.min_speed <= inner.min_speed, inner.max_speed <= outer.max_speed
+  require inner.acceleration <= outer.acceleration, inner.jerk <= outer.jerk
+  require every phase in phases { phase.is_within(inner) }
+  claim every phase in phases { phase.is_within(outer) }
+}
+
+// `unit` is a micrometer, and `traveled` is how far the car goes.
+proof fn nearly_all_the_way_arrives(origin: Meters, destination: Meters, unit: Int, traveled: Int) {
+  spec distance = signed(destination.units - origin.units, origin, destination) * unit
+  spec stop = origin.units * unit + signed(traveled, origin, destination)
+
+  require origin != destination, 0 <= 10 * (distance - traveled) < unit
+
+  claim is_arrival(motion.resting_at(stop), origin, destination, unit)
+}
