@@ -49,7 +49,7 @@ fn phase_table(ride: Trip) -> Text {
     rows.push([
       "{phase_number(phase.stage)} {phase.stage.title}",
       fixed(phase.duration),
-      fixed(phase.jerk, places + ride.precision.extra_places),
+      fixed(phase.jerk, ride.jerk_places()),
     ])
   }
 

@@ -33,31 +33,32 @@ pub type Trip {
   pub readonly limits: Limits,
   pub readonly shape: Shape?,  // It's none if the car doesn't have to move.
   pub readonly phases: List<Phase>,
-  pub readonly precision: Precision,
+  pub readonly scale: Positive,
 }
   // The car starts at rest at the origin, and each phase begins where the last one ended.
   claim motion.leads(@phases, @first_state(), @last_state())
-  claim is_arrival(@last_state(), @origin, @destination, @precision.micrometer())
+  claim is_arrival(@last_state(), @origin, @destination, micrometer(@scale.value()))
   claim every phase in @phases { phase.is_within(@bounds()) }
 
 // The claims work the units out afresh, so that a slip in the constants above can't hide in them.
 const million = 1_000_000
 
-pub spec fn Precision.micrometer(self) -> Int { million * million * million * @scale.value() }
+pub spec fn micrometer(scale: Int) -> Int { million * million * million * scale }
 
 pub spec fn Trip.first_state(self) -> State {
-  motion.resting_at(@origin.units * @precision.micrometer())
+  motion.resting_at(@origin.units * micrometer(@scale.value()))
 }
 
 pub spec fn Trip.last_state(self) -> State {
   if @phases.last() is some(last) { last.end() } else { @first_state() }
 }
 
-// The car is at rest, at the floor or less than a tenth of a micrometer short of it.
-pub spec fn is_arrival(state: State, origin: Meters, destination: Meters, micrometer: Int) -> Bool {
-  below_x6 = 6 * destination.units * micrometer - state.position_x6
+// The car is at rest, at the floor or less than a tenth of a micrometer short of it. `unit` is a
+// micrometer.
+pub spec fn is_arrival(state: State, origin: Meters, destination: Meters, unit: Int) -> Bool {
+  below_x6 = 6 * destination.units * unit - state.position_x6
   short_x6 = if destination >= origin { below_x6 } else { -below_x6 }
-  state.speed_x2 == 0 and state.acceleration == 0 and 0 <= 10 * short_x6 < 6 * micrometer
+  state.speed_x2 == 0 and state.acceleration == 0 and 0 <= 10 * short_x6 < 6 * unit
 }
 
 // The engineer's limits. The speed may not point away from the destination.
@@ -71,9 +72,7 @@ pub spec fn Limits.bounds(self, origin: Meters, destination: Meters, scale: Int)
   }
 }
 
-pub spec fn Trip.bounds(self) -> Bounds {
-  @limits.bounds(@origin, @destination, @precision.scale.value())
-}
+pub spec fn Trip.bounds(self) -> Bounds { @limits.bounds(@origin, @destination, @scale.value()) }
 
 // The instant is `elapsed / parts` microseconds into the phase.
 pub proof fn limits_hold_at_every_instant(ride: Trip, index: Size, elapsed: Int, parts: Int) {
@@ -84,28 +83,19 @@ pub proof fn limits_hold_at_every_instant(ride: Trip, index: Size, elapsed: Int,
   motion.ends_bound_every_instant(ride.phases[index], ride.bounds(), elapsed, parts)
 }
 
-// A phase's jerk, in m/s³, is a decimal with `places + extra_places` places. It's never rounded for
-// printing, so the printed phases are the trip itself.
-pub type Precision {
-  pub readonly extra_places: Size = 0,
-  pub readonly scale: Positive = Integer.from_int(1),
-}
-  claim @scale.value() == 10.power(@extra_places)
+// Returns the least power of ten that makes a unit of jerk fine enough to land the car within the
+// tolerance. `leverage` is how far the car travels for each unit of jerk.
+fn scale_for(leverage: Positive) -> Positive {
+  claim leverage.value() <= result.value() * landing_tolerance
 
-// Returns the fewest places that land the car within the tolerance. `leverage` is how far the car
-// travels for each unit of jerk.
-fn precision_for(leverage: Positive) -> Precision {
-  claim leverage.value() <= result.scale.value() * landing_tolerance
+  var scale: Positive = Integer.from_int(1)
+  while not at_least(scale.mul_int(landing_tolerance), leverage) {
+    decreases leverage.value() - scale.value()
 
-  var precision = Precision {}
-  while not at_least(precision.scale.mul_int(landing_tolerance), leverage) {
-    precision = Precision {
-      extra_places: precision.extra_places + 1,
-      scale: precision.scale.mul_int(10),
-    }
+    scale = scale.mul_int(10)
   }
 
-  precision
+  scale
 }
 
 fn in_units(millionths: Int, unit: Int) -> Integer { Integer.from_int(millionths).mul_int(unit) }
@@ -118,38 +108,71 @@ fn Limits.in_units(self) -> timing.Limits {
   }
 }
 
+fn distance_between(origin: Meters, destination: Meters) -> Positive {
+  require origin != destination
+
+  in_units(destination.units, position_unit).sub(in_units(origin.units, position_unit)).abs()
+}
+
 pub fn plan(origin: Meters, destination: Meters, limits: Limits) -> Trip {
   claim result.origin == origin, result.destination == destination, result.limits == limits
+  claim if origin != destination {
+    motion.total_time(result.phases)
+      == timing.quickest(distance_between(origin, destination), limits.in_units()).times().total()
+  }
+
+  claim never panics except ["deep recursion"]
+  claim terminates
 
   if origin == destination {
-    return Trip { origin, destination, limits, shape: none, phases: [], precision: Precision {} }
+    return Trip { origin, destination, limits, shape: none, phases: [], scale: Integer.from_int(1) }
   }
 
   start = in_units(origin.units, position_unit)
-  distance = in_units(destination.units, position_unit).sub(start).abs()
+  distance = distance_between(origin, destination)
   times = timing.quickest(distance, limits.in_units())
 
   // The jerk is rounded down, so the car can't exceed a limit or pass the floor.
   leverage = times.leverage()
-  precision = precision_for(leverage)
-  jerk = divide(distance.mul(precision.scale), leverage, :floor)
+  scale = scale_for(leverage)
+  jerk = divide(distance.mul(scale), leverage, :floor)
   spec j = jerk.value()
   first_jerk = if destination > origin { jerk } else { jerk.neg() }
-  phases = motion.lay_out(start.mul(precision.scale), first_jerk, times)
+  phases = motion.lay_out(start.mul(scale), first_jerk, times)
 
   spec d = distance.value()
-  spec scale = precision.scale.value()
-  prove 0 <= d * scale - j * leverage.value() < leverage.value()
+  prove 0 <= d * scale.value() - j * leverage.value() < leverage.value()
   prove j >= 0
-  proof phases_keep_limits(phases, origin, destination, limits, times.times(), scale, d, j)
+  proof phases_keep_limits(phases, origin, destination, limits, times.times(), scale.value(), d, j)
 
-  spec unit = precision.micrometer()
+  spec unit = micrometer(scale.value())
   spec traveled = j * leverage.value()
   spec stop = origin.units * unit + signed(traveled, origin, destination)
-  prove d * scale == signed(destination.units - origin.units, origin, destination) * unit
+  prove d * scale.value() == signed(destination.units - origin.units, origin, destination) * unit
   prove phases.last() is some(last) and last.end() == motion.resting_at(stop)
   proof nearly_all_the_way_arrives(origin, destination, unit, traveled)
-  Trip { origin, destination, limits, shape: times.shape, phases, precision }
+  Trip { origin, destination, limits, shape: times.shape, phases, scale }
+}
+
+// No trip that's made of the same seven phases, and that covers the distance within the limits, is
+// more than 4 microseconds quicker. The rival's times are in microseconds / `parts`.
+pub proof fn no_rival_is_quicker(
+  origin: Meters,
+  destination: Meters,
+  limits: Limits,
+  rival: Times,
+  parts: Int,
+) {
+  spec micrometers = max(destination.units - origin.units, origin.units - destination.units)
+  spec d = micrometers * million * million * million
+  spec v = limits.speed.units * million * million
+  spec a = limits.acceleration.units * million
+
+  require origin != destination, parts > 0, rival.fit_in_parts(parts, d, v, a, limits.jerk.units)
+
+  claim (motion.total_time(plan(origin, destination, limits).phases) - 4) * parts <= rival.total()
+
+  timing.no_rival_is_quicker(distance_between(origin, destination), limits.in_units(), rival, parts)
 }
 
 // In millionths of a meter, of a m/s and of a m/s². Up is positive.
@@ -157,18 +180,21 @@ pub data Reading { position: Integer, speed: Integer, acceleration: Integer }
 
 // Rounds to the nearest millionth. A limit is a whole number of those, so this can't round past it.
 pub fn Trip.reading(self, state: Motion) -> Reading {
-  scale = @precision.scale
   Reading {
-    position: divide(state.position_x6, scale.mul_int(6 * position_unit), :half_up),
-    speed: divide(state.speed_x2, scale.mul_int(2 * speed_unit), :half_up),
-    acceleration: divide(state.acceleration, scale.mul_int(acceleration_unit), :half_up),
+    position: divide(state.position_x6, @scale.mul_int(6 * position_unit), :half_up),
+    speed: divide(state.speed_x2, @scale.mul_int(2 * speed_unit), :half_up),
+    acceleration: divide(state.acceleration, @scale.mul_int(acceleration_unit), :half_up),
   }
 }
+
+// A phase's jerk is a decimal number of m/s³ with this many places. It's never rounded for
+// printing, so the printed phases are the trip itself.
+pub fn Trip.jerk_places(self) -> Size { places + @scale.decimal().count("0") }
 
 // Where the phases leave the car.
 pub fn Trip.end(self) -> Motion {
   if @phases.last() is some(last) { return last.after(last.duration) }
-  Motion.at_rest(in_units(@origin.units, position_unit).mul(@precision.scale))
+  Motion.at_rest(in_units(@origin.units, position_unit).mul(@scale))
 }
 
 // In microseconds.

@@ -12,7 +12,7 @@ test "a trip whose ideal times are whole microseconds uses the limits exactly" {
   expect trip.phases.map(phase => phase.duration)
     == [800, 1700, 800, 8700, 800, 1700, 800].map(ms => whole(ms * 1000))
   expect trip.duration() == whole(15_300_000)
-  expect trip.phases[0].jerk == whole(1_250_000).mul(trip.precision.scale)
+  expect trip.phases[0].jerk == whole(1_250_000).mul(trip.scale)
   expect trip.reading(trip.phases[3].start)
     == Reading { position: whole(4_125_000), speed: whole(2_500_000), acceleration: whole(0) }
 }
@@ -31,7 +31,7 @@ fn expect_safe_arrival(origin: Meters, destination: Meters, limits: Limits) {
     reading = trip.reading(phase.start)
     expect at_least(whole(limits.speed.units), reading.speed.abs())
     expect at_least(whole(limits.acceleration.units), reading.acceleration.abs())
-    expect at_least(whole(limits.jerk.units).mul(trip.precision.scale), phase.jerk.abs())
+    expect at_least(whole(limits.jerk.units).mul(trip.scale), phase.jerk.abs())
   }
 }
 
