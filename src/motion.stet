@@ -171,7 +171,6 @@ pub fn lay_out(position: Integer, jerk: Integer, timing: Timing) -> List<Phase> 
   for index, stage in Stage.all {
     invariant start.state() == state_after_stages(index, x, j, times)
     invariant leads(phases, resting_at(x), start.state())
-    invariant every phase in phases { phase.is_within(peaks(j, times)) }
     invariant total_time(phases) == time_after_stages(index, times)
 
     duration = stage.duration(timing)

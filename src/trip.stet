@@ -121,6 +121,7 @@ pub fn plan(origin: Meters, destination: Meters, limits: Limits) -> Trip {
       == timing.quickest(distance_between(origin, destination), limits.in_units()).times().total()
   }
 
+  // The exception is for the library's multiplication and division, which are recursive.
   claim never panics except ["deep recursion"]
   claim terminates
 
@@ -148,7 +149,6 @@ pub fn plan(origin: Meters, destination: Meters, limits: Limits) -> Trip {
   spec unit = micrometer(scale.value())
   spec traveled = j * leverage.value()
   spec stop = origin.units * unit + signed(traveled, origin, destination)
-  prove d * scale.value() == signed(destination.units - origin.units, origin, destination) * unit
   prove phases.last() is some(last) and last.end() == motion.resting_at(stop)
   proof nearly_all_the_way_arrives(origin, destination, unit, traveled)
   Trip { origin, destination, limits, shape: times.shape, phases, scale }

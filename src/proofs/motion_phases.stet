@@ -49,9 +49,7 @@ proof fn stage_leads_to_next(stage: Stage, x: Int, j: Int, times: Times) {
   spec index = Int(stage)
   spec time = time_after_stages(index + 1, times) - time_after_stages(index, times)
   claim state_after_stages(index, x, j, times).after(j * stage.jerk_sign, time)
-      == state_after_stages(index + 1, x, j, times) by {
-    cases stage
-  }
+    == state_after_stages(index + 1, x, j, times)
 }
 
 proof fn stage_stays_within(stage: Stage, x: Int, j: Int, times: Times) {
@@ -59,13 +57,5 @@ proof fn stage_stays_within(stage: Stage, x: Int, j: Int, times: Times) {
 
   spec start = state_after_stages(Int(stage), x, j, times)
   spec end = state_after_stages(Int(stage) + 1, x, j, times)
-  claim peaks(j, times).allow(start, j * stage.jerk_sign, end) by { cases stage }
-
-  if j >= 0 {
-    mul_nonnegative(j, times.ramp)
-    mul_monotonic(times.ramp, times.rise, j * times.ramp)
-  } else {
-    mul_nonnegative(-j, times.ramp)
-    mul_monotonic(times.ramp, times.rise, -j * times.ramp)
-  }
+  claim peaks(j, times).allow(start, j * stage.jerk_sign, end)
 }

@@ -80,15 +80,11 @@ proof fn short_fits(d: Int, v: Int, a: Int, j: Int, ramp: Int, rise: Int) {
   claim Times { ramp, rise, span: ramp + rise }.fit(d, v, a, j)
 
   mul_monotonic(d * j, a * j * rise * rise + a * a * rise, j)
-  prove 2 * a * a <= (j * rise) * (j * rise) + a * (j * rise)
   prove a <= j * rise
   prove ramp <= rise
-  mul_monotonic(a, j * ramp, a * rise)
   prove d <= a * rise * (ramp + rise)
   mul_monotonic(a, j * ramp, rise * (ramp + rise))
-  if a * rise <= v {
-    mul_monotonic(a * rise, v, ramp + rise)
-  } else {
+  if a * rise > v {
     mul_monotonic(v, a * rise, v * j)
     mul_monotonic(a, j * ramp, v * a)
     prove d * (a * j) <= v * (ramp + rise) * (a * j)
@@ -103,10 +99,8 @@ proof fn too_short_for_both(shape: Shape, d: Int, v: Int, a: Int, j: Int) {
   if shape is :very_short {
     squares_keep_order(d * j * j, 2 * a * a * a)
     cubes_keep_order(a * a, v * j)
-    prove (d * d * j) * (j * j * j) < (4 * v * v * v) * (j * j * j)
   } else {
     cubes_keep_order(v * j, a * a)
-    prove (d * d * j) * (j * j * j) < (4 * v * v * v) * (j * j * j)
     squares_keep_order(2 * a * a * a, d * j * j)
   }
 }
@@ -121,17 +115,12 @@ proof fn ramps_alone_fit(d: Int, v: Int, a: Int, j: Int, ramp: Int) {
       mul_monotonic(j * ramp, a, 2 * ramp * ramp)
     } else {
       squares_keep_order(a, j * ramp)
-      mul_monotonic(a * a, (j * ramp) * (j * ramp), 2 * a)
-      prove d * (j * j) <= (2 * a * ramp * ramp) * (j * j)
     }
   }
 
   prove d <= v * (2 * ramp) by {
-    if j * ramp * ramp <= v {
-      mul_monotonic(j * ramp * ramp, v, 2 * ramp)
-    } else {
+    if j * ramp * ramp > v {
       mul_monotonic(v, j * ramp * ramp, 4 * v * v)
-      prove (d * d) * j < ((2 * v * ramp) * (2 * v * ramp)) * j
       squares_keep_order(2 * v * ramp, d)
     }
   }

@@ -37,20 +37,14 @@ proof fn full_is_tight(d: Int, v: Int, a: Int, j: Int, ramp: Int, rise: Int, spa
   claim Times { ramp, rise, span }.are_tight(d, v, a, j)
 
   mul_monotonic(a * rise, v, v * j)
-  mul_monotonic(j * ramp, a, v * a)
-  prove v * (ramp + rise) * (a * j) <= d * (a * j)
   prove v * span <= d
-  mul_monotonic(a * rise, v, span)
-  mul_monotonic(j * ramp, a, rise * span)
 }
 
 proof fn short_is_tight(d: Int, v: Int, a: Int, j: Int, ramp: Int, rise: Int) {
   require a > 0, j > 0, 0 <= ramp <= rise, j * ramp < a, a * j * rise * rise + a * a * rise < d * j
   claim Times { ramp, rise, span: ramp + rise }.are_tight(d, v, a, j)
 
-  mul_monotonic(j * ramp, a, a * rise)
   prove a * rise * (ramp + rise) <= d
-  mul_monotonic(j * ramp, a, rise * (ramp + rise))
 }
 
 proof fn slow_is_tight(d: Int, v: Int, a: Int, j: Int, ramp: Int, span: Int) {
@@ -59,9 +53,7 @@ proof fn slow_is_tight(d: Int, v: Int, a: Int, j: Int, ramp: Int, span: Int) {
   claim Times { ramp, rise: ramp, span }.are_tight(d, v, a, j)
 
   mul_monotonic(j * ramp * ramp, v, 4 * v * v)
-  prove ((2 * v * ramp) * (2 * v * ramp)) * j <= (d * d) * j
   squares_keep_order(2 * v * ramp, d)
-  mul_monotonic(j * ramp * ramp, v, span)
 }
 
 // The rival's times are in fractions of a tick, with `parts` to a tick.
@@ -81,18 +73,12 @@ proof fn tight_times_are_quickest(
   finer = Times { ramp: tight.ramp * parts, rise: tight.rise * parts, span: tight.span * parts }
   cube = parts * parts * parts
   mul_monotonic(j * tight.ramp * tight.rise * tight.span, d, cube)
-  prove j * (finer.ramp * finer.rise * finer.span) <= j * (rival.ramp * rival.rise * rival.span)
   if tight.rise != tight.ramp {
     mul_monotonic(a * tight.rise * tight.span, d, cube)
-    prove (a * parts) * (finer.rise * finer.span) <= (a * parts) * (rival.rise * rival.span)
     prove finer.rise * finer.span <= rival.rise * rival.span
   }
 
-  if tight.span != tight.ramp + tight.rise {
-    mul_monotonic(v * tight.span, d, cube)
-    prove (v * parts * parts) * finer.span <= (v * parts * parts) * rival.span
-    prove finer.span <= rival.span
-  }
+  if tight.span != tight.ramp + tight.rise { mul_monotonic(v * tight.span, d, cube) }
 
   larger_products_take_longer(
     finer.ramp, finer.rise, finer.span, rival.ramp, rival.rise, rival.span,
@@ -105,20 +91,12 @@ proof fn larger_products_take_longer(a: Int, b: Int, c: Int, x: Int, y: Int, z: 
   require a * b * c <= x * y * z, a == b or b * c <= y * z, c == a + b or c <= z
   claim a + b + c <= x + y + z
 
-  prove c <= z by {
-    if z < c {
-      prove a == b or y > b
-      prove x * y <= a * b
-      mul_monotonic(x * y, a * b, z)
-    }
-  }
-
-  prove b * c <= y * z by {
-    if a == b and y < b { mul_monotonic(x, a, y * z) }
-  }
-
-  // The two longer times already add up to enough.
   spare = y + z - b - c
+
+  // The rival's longest time can't be shorter, and nor can the product of its longer two. So those
+  // two already add up to enough.
+  prove c <= z
+  prove b * c <= y * z
   prove spare >= 0
 
   // Whatever they have to spare would do more for the product if it went to the shortest.

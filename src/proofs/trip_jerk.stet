@@ -28,27 +28,14 @@ proof fn phases_keep_limits(
   claim every phase in phases { phase.is_within(bounds) }
 
   Times { ramp, rise, span } = times
-  mul_monotonic(d, v * span, scale)
   cancel(j * ramp * rise, v * scale, span)
-  mul_monotonic(d, a * rise * span, scale)
   cancel(j * ramp, a * scale, rise * span)
-  mul_monotonic(d, limits.jerk.units * ramp * rise * span, scale)
   cancel(j, limits.jerk.units * scale, ramp * rise * span)
-  mul_nonnegative(j, ramp)
-  mul_nonnegative(j * ramp, rise)
-  wider_bounds_hold(phases, peaks, bounds)
 }
 
 proof fn cancel(x: Int, y: Int, factor: Int) {
   require factor > 0, x * factor <= y * factor
   claim x <= y
-}
-
-proof fn wider_bounds_hold(phases: [Phase], inner: Bounds, outer: Bounds) {
-  require outer.min_speed <= inner.min_speed, inner.max_speed <= outer.max_speed
-  require inner.acceleration <= outer.acceleration, inner.jerk <= outer.jerk
-  require every phase in phases { phase.is_within(inner) }
-  claim every phase in phases { phase.is_within(outer) }
 }
 
 // `unit` is a micrometer, and `traveled` is how far the car goes.
