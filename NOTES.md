@@ -15,3 +15,17 @@
    it has no room for are dropped.
 6. The table shows the same trip as the phases do.
 7. A mistake in my file is reported, and never guessed at.
+
+## Other rules
+- The same limits apply up and down, and to speeding up and braking.
+- A trip between two floors at the same height, or from a floor to itself, isn't an error. It has no
+  phases, and its table has one row.
+- A trip that only just reaches a limit is said to reach it, though it spends no time there, and so
+  has no cruise or hold phase.
+- If the speed limit is too low for any trip to reach full acceleration, the report says so, and
+  doesn't blame the trip's length.
+- A ramp lasts at least a microsecond. If the limits would allow a much shorter one, its jerk is well
+  under the limit.
+- A floor's name is matched exactly, including its case, and may be given only once.
+- A number with more than six decimal places is refused, and not rounded.
+- The table has no limit on its length. Its rows are printed as they're made.
