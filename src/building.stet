@@ -14,7 +14,7 @@ pub type Mistake =
 
 pub type FileError = bad_line(number: Int, Mistake) | missing_limit(Quantity)
 
-pub const number_format = "a number such as 2.5, with at most 6 decimal places and under 9 trillion"
+const number_format = "a number such as 2.5, with at most 6 decimal places and under 9 trillion"
 
 pub fn FileError.message(self) -> Text {
   match self {

@@ -42,3 +42,16 @@ test "every limit is needed" {
   expect parse("speed 1\njerk 1") fails :missing_limit(:acceleration)
   expect parse("speed 1\nacceleration 1") fails :missing_limit(:jerk)
 }
+
+fn complaint_about(text: Str) -> Text {
+  _ = parse(text) catch e { return e.message() }
+  "accepted"
+}
+
+test complaint_about {
+  "speed 1"              => "the acceleration limit is missing"
+  "floor 3"              => "line 1: expected `floor NAME HEIGHT`, `speed N`, `acceleration N` or `jerk N`"
+  "jerk 1,2"             => "line 1: `1,2` isn't {number_format}"
+  "jerk 1\njerk 2"       => "line 2: the jerk limit is given twice"
+  "floor G 0\nfloor G 1" => "line 2: floor G is given twice"
+}
