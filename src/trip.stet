@@ -92,6 +92,7 @@ fn scale_for(leverage: Positive) -> Positive {
   while not at_least(scale.mul_int(landing_tolerance), leverage) {
     decreases leverage.value() - scale.value()
 
+    // allow(slow-guard): this runs a few dozen times at most, on numbers of a few words.
     scale = scale.mul_int(10)
   }
 
