@@ -57,6 +57,21 @@ test "the table has a row for each step, each change of phase and the arrival" w
   })
 }
 
+test "the summary gives the trip's own distance and peaks, up or down" with scenarios {
+  with_tool(() => {
+    expect printed("tower B1 1").starts_with("""
+      From floor B1 (-3.5 m) to floor 1 (4.5 m): 8 m up in 6.513144 s
+      The trip is too short for cruising speed, but reaches full acceleration.
+      Peak speed 2.456571 m/s, peak acceleration 1 m/s²
+      """)
+    expect printed("tower Dock G").starts_with("""
+      From floor Dock (0.6 m) to floor G (0 m): 0.6 m down in 2.485788 s
+      The trip is too short for cruising speed, or even full acceleration.
+      Peak speed 0.482744 m/s, peak acceleration 0.776807 m/s²
+      """)
+  })
+}
+
 // The second line of the output, and the numbers of the phases.
 fn verdict_and_phases(arguments: Str) -> (Text, Text) {
   output = printed(arguments)
@@ -156,6 +171,30 @@ fn is_near(a: Car, b: Car) -> Bool {
     and (a.acceleration - b.acceleration).abs() < 1e-6
 }
 
+// Says that `word` is `exact` to the nearest millionth, allowing for the floats' own error.
+fn is_rounded(word: Str, exact: F64) -> Bool { (number(word) - exact).abs() < 0.501e-6 }
+
+fn expect_true_summary(summary: Str, origin: Height, destination: Height, phases: [PrintedPhase]) {
+  var time = 0.0, top_speed = 0.0, top_acceleration = 0.0
+  for phase in phases {
+    time += phase.duration
+    car = follow(phases, F64(origin), time)
+    top_speed = max(top_speed, car.speed.abs())
+    top_acceleration = max(top_acceleration, car.acceleration.abs())
+  }
+
+  lines = summary.lines()
+  route = "From floor A ({F64(origin)} m) to floor B ({F64(destination)} m)"
+  direction = if destination > origin { "up" } else { "down" }
+  distance = F64(destination - origin).abs()
+  duration = time.to_fixed(6).without_trailing_zeros()
+  expect lines[0] == "{route}: {distance} m {direction} in {duration} s"
+
+  ["Peak", "speed", speed, "m/s,", "peak", "acceleration", acceleration, "m/s²"] =
+    lines[2].words().list() else panic("expected the peaks")
+  expect is_rounded(speed, top_speed) and is_rounded(acceleration, top_acceleration)
+}
+
 fn expect_sound_ride(
   origin: Height,
   destination: Height,
@@ -172,6 +211,10 @@ fn expect_sound_ride(
   sections = printed("site A B --step {step}").split_text("\n\n").list().map(part => copy part)
   phases = if origin == destination { [] } else { sections[1].lines()[1..].map(printed_phase) }
   total = phases.sum(phase => phase.duration)
+
+  if origin != destination {
+    expect_true_summary(sections[0], origin, destination, phases)
+  }
 
   expect is_near(follow(phases, F64(origin), F64.infinity()), Car { position: F64(destination) })
   expect phases.all(phase => phase.duration > 0.0 and phase.jerk.abs() <= F64(jerk))
@@ -193,7 +236,7 @@ fn expect_sound_ride(
 type Height = Decimal(3) where -500 <= it <= 500
 type Cap = Decimal(2) where 0.01 <= it <= 30
 
-test "the printed phases reach the floor within the limits, and the table matches them" (
+test "the printed phases reach the floor within the limits, and the summary and table match them" (
   origin: Height,
   destination: Height,
   speed: Cap,
@@ -209,6 +252,8 @@ test "so do those of every shape of trip, up and down" with scenarios {
     for height in heights {
       expect_sound_ride(0, height, 2.5, 1.1, 1.3)
       expect_sound_ride(height, 0, 0.63, 1.1, 1.3)
+      expect_sound_ride(height, -height, 2.5, 1.1, 1.3)
+      expect_sound_ride(-height, height, 0.63, 1.1, 1.3)
     }
   })
 }
