@@ -57,6 +57,76 @@ test "the table has a row for each step, each change of phase and the arrival" w
   })
 }
 
+test "the rows are a tenth of a second apart by default" with scenarios {
+  with_tool(() => {
+    expect printed("tower G Roof") == printed("tower G Roof --step 0.1")
+  })
+}
+
+// Every column is right-aligned, so these are the same in each line of a table that lines up.
+fn cell_ends(line: Str) -> List<Int> {
+  chars = "{line} ".char_list()
+  var ends = List<Int>()
+  for at in 1..chars.size - 1 {
+    if chars[at] != ' '
+        and chars[at + 1] == ' '
+        and (at + 2 == chars.size or chars[at + 2] == ' ') {
+      ends.push(at)
+    }
+  }
+
+  ends
+}
+
+test "the columns line up, even if their numbers are wider than the headings" with scenarios {
+  with_tool(() => {
+    write_file(
+      "shaft",
+      "speed 9000000000000\nacceleration 2000000000000\njerk 9000000000000\n"
+        + "floor G 0\nfloor Deep -9000000000000\nfloor High 9000000000000",
+    )
+    write_file("crawl", "speed 0.001\nacceleration 1\njerk 1\nfloor G 0\nfloor 1 1000")
+    arguments = each(
+      "shaft G Deep",
+      "shaft Deep G",
+      "shaft G High",
+      "shaft High G",
+      "shaft Deep Deep",
+      "crawl G 1 --step 100000",
+    )
+    output = printed(arguments)
+    lines = (output.split_text("\n\n").last() else panic("expected a table")).lines()
+    expect lines.size > 1 and cell_ends(lines[0]).size == 5
+    for line in lines { expect cell_ends(line) == cell_ends(lines[0]) }
+  })
+}
+
+test "a floor's name can't send control characters to the terminal" with scenarios {
+  with_tool(() => {
+    floors = "floor A\u{1b}c 0\nfloor B\u{7}\u{202e} 3"
+    write_file("site", "speed 1\nacceleration 1\njerk 1\n{floors}")
+    expect printed("site A\u{1b}c B\u{7}\u{202e}")
+      .starts_with("From floor A\u{fffd}c (0 m) to floor B\u{fffd}\u{fffd} (3 m): ")
+    expect run_command("site A\u{1b}c C\u{1b}c").stderr == "ride: site has no floor C\\x1bc\n"
+
+    write_file("twice", "{floors}\n{floors}")
+    expect run_command("twice G 1").stderr == "ride: twice: line 3: floor A\\x1bc is given twice\n"
+  })
+}
+
+test "a floor's name is matched exactly, and two floors may share a height" with scenarios {
+  with_tool(() => {
+    write_file("site", "speed 1\nacceleration 1\njerk 1\nfloor a 0\nfloor A 3\nfloor Rear 3")
+    expect printed("site a A").starts_with("From floor a (0 m) to floor A (3 m): 3 m up")
+    expect printed("site A Rear")
+      .starts_with("From floor A (3 m) to floor Rear (3 m): the car doesn't move.\n")
+
+    name = each("rear", "REAR", "Rea")
+    refusal = CommandResult { exit_code: 1, stderr: "ride: site has no floor {name}\n" }
+    expect run_command("site {name} A") == refusal and run_command("site A {name}") == refusal
+  })
+}
+
 test "the summary gives the trip's own distance and peaks, up or down" with scenarios {
   with_tool(() => {
     expect printed("tower B1 1").starts_with("""
