@@ -213,18 +213,22 @@ test "a reader that goes away ends the tool with 141" with scenarios {
 // The rest of this file does what the engineer would: it follows the printed phases, in floating
 // point and with none of the program's code.
 data Car { position: F64, speed: F64 = 0.0, acceleration: F64 = 0.0 }
-data PrintedPhase { duration: F64, jerk: F64 }
+data PrintedPhase { number: Text, duration: F64, jerk: F64 }
 
 fn number(word: Str) -> F64 { word.to_float() else panic("expected a number") }
 
 fn printed_phase(row: Str) -> PrintedPhase {
   words = row.words().list()
-  PrintedPhase { duration: number(words[words.size - 2]), jerk: number(words[words.size - 1]) }
+  PrintedPhase {
+    number: words[0],
+    duration: number(words[words.size - 2]),
+    jerk: number(words[words.size - 1]),
+  }
 }
 
 fn follow(phases: [PrintedPhase], height: F64, time: F64) -> Car {
   var car = Car { position: height }, left = time
-  for PrintedPhase { duration, jerk } in phases {
+  for PrintedPhase { duration, jerk, .. } in phases {
     t = min(left, duration)
     car.position += car.speed * t + car.acceleration * t * t / 2.0 + jerk * t * t * t / 6.0
     car.speed += car.acceleration * t + jerk * t * t / 2.0
@@ -265,6 +269,24 @@ fn expect_true_summary(summary: Str, origin: Height, destination: Height, phases
   expect is_rounded(speed, top_speed) and is_rounded(acceleration, top_acceleration)
 }
 
+fn microseconds(seconds: F64) -> Int { (seconds * 1e6).round().to_int() else panic("too long") }
+
+// The time and the phase of each row that the table should have.
+fn expected_rows(phases: [PrintedPhase], step: Int) -> List<(Int, Text)> {
+  var rows = List<(Int, Text)>(), start = 0
+  for phase in phases {
+    end = start + microseconds(phase.duration)
+    rows.push((start, phase.number))
+    for count in 0..=end / step {
+      if start < count * step < end { rows.push((count * step, phase.number)) }
+    }
+
+    start = end
+  }
+
+  rows + [(start, "end")]
+}
+
 fn expect_sound_ride(
   origin: Height,
   destination: Height,
@@ -294,11 +316,16 @@ fn expect_sound_ride(
     expect car.acceleration.abs() <= F64(acceleration) + 1e-12
   }
 
+  var rows = List<(Int, Text)>()
   for row in sections[sections.size - 1].lines()[1..] {
-    cells = row.words().list()[..4].map(number)
+    words = row.words().list()
+    cells = words[..4].map(number)
+    rows.push((microseconds(cells[0]), words[4]))
     shown = Car { position: cells[1], speed: cells[2], acceleration: cells[3] }
     expect is_near(shown, follow(phases, F64(origin), cells[0]))
   }
+
+  expect rows == expected_rows(phases, microseconds(step))
 }
 
 // These ranges keep the floats' own error well below a millionth. The tests of the trip module, and
