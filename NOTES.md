@@ -27,5 +27,6 @@
 - A ramp lasts at least a microsecond. If the limits would allow a much shorter one, its jerk is well
   under the limit.
 - A floor's name is matched exactly, including its case, and may be given only once.
-- A number with more than six decimal places is refused, and not rounded.
+- A number with more than six decimal places is refused, and not rounded. Zeros at its end don't
+  count as places, and it may have a plus sign or an exponent, as in 25e-1.
 - The table has no limit on its length. Its rows are printed as they're made.

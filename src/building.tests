@@ -28,6 +28,11 @@ test "a number is never rounded or guessed at" {
   expect parse("jerk {number}") fails :bad_line(1, :bad_number(_))
 }
 
+test "any exact spelling of a number is read" {
+  number = each("2.5", "+2.5", "02.50", "2.50000000", "25e-1")
+  expect parse("{limit_lines}floor G {number}").floors.get("G") == 2.5
+}
+
 test "a limit has to be above zero" {
   expect parse("speed {each("0", "-1")}") fails :bad_line(1, :not_positive(:speed))
 }
@@ -41,6 +46,55 @@ test "every limit is needed" {
   expect parse("") fails :missing_limit(:speed)
   expect parse("speed 1\njerk 1") fails :missing_limit(:acceleration)
   expect parse("speed 1\nacceleration 1") fails :missing_limit(:jerk)
+}
+
+// There are few names and values, so that lines often repeat each other.
+type Small = Int where -1 <= it <= 2
+type Line = limit(Quantity, Small) | floor(name: Small, height: Small) | comment | junk
+
+fn Line.text(self) -> Text {
+  match self {
+    :limit(quantity, value) => "{quantity} {value}"
+    :floor(name, height) => "floor {name} {height}"
+    :comment => "# speed 0"
+    :junk => "floor 7 2 m"
+  }
+}
+
+fn Line.mistake(self, earlier: [Line]) -> Mistake? {
+  match self {
+    :limit(quantity, _) if earlier.any(line => line is :limit(other, _) and other == quantity) =>
+      :repeated_limit(quantity)
+    :limit(quantity, value) if value <= 0 => :not_positive(quantity)
+    :floor(name, _) if earlier.any(line => line is :floor(other, _) and other == name) =>
+      :repeated_floor("{name}")
+    :junk => :unknown_line
+    else => none
+  }
+}
+
+test "the first mistake is reported wherever it is, even after a complete file" (
+  added: List<Line>,
+  limits_first: Bool,
+) {
+  limits: List<Line> = Quantity.all.map(quantity => Line.limit(quantity, 1))
+  lines = if limits_first { limits + added } else { added + limits }
+  text = lines.map(line => line.text()).join("\n")
+  for index, line in lines {
+    if line.mistake(lines[..index]) is some(mistake) {
+      reported: FileError? = {
+        _ = parse(text)
+        none
+      } catch e {
+        e
+      }
+
+      expect reported == :bad_line(index + 1, mistake)
+      return
+    }
+  }
+
+  expect parse(text).floors.size == lines.count(line => line is :floor(_, _))
 }
 
 fn complaint_about(text: Str) -> Text {
