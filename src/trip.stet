@@ -3,7 +3,7 @@
 // Inside a trip, time is in microseconds. Length is in units of 10⁻²⁴ m / `scale`, which makes
 // every limit a whole number: with a scale of 1, a jerk of 0.000001 m/s³ is one unit per
 // microsecond³.
-part proofs/trip_jerk
+part proofs/trip_jerk, proofs/trip_scale
 
 import big { Integer }
 import ./exact { Positive, at_least, divide, zero }
@@ -39,11 +39,16 @@ pub type Trip {
   claim motion.leads(@phases, @first_state(), @last_state())
   claim is_arrival(@last_state(), @origin, @destination, micrometer(@scale.value()))
   claim every phase in @phases { phase.is_within(@bounds()) }
+  claim is_power_of_ten(@scale.value())
 
 // The claims work the units out afresh, so that a slip in the constants above can't hide in them.
 const million = 1_000_000
 
 pub spec fn micrometer(scale: Int) -> Int { million * million * million * scale }
+
+spec fn is_power_of_ten(n: Int) -> Bool {
+  if n < 10 { n == 1 } else { n % 10 == 0 and is_power_of_ten(n / 10) }
+}
 
 pub spec fn Trip.first_state(self) -> State {
   motion.resting_at(@origin.units * micrometer(@scale.value()))
@@ -87,9 +92,11 @@ pub proof fn limits_hold_at_every_instant(ride: Trip, index: Size, elapsed: Int,
 // tolerance. `leverage` is how far the car travels for each unit of jerk.
 fn scale_for(leverage: Positive) -> Positive {
   claim leverage.value() <= result.value() * landing_tolerance
+  claim is_power_of_ten(result.value())
 
   var scale: Positive = Integer.from_int(1)
   while not at_least(scale.mul_int(landing_tolerance), leverage) {
+    invariant is_power_of_ten(scale.value())
     decreases leverage.value() - scale.value()
 
     // allow(slow-guard): this runs a few dozen times at most, on numbers of a few words.
@@ -190,16 +197,26 @@ pub fn Trip.reading(self, state: Motion) -> Reading {
 
 // A phase's jerk is a decimal number of m/s³ with this many places. It's never rounded for
 // printing, so the printed phases are the trip itself.
-pub fn Trip.jerk_places(self) -> Size { places + @scale.decimal().count("0") }
+pub fn Trip.jerk_places(self) -> Size {
+  // A jerk of 1 m/s³ is a million times the scale, as in `Limits.bounds`.
+  claim pow10(result) == million * @scale.value()
+
+  proof zeros_give_the_power(@scale.value())
+  places + @scale.decimal().count("0")
+}
 
 // Where the phases leave the car.
 pub fn Trip.end(self) -> Motion {
+  claim result.state() == @last_state()
+
   if @phases.last() is some(last) { return last.after(last.duration) }
   Motion.at_rest(in_units(@origin.units, position_unit).mul(@scale))
 }
 
 // In microseconds.
 pub fn Trip.duration(self) -> Integer {
+  claim result.value() == motion.total_time(@phases)
+
   var total = zero
   for phase in @phases { total = total.add(phase.duration) }
   total
