@@ -3,7 +3,7 @@
 // Inside a trip, time is in microseconds. Length is in units of 10⁻²⁴ m / `scale`, which makes
 // every limit a whole number: with a scale of 1, a jerk of 0.000001 m/s³ is one unit per
 // microsecond³.
-part proofs/trip_jerk, proofs/trip_scale
+part proofs/trip_jerk, proofs/trip_scale, proofs/trip_reading
 
 import big { Integer }
 import ./exact { Positive, at_least, divide, zero }
@@ -186,8 +186,62 @@ pub proof fn no_rival_is_quicker(
 // In millionths of a meter, of a m/s and of a m/s². Up is positive.
 pub data Reading { position: Integer, speed: Integer, acceleration: Integer }
 
+// Says that no whole number is nearer than `rounded` to `exact / unit`.
+pub spec fn is_nearest(rounded: Int, exact: Int, unit: Int) -> Bool {
+  -unit <= 2 * (rounded * unit - exact) <= unit
+}
+
+// Says that the reading is the state, to the nearest millionth.
+pub spec fn Trip.reads_as(self, state: State, reading: Reading) -> Bool {
+  scale = @scale.value()
+  is_nearest(reading.position.value(), state.position_x6, 6 * micrometer(scale))
+    and is_nearest(reading.speed.value(), state.speed_x2, 2 * million * million * scale)
+    and is_nearest(reading.acceleration.value(), state.acceleration, million * scale)
+}
+
+// Says that the reading is within the limits, and doesn't show the car moving the wrong way.
+pub spec fn Trip.allows(self, reading: Reading) -> Bool {
+  speed = reading.speed.value()
+  0 <= (if @destination >= @origin { speed } else { -speed }) <= @limits.speed.units
+    and -@limits.acceleration.units <= reading.acceleration.value() <= @limits.acceleration.units
+}
+
+pub spec fn Reading.is_at_rest(self, height: Meters) -> Bool {
+  @position.value() == height.units and @speed.value() == 0 and @acceleration.value() == 0
+}
+
+pub proof fn rounding_keeps_limits(ride: Trip, state: State, reading: Reading) {
+  require ride.bounds().contain(state), ride.reads_as(state, reading)
+  claim ride.allows(reading)
+
+  scale = ride.scale.value()
+  speed = ride.limits.speed.units
+  nearest_stays_between(
+    reading.speed.value(),
+    state.speed_x2,
+    2 * million * million * scale,
+    if ride.destination < ride.origin { -speed } else { 0 },
+    if ride.destination > ride.origin { speed } else { 0 },
+  )
+  nearest_stays_between(
+    reading.acceleration.value(),
+    state.acceleration,
+    million * scale,
+    -ride.limits.acceleration.units,
+    ride.limits.acceleration.units,
+  )
+}
+
+// The car stops a little short, but that's never enough to show.
+pub proof fn end_reads_as_the_floor(ride: Trip, reading: Reading) {
+  require ride.reads_as(ride.last_state(), reading)
+  claim reading.is_at_rest(ride.destination)
+}
+
 // Rounds to the nearest millionth. A limit is a whole number of those, so this can't round past it.
 pub fn Trip.reading(self, state: Motion) -> Reading {
+  claim @reads_as(state.state(), result)
+
   Reading {
     position: divide(state.position_x6, @scale.mul_int(6 * position_unit), :half_up),
     speed: divide(state.speed_x2, @scale.mul_int(2 * speed_unit), :half_up),
