@@ -1,6 +1,6 @@
 // How the car moves under constant jerk, and the phases that make up a trip. The units are the
 // caller's, as in the timing module.
-part proofs/motion_phases, proofs/motion_instants
+part proofs/motion_phases, proofs/motion_instants, proofs/motion_progress
 
 import big { Integer }
 import ./exact { Positive, zero }
@@ -127,10 +127,15 @@ pub spec fn Bounds.in_parts(self, parts: Int) -> Bounds {
   }
 }
 
+// Where the car is `elapsed / parts` ticks into the phase, in the finer units.
+pub spec fn Phase.state_at(self, elapsed: Int, parts: Int) -> State {
+  @start.state().in_parts(parts).after(@jerk.value(), elapsed)
+}
+
 // Says that the car is within the bounds `elapsed / parts` ticks into the phase.
 pub spec fn Phase.is_within_at(self, bounds: Bounds, elapsed: Int, parts: Int) -> Bool {
   -bounds.jerk <= @jerk.value() <= bounds.jerk
-    and bounds.in_parts(parts).contain(@start.state().in_parts(parts).after(@jerk.value(), elapsed))
+    and bounds.in_parts(parts).contain(@state_at(elapsed, parts))
 }
 
 pub proof fn ends_bound_every_instant(phase: Phase, bounds: Bounds, elapsed: Int, parts: Int) {
@@ -143,6 +148,40 @@ pub proof fn ends_bound_every_instant(phase: Phase, bounds: Bounds, elapsed: Int
   finer_ticks_keep_bounds(bounds, phase.start.state(), parts)
   finer_ticks_keep_bounds(bounds, phase.end(), parts)
   ends_bound_each_tick(bounds.in_parts(parts), start, phase.jerk.value(), duration, elapsed)
+}
+
+// Says that the car hasn't gone down between the two states if the bounds rule that out, nor up.
+pub spec fn Bounds.allow_move(self, earlier: State, later: State) -> Bool {
+  (@min_speed < 0 or earlier.position_x6 <= later.position_x6)
+    and (@max_speed > 0 or earlier.position_x6 >= later.position_x6)
+}
+
+pub proof fn every_instant_is_on_the_way(
+  phases: [Phase],
+  first: State,
+  last: State,
+  bounds: Bounds,
+  index: Int,
+  elapsed: Int,
+  parts: Int,
+) {
+  require leads(phases, first, last), every phase in phases { phase.is_within(bounds) }
+  require 0 <= index < phases.size, parts > 0
+  require 0 <= elapsed <= phases[index].duration.value() * parts
+  claim bounds.allow_move(first.in_parts(parts), phases[index].state_at(elapsed, parts))
+  claim bounds.allow_move(phases[index].state_at(elapsed, parts), last.in_parts(parts))
+
+  phase = phases[index]
+  starts_are_in_order(phases, first, last, bounds, 0, index)
+  starts_are_in_order(phases, first, last, bounds, index, phases.size - 1)
+  if index + 1 < phases.size {
+    starts_are_in_order(phases, first, last, bounds, index + 1, phases.size - 1)
+  }
+
+  phase_moves_one_way(phases[phases.size - 1], bounds)
+  finer_ticks_keep_order(bounds, first, phase.start.state(), parts)
+  finer_ticks_keep_order(bounds, phase.end(), last, parts)
+  instant_is_between_ends(phase, bounds, elapsed, parts)
 }
 
 // The extremes of a trip whose first phase has the jerk j.

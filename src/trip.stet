@@ -88,6 +88,37 @@ pub proof fn limits_hold_at_every_instant(ride: Trip, index: Size, elapsed: Int,
   motion.ends_bound_every_instant(ride.phases[index], ride.bounds(), elapsed, parts)
 }
 
+// The car is never behind the floor that it left, or past the one that it's going to.
+pub proof fn stays_between_the_floors(ride: Trip, index: Size, elapsed: Int, parts: Int) {
+  spec unit = micrometer(ride.scale.value())
+  spec origin = motion.resting_at(ride.origin.units * unit).in_parts(parts).position_x6
+  spec destination = motion.resting_at(ride.destination.units * unit).in_parts(parts).position_x6
+
+  require index < ride.phases.size, parts > 0
+  require 0 <= elapsed <= ride.phases[index].duration.value() * parts
+
+  claim min(origin, destination)
+    <= ride.phases[index].state_at(elapsed, parts).position_x6
+    <= max(origin, destination)
+
+  last = ride.last_state()
+  motion.every_instant_is_on_the_way(
+    ride.phases,
+    ride.first_state(),
+    last,
+    ride.bounds(),
+    index,
+    elapsed,
+    parts,
+  )
+  cube = parts * parts * parts
+  if ride.destination >= ride.origin {
+    mul_monotonic(last.position_x6, 6 * ride.destination.units * unit, cube)
+  } else {
+    mul_monotonic(6 * ride.destination.units * unit, last.position_x6, cube)
+  }
+}
+
 // Returns the least power of ten that makes a unit of jerk fine enough to land the car within the
 // tolerance. `leverage` is how far the car travels for each unit of jerk.
 fn scale_for(leverage: Positive) -> Positive {
