@@ -231,35 +231,39 @@ pub spec fn Trip.reads_as(self, state: State, reading: Reading) -> Bool {
 }
 
 // Says that the reading is within the limits, and doesn't show the car moving the wrong way.
-pub spec fn Trip.allows(self, reading: Reading) -> Bool {
+spec fn Trip.allows_motion(self, reading: Reading) -> Bool {
   speed = reading.speed.value()
   0 <= (if @destination >= @origin { speed } else { -speed }) <= @limits.speed.units
     and -@limits.acceleration.units <= reading.acceleration.value() <= @limits.acceleration.units
+}
+
+// Says that it also shows the car between the two floors.
+pub spec fn Trip.allows(self, reading: Reading) -> Bool {
+  low = min(@origin.units, @destination.units)
+  high = max(@origin.units, @destination.units)
+  @allows_motion(reading) and low <= reading.position.value() <= high
 }
 
 pub spec fn Reading.is_at_rest(self, height: Meters) -> Bool {
   @position.value() == height.units and @speed.value() == 0 and @acceleration.value() == 0
 }
 
-pub proof fn rounding_keeps_limits(ride: Trip, state: State, reading: Reading) {
-  require ride.bounds().contain(state), ride.reads_as(state, reading)
+// The reading is taken `elapsed` microseconds into the phase.
+pub proof fn readings_keep_limits(ride: Trip, index: Size, elapsed: Int, reading: Reading) {
+  require index < ride.phases.size, 0 <= elapsed <= ride.phases[index].duration.value()
+  require ride.reads_as(ride.phases[index].state_at(elapsed, 1), reading)
   claim ride.allows(reading)
 
-  scale = ride.scale.value()
-  speed = ride.limits.speed.units
+  state = ride.phases[index].state_at(elapsed, 1)
+  limits_hold_at_every_instant(ride, index, elapsed, 1)
+  stays_between_the_floors(ride, index, elapsed, 1)
+  rounding_keeps_limits(ride, state, reading)
   nearest_stays_between(
-    reading.speed.value(),
-    state.speed_x2,
-    2 * million * million * scale,
-    if ride.destination < ride.origin { -speed } else { 0 },
-    if ride.destination > ride.origin { speed } else { 0 },
-  )
-  nearest_stays_between(
-    reading.acceleration.value(),
-    state.acceleration,
-    million * scale,
-    -ride.limits.acceleration.units,
-    ride.limits.acceleration.units,
+    reading.position.value(),
+    state.position_x6,
+    6 * micrometer(ride.scale.value()),
+    min(ride.origin.units, ride.destination.units),
+    max(ride.origin.units, ride.destination.units),
   )
 }
 

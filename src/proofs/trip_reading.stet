@@ -5,3 +5,25 @@ proof fn nearest_stays_between(rounded: Int, exact: Int, unit: Int, low: Int, hi
   require unit > 0, is_nearest(rounded, exact, unit), low * unit <= exact <= high * unit
   claim low <= rounded <= high
 }
+
+proof fn rounding_keeps_limits(ride: Trip, state: State, reading: Reading) {
+  require ride.bounds().contain(state), ride.reads_as(state, reading)
+  claim ride.allows_motion(reading)
+
+  scale = ride.scale.value()
+  speed = ride.limits.speed.units
+  nearest_stays_between(
+    reading.speed.value(),
+    state.speed_x2,
+    2 * million * million * scale,
+    if ride.destination < ride.origin { -speed } else { 0 },
+    if ride.destination > ride.origin { speed } else { 0 },
+  )
+  nearest_stays_between(
+    reading.acceleration.value(),
+    state.acceleration,
+    million * scale,
+    -ride.limits.acceleration.units,
+    ride.limits.acceleration.units,
+  )
+}
