@@ -62,7 +62,7 @@ pub table Stage | jerk_sign: Int | title: Str {
   brake_off     | 1              | "ramp braking down"
 }
 
-fn Stage.duration(self, timing: Timing) -> Integer {
+pub fn Stage.duration(self, timing: Timing) -> Integer {
   match self {
     :ramp_up | :ramp_down | :brake_on | :brake_off => timing.ramp
     :hold | :brake_hold => timing.hold
@@ -85,6 +85,17 @@ pub spec fn leads(phases: [Phase], start: State, end: State) -> Bool {
 }
 
 pub spec fn total_time(phases: [Phase]) -> Int { phases.sum(phase => phase.duration.value()) }
+
+pub spec fn has_stage(phases: [Phase], stage: Stage) -> Bool {
+  any phase in phases { phase.stage == stage }
+}
+
+// Says that the phases come in their usual order, with none twice, and that each has the jerk that
+// its name says. j is the jerk of the first.
+pub spec fn are_well_named(phases: [Phase], j: Int) -> Bool {
+  (every phase in phases { phase.jerk.value() == j * phase.stage.jerk_sign })
+    and every i in 1..phases.size { Int(phases[i - 1].stage) < Int(phases[i].stage) }
+}
 
 // Speed has a bound on each side, so that a claim can also rule out moving the wrong way.
 pub spec data Bounds { min_speed: Int, max_speed: Int, acceleration: Int, jerk: Int }
@@ -205,12 +216,21 @@ pub fn lay_out(position: Integer, jerk: Integer, timing: Timing) -> List<Phase> 
   claim leads(result, resting_at(x), resting_at(x + j * times.ramp * times.rise * times.span))
   claim every phase in result { phase.is_within(peaks(j, times)) }
   claim total_time(result) == times.total()
+  claim are_well_named(result, j)
+  claim every stage: Stage {
+    has_stage(result, stage) == (stage.duration(timing).value() > 0)
+  }
 
   var phases = List<Phase>(), start = Motion.at_rest(position)
   for index, stage in Stage.all {
     invariant start.state() == state_after_stages(index, x, j, times)
     invariant leads(phases, resting_at(x), start.state())
     invariant total_time(phases) == time_after_stages(index, times)
+    invariant are_well_named(phases, j)
+    invariant every phase in phases { Int(phase.stage) < index }
+    invariant every other: Stage {
+      has_stage(phases, other) == (Int(other) < index and other.duration(timing).value() > 0)
+    }
 
     duration = stage.duration(timing)
     prove index == Int(stage)

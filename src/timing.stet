@@ -18,6 +18,33 @@ pub table Shape  | reaches_speed: Bool | reaches_acceleration: Bool {
   slow_and_short | false               | false
 }
 
+// Says that the distance d and the limits v, a and j call for this shape. `shape_of` explains the
+// thresholds.
+pub spec fn has_shape(shape: Shape, d: Int, v: Int, a: Int, j: Int) -> Bool {
+  d > 0 and v > 0 and a > 0 and j > 0 and match shape {
+    :full => v * j >= a * a and d * a * j >= v * (v * j + a * a)
+    :short => v * j >= a * a and d * a * j < v * (v * j + a * a) and d * j * j >= 2 * a * a * a
+    :very_short => v * j >= a * a and d * j * j < 2 * a * a * a
+    :slow => v * j < a * a and d * d * j >= 4 * v * v * v
+    :slow_and_short => v * j < a * a and d * d * j < 4 * v * v * v
+  }
+}
+
+pub proof fn finer_ticks_keep_shape(shape: Shape, d: Int, v: Int, a: Int, j: Int, parts: Int) {
+  require parts > 0
+  claim has_shape(shape, d * parts * parts * parts, v * parts * parts, a * parts, j)
+    == has_shape(shape, d, v, a, j)
+
+  p2 = parts * parts
+  scaling_keeps_order(0, d, p2 * parts)
+  scaling_keeps_order(0, v, p2)
+  scaling_keeps_order(0, a, parts)
+  scaling_keeps_order(v * j, a * a, p2)
+  scaling_keeps_order(d * a * j, v * (v * j + a * a), p2 * p2)
+  scaling_keeps_order(d * j * j, 2 * a * a * a, p2 * parts)
+  scaling_keeps_order(d * d * j, 4 * v * v * v, p2 * p2 * p2)
+}
+
 // The car ramps its acceleration up, holds it, and ramps it down. Then it cruises, and brakes in
 // the mirror image of how it sped up. So a trip has four ramps, two holds and one cruise.
 pub data Timing { shape: Shape, ramp: Positive, hold: Natural, cruise: Natural }
@@ -97,6 +124,7 @@ pub fn quickest(distance: Positive, limits: Limits) -> Timing {
   claim terminates
   claim result.times().fit(d, v, a, j)
   claim result.times().shortened().are_tight(d, v, a, j)
+  claim has_shape(result.shape, d, v, a, j)
   claim result.shape.reaches_speed or result.cruise.value() == 0
   claim result.shape.reaches_acceleration or result.hold.value() == 0
 

@@ -3,11 +3,11 @@
 // Inside a trip, time is in microseconds. Length is in units of 10⁻²⁴ m / `scale`, which makes
 // every limit a whole number: with a scale of 1, a jerk of 0.000001 m/s³ is one unit per
 // microsecond³.
-part proofs/trip_jerk, proofs/trip_scale, proofs/trip_reading
+part proofs/trip_jerk, proofs/trip_scale, proofs/trip_reading, proofs/trip_shape
 
 import big { Integer }
 import ./exact { Positive, at_least, divide, zero }
-import ./motion { Bounds, Motion, Phase, State }
+import ./motion { Bounds, Motion, Phase, State, has_stage }
 import ./timing { Shape, Times }
 
 pub const places = 6
@@ -41,6 +41,13 @@ pub type Trip {
   claim every phase in @phases { phase.is_within(@bounds()) }
   claim is_power_of_ten(@scale.value())
 
+  // The shape is the one that the distance and the limits call for, and the phases suit it.
+  claim if @shape is some(shape) {
+    calls_for(shape, @origin, @destination, @limits) and suit(@phases, shape)
+  } else {
+    @origin == @destination and @phases.size == 0
+  }
+
 // The claims work the units out afresh, so that a slip in the constants above can't hide in them.
 const million = 1_000_000
 
@@ -64,6 +71,31 @@ pub spec fn is_arrival(state: State, origin: Meters, destination: Meters, unit: 
   below_x6 = 6 * destination.units * unit - state.position_x6
   short_x6 = if destination >= origin { below_x6 } else { -below_x6 }
   state.speed_x2 == 0 and state.acceleration == 0 and 0 <= 10 * short_x6 < 6 * unit
+}
+
+pub spec fn micrometers_between(origin: Meters, destination: Meters) -> Int {
+  max(destination.units - origin.units, origin.units - destination.units)
+}
+
+// The thresholds hold in any consistent units. These are micrometers and seconds.
+pub spec fn calls_for(shape: Shape, origin: Meters, destination: Meters, limits: Limits) -> Bool {
+  distance = micrometers_between(origin, destination)
+  timing.has_shape(
+    shape, distance, limits.speed.units, limits.acceleration.units, limits.jerk.units,
+  )
+}
+
+// Says that there are four ramps, and no cruise or hold at a limit that the shape doesn't reach.
+pub spec fn suit(phases: [Phase], shape: Shape) -> Bool {
+  phases.size > 0
+    and motion.are_well_named(phases, phases[0].jerk.value())
+    and has_stage(phases, :ramp_up)
+    and has_stage(phases, :ramp_down)
+    and has_stage(phases, :brake_on)
+    and has_stage(phases, :brake_off)
+    and has_stage(phases, :hold) == has_stage(phases, :brake_hold)
+    and (shape.reaches_acceleration or not has_stage(phases, :hold))
+    and (shape.reaches_speed or not has_stage(phases, :cruise))
 }
 
 // The engineer's limits. The speed may not point away from the destination.
@@ -190,6 +222,8 @@ pub fn plan(origin: Meters, destination: Meters, limits: Limits) -> Trip {
   spec stop = origin.units * unit + signed(traveled, origin, destination)
   prove phases.last() is some(last) and last.end() == motion.resting_at(stop)
   proof nearly_all_the_way_arrives(origin, destination, unit, traveled)
+  proof shape_holds_in_seconds(times.shape, origin, destination, limits, million)
+  proof phases_suit_shape(phases, times, first_jerk.value())
   Trip { origin, destination, limits, shape: times.shape, phases, scale }
 }
 
@@ -202,8 +236,7 @@ pub proof fn no_rival_is_quicker(
   rival: Times,
   parts: Int,
 ) {
-  spec micrometers = max(destination.units - origin.units, origin.units - destination.units)
-  spec d = micrometers * million * million * million
+  spec d = micrometers_between(origin, destination) * million * million * million
   spec v = limits.speed.units * million * million
   spec a = limits.acceleration.units * million
 

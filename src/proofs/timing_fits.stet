@@ -2,16 +2,6 @@
 // j are the limits.
 part of timing
 
-spec fn has_shape(shape: Shape, d: Int, v: Int, a: Int, j: Int) -> Bool {
-  d > 0 and v > 0 and a > 0 and j > 0 and match shape {
-    :full => v * j >= a * a and d * a * j >= v * (v * j + a * a)
-    :short => v * j >= a * a and d * a * j < v * (v * j + a * a) and d * j * j >= 2 * a * a * a
-    :very_short => v * j >= a * a and d * j * j < 2 * a * a * a
-    :slow => v * j < a * a and d * d * j >= 4 * v * v * v
-    :slow_and_short => v * j < a * a and d * d * j < 4 * v * v * v
-  }
-}
-
 // Says that a ramp of time t is at least the ideal one.
 spec fn is_enough_ramp(shape: Shape, d: Int, v: Int, a: Int, j: Int, t: Int) -> Bool {
   match shape {
@@ -134,4 +124,9 @@ proof fn squares_keep_order(x: Int, y: Int) {
 proof fn cubes_keep_order(x: Int, y: Int) {
   require 0 <= x <= y
   claim x * x * x <= y * y * y
+}
+
+proof fn scaling_keeps_order(x: Int, y: Int, factor: Int) {
+  require factor > 0
+  claim (x < y) == (x * factor < y * factor)
 }

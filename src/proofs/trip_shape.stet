@@ -1,0 +1,37 @@
+// Why the shape that was worked out in ticks is the one for the engineer's numbers and the phases.
+part of trip
+
+// `ticks` is how many there are in a second.
+proof fn shape_holds_in_seconds(
+  shape: Shape,
+  origin: Meters,
+  destination: Meters,
+  limits: Limits,
+  ticks: Int,
+) {
+  spec d = micrometers_between(origin, destination)
+  spec v = limits.speed.units
+  spec a = limits.acceleration.units
+  spec j = limits.jerk.units
+
+  require ticks > 0
+  require timing.has_shape(shape, d * ticks * ticks * ticks, v * ticks * ticks, a * ticks, j)
+
+  claim calls_for(shape, origin, destination, limits)
+
+  timing.finer_ticks_keep_shape(shape, d, v, a, j, ticks)
+}
+
+proof fn phases_suit_shape(phases: [Phase], times: timing.Timing, j: Int) {
+  require motion.are_well_named(phases, j)
+  require every stage: motion.Stage {
+    has_stage(phases, stage) == (stage.duration(times).value() > 0)
+  }
+
+  require times.shape.reaches_speed or times.cruise.value() == 0
+  require times.shape.reaches_acceleration or times.hold.value() == 0
+  claim suit(phases, times.shape)
+
+  prove has_stage(phases, :ramp_up)
+  prove phases[0].stage == :ramp_up
+}
