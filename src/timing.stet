@@ -1,7 +1,7 @@
 // Works out the shape of the quickest trip, and how long its phases last.
 //
 // Time is in whole ticks, and distance may be in any unit, as long as the limits use the same ones.
-part proofs/timing_fits, proofs/timing_quickest
+part proofs/timing_fits, proofs/timing_quickest, proofs/timing_reach
 
 import big { Integer }
 import ./exact { Cubic, Natural, Positive, at_least, divide, zero }
@@ -71,6 +71,14 @@ pub spec fn Times.fit(self, d: Int, v: Int, a: Int, j: Int) -> Bool {
 // The same, for times that are counted in fractions of a tick, with `parts` to a tick.
 pub spec fn Times.fit_in_parts(self, parts: Int, d: Int, v: Int, a: Int, j: Int) -> Bool {
   @fit(d * parts * parts * parts, v * parts * parts, a * parts, j)
+}
+
+// Says that the top speed of a trip that covers d in these times is exactly v.
+pub spec fn Times.reach_speed(self, parts: Int, d: Int, v: Int) -> Bool { d * parts == v * @span }
+
+// The same for its top acceleration.
+pub spec fn Times.reach_acceleration(self, parts: Int, d: Int, a: Int) -> Bool {
+  d * parts * parts == a * @rise * @span
 }
 
 // Braking takes as long as speeding up, which is `ramp + rise`.
@@ -175,4 +183,46 @@ pub proof fn no_rival_is_quicker(distance: Positive, limits: Limits, rival: Time
   claim (quickest(distance, limits).times().total() - 4) * parts <= rival.total()
 
   tight_times_are_quickest(quickest(distance, limits).times().shortened(), rival, parts, d, v, a, j)
+}
+
+// A shape that falls short of a limit does so with reason: no trip that's made of these phases and
+// fits the limits reaches it, however finely it's timed.
+pub proof fn no_rival_reaches_more(
+  shape: Shape,
+  d: Int,
+  v: Int,
+  a: Int,
+  j: Int,
+  rival: Times,
+  parts: Int,
+) {
+  require has_shape(shape, d, v, a, j), parts > 0, rival.fit_in_parts(parts, d, v, a, j)
+  claim if rival.reach_speed(parts, d, v) { shape.reaches_speed }
+  claim if rival.reach_acceleration(parts, d, a) { shape.reaches_acceleration }
+
+  (fine_d, fine_v, fine_a) = (d * parts * parts * parts, v * parts * parts, a * parts)
+  finer_ticks_keep_shape(shape, d, v, a, j, parts)
+  if rival.reach_speed(parts, d, v) { cruising_takes_room(shape, fine_d, fine_v, fine_a, j, rival) }
+  if rival.reach_acceleration(parts, d, a) {
+    holding_takes_room(shape, fine_d, fine_v, fine_a, j, rival)
+  }
+}
+
+// And if a shape reaches a limit, there's a trip that fits the limits and reaches it exactly.
+pub proof fn some_trip_reaches_as_much(shape: Shape, d: Int, v: Int, a: Int, j: Int) {
+  spec times = example_times(shape, d, v, a, j)
+  spec parts = example_parts(shape, v, a, j)
+
+  require has_shape(shape, d, v, a, j), shape.reaches_speed or shape.reaches_acceleration
+
+  claim parts > 0 and times.fit_in_parts(parts, d, v, a, j)
+  claim if shape.reaches_speed { times.reach_speed(parts, d, v) }
+  claim if shape.reaches_acceleration { times.reach_acceleration(parts, d, a) }
+
+  match shape {
+    :full => full_example_fits(d, v, a, j)
+    :short => short_example_fits(d, v, a, j)
+    :slow => slow_example_fits(d, v, a, j)
+    :very_short | :slow_and_short => {}
+  }
 }
