@@ -12,6 +12,12 @@ pub fn at_least(a: Integer, b: Integer) -> Bool {
   a.compare(b) >= 0
 }
 
+pub fn larger(a: Integer, b: Integer) -> Integer {
+  claim result.value() == max(a.value(), b.value())
+
+  if at_least(a, b) { a } else { b }
+}
+
 pub fn divide(dividend: Integer, divisor: Positive, rounding: Round) -> Integer {
   claim big.is_rounded_quotient(result.value(), dividend.value(), divisor.value(), rounding)
 

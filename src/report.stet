@@ -2,8 +2,9 @@
 import big { Integer }
 import printf
 import unicode
-import ./exact { Positive, at_least, zero }
+import ./exact { Positive }
 import ./motion { Stage }
+import ./peaks { Peaks }
 import ./samples
 import ./timing { Shape }
 import ./trip { Reading, Trip, places }
@@ -16,17 +17,6 @@ fn fixed(units: Integer, decimals: Size = places) -> Text {
 }
 
 fn brief(millionths: Integer) -> Text { fixed(millionths).without_trailing_zeros() }
-
-// The largest size that a speed or an acceleration reaches, which is always where a phase starts.
-fn peak(ride: Trip, quantity: fn(Reading) -> Integer) -> Integer {
-  var largest = zero
-  for phase in ride.phases {
-    size = quantity(ride.reading(phase.start)).abs()
-    if at_least(size, largest) { largest = size }
-  }
-
-  largest
-}
 
 table verdict(shape: Shape) -> Str {
   :full           => "The car reaches full acceleration and cruising speed."
@@ -63,11 +53,9 @@ fn summary(ride: Trip, origin_name: Str, destination_name: Str) -> Text {
   shape = ride.shape else return "{route}: the car doesn't move.\n"
 
   direction = if ride.destination > ride.origin { "up" } else { "down" }
-  distance = Integer.from_int(ride.destination.units).sub_int(ride.origin.units).abs()
-  speed = peak(ride, reading => reading.speed)
-  acceleration = peak(ride, reading => reading.acceleration)
+  Peaks { speed, acceleration } = peaks.of(ride)
   """
-    {route}: {brief(distance)} m {direction} in {brief(ride.duration())} s
+    {route}: {brief(ride.distance())} m {direction} in {brief(ride.duration())} s
     {verdict(shape)}
     Peak speed {brief(speed)} m/s, peak acceleration {brief(acceleration)} m/s²
 
@@ -85,11 +73,12 @@ const headings: [Text; 5] = [
 
 // The rows are written as they're made, so each column's width comes from its extremes.
 fn column_widths(ride: Trip) -> List<Int> {
+  Peaks { speed, acceleration } = peaks.of(ride)
   longest = [
     fixed(ride.duration()).size,
     max(ride.origin.text().size, ride.destination.text().size),
-    fixed(peak(ride, reading => reading.speed).neg()).size,
-    fixed(peak(ride, reading => reading.acceleration).neg()).size,
+    fixed(speed.neg()).size,
+    fixed(acceleration.neg()).size,
     0,
   ]
 

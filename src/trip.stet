@@ -255,12 +255,15 @@ pub spec fn is_nearest(rounded: Int, exact: Int, unit: Int) -> Bool {
   -unit <= 2 * (rounded * unit - exact) <= unit
 }
 
+// A millionth of a m/s and of a m/s², in the trip's own units.
+pub spec fn Trip.speed_millionth(self) -> Int { million * million * @scale.value() }
+pub spec fn Trip.acceleration_millionth(self) -> Int { million * @scale.value() }
+
 // Says that the reading is the state, to the nearest millionth.
 pub spec fn Trip.reads_as(self, state: State, reading: Reading) -> Bool {
-  scale = @scale.value()
-  is_nearest(reading.position.value(), state.position_x6, 6 * micrometer(scale))
-    and is_nearest(reading.speed.value(), state.speed_x2, 2 * million * million * scale)
-    and is_nearest(reading.acceleration.value(), state.acceleration, million * scale)
+  is_nearest(reading.position.value(), state.position_x6, 6 * micrometer(@scale.value()))
+    and is_nearest(reading.speed.value(), state.speed_x2, 2 * @speed_millionth())
+    and is_nearest(reading.acceleration.value(), state.acceleration, @acceleration_millionth())
 }
 
 // Says that the reading is within the limits, and doesn't show the car moving the wrong way.
@@ -333,6 +336,13 @@ pub fn Trip.end(self) -> Motion {
 
   if @phases.last() is some(last) { return last.after(last.duration) }
   Motion.at_rest(in_units(@origin.units, position_unit).mul(@scale))
+}
+
+// In micrometers.
+pub fn Trip.distance(self) -> Integer {
+  claim result.value() == micrometers_between(@origin, @destination)
+
+  Integer.from_int(@destination.units).sub_int(@origin.units).abs()
 }
 
 // In microseconds.

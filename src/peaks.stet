@@ -1,0 +1,79 @@
+// Finds the largest speed and acceleration of a trip, whichever way they point.
+part proofs/peaks_bounds
+
+import big { Integer }
+import ./exact { larger, zero }
+import ./motion { Bounds, Phase, State }
+import ./trip { Reading, Trip, is_nearest }
+
+// In millionths of a m/s and of a m/s².
+pub data Peaks { speed: Integer, acceleration: Integer }
+
+spec fn size(n: Int) -> Int { max(n, -n) }
+
+// The peaks, with the half a millionth that rounding may have taken off them.
+pub spec fn Peaks.bounds(self, ride: Trip) -> Bounds {
+  speed = (1_000_000 * @speed.value() + 500_000) * 1_000_000 * ride.scale.value()
+  Bounds {
+    min_speed: -speed,
+    max_speed: speed,
+    acceleration: (1_000_000 * @acceleration.value() + 500_000) * ride.scale.value(),
+    jerk: ride.bounds().jerk,
+  }
+}
+
+spec fn Peaks.are_reached_in(self, phases: [Phase], ride: Trip) -> Bool {
+  (any phase in phases {
+    is_nearest(@speed.value(), size(phase.start.state().speed_x2), 2 * ride.speed_millionth())
+  })
+    and any phase in phases {
+      is_nearest(
+        @acceleration.value(),
+        size(phase.start.state().acceleration),
+        ride.acceleration_millionth(),
+      )
+    }
+}
+
+// A peak is always where a phase starts.
+pub fn of(ride: Trip) -> Peaks {
+  claim ride.phases.size == 0 or result.are_reached_in(ride.phases, ride)
+  claim every phase in ride.phases { phase.is_within(result.bounds(ride)) }
+  claim 0 <= result.speed.value() <= ride.limits.speed.units
+  claim 0 <= result.acceleration.value() <= ride.limits.acceleration.units
+
+  var peaks = Peaks { speed: zero, acceleration: zero }
+  for index, phase in ride.phases {
+    invariant if index == 0 {
+      peaks.speed.value() == 0 and peaks.acceleration.value() == 0
+    } else {
+      peaks.are_reached_in(ride.phases, ride)
+    }
+
+    invariant every done in 0..index { peaks.bounds(ride).contain(ride.phases[done].start.state()) }
+    invariant 0 <= peaks.speed.value() <= ride.limits.speed.units
+    invariant 0 <= peaks.acceleration.value() <= ride.limits.acceleration.units
+
+    reading = ride.reading(phase.start)
+    proof trip.readings_keep_limits(ride, index, 0, reading)
+    spec before = peaks
+    peaks = Peaks {
+      speed: larger(peaks.speed, reading.speed.abs()),
+      acceleration: larger(peaks.acceleration, reading.acceleration.abs()),
+    }
+
+    proof higher_peaks_have_wider_bounds(before, peaks, ride)
+    proof rounding_stays_in_bounds(peaks, ride, phase.start.state(), reading)
+  }
+
+  peaks
+}
+
+// The instant is `elapsed / parts` microseconds into the phase.
+pub proof fn no_instant_is_above_the_peaks(ride: Trip, index: Size, elapsed: Int, parts: Int) {
+  require index < ride.phases.size, parts > 0
+  require 0 <= elapsed <= ride.phases[index].duration.value() * parts
+  claim ride.phases[index].is_within_at(of(ride).bounds(ride), elapsed, parts)
+
+  motion.ends_bound_every_instant(ride.phases[index], of(ride).bounds(ride), elapsed, parts)
+}
