@@ -24,9 +24,12 @@
   has no cruise or hold phase.
 - If the speed limit is too low for any trip to reach full acceleration, the report says so, and
   doesn't blame the trip's length.
+- Which limits a trip reaches is judged before its durations are rounded up. If it speeds up in only
+  a few microseconds, it can be said to reach a limit while its peak is well under it.
 - A ramp lasts at least a microsecond. If the limits would allow a much shorter one, its jerk is well
   under the limit.
 - A floor's name is matched exactly, including its case, and may be given only once.
 - A number with more than six decimal places is refused, and not rounded. Zeros at its end don't
   count as places, and it may have a plus sign or an exponent, as in 25e-1.
 - The table has no limit on its length. Its rows are printed as they're made.
+- A control character in a floor's name is printed as U+FFFD in the report, and escaped in a message.

@@ -60,19 +60,43 @@ Lines may come in any order. Each limit is given once, and is above 0. A number 
 decimal places, and may be as large as about 9 trillion.
 
 ## What's proved, and what's tested
-The planner uses exact integers, and no floating point. These are proved for all heights and limits:
-- It always finds a trip, given enough memory and stack.
-- No limit is exceeded at any instant, even between two microseconds, and the car never moves away
-  from its destination.
+The program uses exact integers, and no floating point. The proofs cover all heights and limits.
+
+Proved of the trip:
+- The planner always finds one, given enough memory and stack.
+- No limit is exceeded at any instant, even between two microseconds. The car never moves away from
+  its destination, and is always between the two floors.
 - The phases start at rest at the first floor, and join with no jump in position, speed or
   acceleration. They end with exactly no speed or acceleration, at the floor or less than 0.0001 mm
   short of it.
 - No trip that covers the distance within the limits, and is made of these seven phases with braking
   that mirrors speeding up, is more than 4 microseconds quicker. That no other kind of trip does
   better is a standard result, which isn't proved here.
+- It's classed as reaching cruising speed exactly when some trip of that kind can, and the same goes
+  for full acceleration. That's judged before the durations are rounded up. How near the rounded
+  trip comes to those limits is only tested.
+- A trip that moves has all four ramps. It has no cruise if it can't reach cruising speed, and no
+  hold if it can't reach full acceleration. Its phases are in order, with none twice.
 
-These are only tested:
-- Reading the file and the command line.
-- The sentence that says which limits a trip reaches, against a separate numerical model.
-- The printed phases and the table. The tests follow the printed phases with their own arithmetic,
-  and check the limits, the landing and each row.
+Proved of the report's numbers:
+- The distance is that between the floors, and the time is the sum of the phases' durations.
+- The peaks are the trip's largest speed and acceleration at any instant, to the nearest millionth,
+  and are never above the limits.
+- The table's rows are in order of time. There's one for each multiple of the step during the trip,
+  for the start of each phase and for the arrival, unless writing the output fails.
+- Each row has the phase that's under way, and where that has taken the car, to the nearest
+  millionth. No row is past a limit or outside the two floors, and the last is at rest at the
+  floor's exact height.
+- A phase's jerk is given enough decimal places to be exact, and a number that's written with a
+  fixed count of places has exactly the right digits.
+
+The proofs start once the heights and limits have been read, and stop before the report is put
+together. So these are only tested:
+- Reading the file and the command line, and the messages about mistakes.
+- Which number is printed where, the summary's words and its dropping of trailing zeros, the phases'
+  names, the columns' widths, and the replacing of control characters in a floor's name.
+- That the table has no other rows.
+
+The tests of the report follow the printed phases with their own arithmetic, and check the limits,
+the landing, the summary's figures and each row. They use floating point on generated trips. On the
+most extreme ones, test/follow.py uses exact fractions, and checks the first 200 rows.
