@@ -184,7 +184,6 @@ pub proof fn every_instant_is_on_the_way(
 
   phase = phases[index]
   starts_are_in_order(phases, first, last, bounds, 0, index)
-  starts_are_in_order(phases, first, last, bounds, index, phases.size - 1)
   if index + 1 < phases.size {
     starts_are_in_order(phases, first, last, bounds, index + 1, phases.size - 1)
   }
@@ -226,8 +225,6 @@ pub fn lay_out(position: Integer, jerk: Integer, timing: Timing) -> List<Phase> 
     invariant start.state() == state_after_stages(index, x, j, times)
     invariant leads(phases, resting_at(x), start.state())
     invariant total_time(phases) == time_after_stages(index, times)
-    invariant are_well_named(phases, j)
-    invariant every phase in phases { Int(phase.stage) < index }
     invariant every other: Stage {
       has_stage(phases, other) == (Int(other) < index and other.duration(timing).value() > 0)
     }

@@ -56,13 +56,11 @@ pub fn of(ride: Trip) -> Peaks {
 
     reading = ride.reading(phase.start)
     proof trip.readings_keep_limits(ride, index, 0, reading)
-    spec before = peaks
     peaks = Peaks {
       speed: larger(peaks.speed, reading.speed.abs()),
       acceleration: larger(peaks.acceleration, reading.acceleration.abs()),
     }
 
-    proof higher_peaks_have_wider_bounds(before, peaks, ride)
     proof rounding_stays_in_bounds(peaks, ride, phase.start.state(), reading)
   }
 

@@ -90,7 +90,6 @@ pub fn for_each<E>(ride: Trip, step: Positive, visit: fn(Sample) fails E) {
 
       reading = ride.reading(phase.after(time.sub(phase_start)))
       sample = Sample { time: copy time, stage: phase.stage, reading }
-      prove sample.is_in_phase(ride, index)
       proof trip.readings_keep_limits(
         ride,
         index,

@@ -37,8 +37,6 @@ pub proof fn finer_ticks_keep_shape(shape: Shape, d: Int, v: Int, a: Int, j: Int
 
   p2 = parts * parts
   scaling_keeps_order(0, d, p2 * parts)
-  scaling_keeps_order(0, v, p2)
-  scaling_keeps_order(0, a, parts)
   scaling_keeps_order(v * j, a * a, p2)
   scaling_keeps_order(d * a * j, v * (v * j + a * a), p2 * p2)
   scaling_keeps_order(d * j * j, 2 * a * a * a, p2 * parts)

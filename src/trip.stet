@@ -159,7 +159,6 @@ fn scale_for(leverage: Positive) -> Positive {
 
   var scale: Positive = Integer.from_int(1)
   while not at_least(scale.mul_int(landing_tolerance), leverage) {
-    invariant is_power_of_ten(scale.value())
     decreases leverage.value() - scale.value()
 
     // allow(slow-guard): this runs a few dozen times at most, on numbers of a few words.

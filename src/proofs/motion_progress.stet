@@ -5,13 +5,14 @@ proof fn moves_one_way(bounds: Bounds, start: State, j: Int, t: Int) {
   require bounds.allow(start, j, start.after(j, t)), t >= 0
   claim bounds.allow_move(start, start.after(j, t))
 
-  // Here are two ways to write the mean speed. In one of them, every term has the same sign.
   end = start.after(j, t)
-  mean_x6 = 2 * start.speed_x2 + end.speed_x2 + start.acceleration * t
-  prove mean_x6 == start.speed_x2 + 2 * end.speed_x2 - end.acceleration * t
-  prove end.position_x6 - start.position_x6 == mean_x6 * t
-  prove bounds.min_speed < 0 or mean_x6 >= 0
-  prove bounds.max_speed > 0 or mean_x6 <= 0
+  moved_x6 = end.position_x6 - start.position_x6
+
+  // If the acceleration is with the motion, every term here has the same sign.
+  prove moved_x6 == (2 * start.speed_x2 + end.speed_x2 + start.acceleration * t) * t
+
+  // If it's against it, every term here has.
+  prove moved_x6 == (start.speed_x2 + 2 * end.speed_x2 - end.acceleration * t) * t
 }
 
 proof fn phase_moves_one_way(phase: Phase, bounds: Bounds) {
@@ -49,9 +50,11 @@ proof fn tick_is_between_ends(bounds: Bounds, start: State, j: Int, duration: In
   end = start.after(j, duration)
   ends_bound_each_tick(bounds, start, j, duration, t)
   prove now.after(j, duration - t) == end
-  prove min(start.acceleration, end.acceleration) <= now.acceleration
-  prove now.acceleration <= max(start.acceleration, end.acceleration)
-  moves_one_way(bounds, start, j, t)
+
+  // The acceleration keeps its sign on both sides of t, so each is like a phase of its own.
+  prove min(start.acceleration, end.acceleration)
+    <= now.acceleration
+    <= max(start.acceleration, end.acceleration)
   moves_one_way(bounds, now, j, duration - t)
 }
 
@@ -64,7 +67,6 @@ proof fn instant_is_between_ends(phase: Phase, bounds: Bounds, elapsed: Int, par
   duration = phase.duration.value() * parts
   prove start.after(phase.jerk.value(), duration) == phase.end().in_parts(parts)
   finer_ticks_keep_bounds(bounds, phase.start.state(), parts)
-  finer_ticks_keep_bounds(bounds, phase.end(), parts)
   tick_is_between_ends(bounds.in_parts(parts), start, phase.jerk.value(), duration, elapsed)
 }
 

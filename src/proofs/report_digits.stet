@@ -12,22 +12,12 @@ proof fn padded_digits_split_at_the_point(n: Int, decimals: Int) {
   decreases decimals
 
   last_digit_comes_last(n, decimals)
-  if decimals > 1 {
-    padded_digits_split_at_the_point(n / 10, decimals - 1)
-    dividing_in_two_steps(n, pow10(decimals - 1))
-    last_digit_comes_last(n % pow10(decimals), decimals - 1)
-  }
+  if decimals > 1 { padded_digits_split_at_the_point(n / 10, decimals - 1) }
 }
 
 proof fn last_digit_comes_last(n: Int, width: Int) {
   require n >= 0, width > 0
   claim zero_padded(n, width + 1) == zero_padded(n / 10, width) + [u8('0' + n % 10)]
-}
-
-proof fn dividing_in_two_steps(n: Int, divisor: Int) {
-  require n >= 0, divisor > 0
-  claim n / (10 * divisor) == n / 10 / divisor
-  claim n % (10 * divisor) == 10 * (n / 10 % divisor) + n % 10
 }
 
 proof fn each_digit_is_a_char(digits: [u8]) {

@@ -93,11 +93,9 @@ proof fn larger_products_take_longer(a: Int, b: Int, c: Int, x: Int, y: Int, z: 
 
   spare = y + z - b - c
 
-  // The rival's longest time can't be shorter, and nor can the product of its longer two. So those
-  // two already add up to enough.
-  prove c <= z
-  prove b * c <= y * z
-  prove spare >= 0
+  prove c <= z          // The rival's longest time can't be shorter.
+  prove b * c <= y * z  // Nor can the product of its longer two.
+  prove spare >= 0      // So those two already add up to enough.
 
   // Whatever they have to spare would do more for the product if it went to the shortest.
   if x + spare < a {

@@ -6,19 +6,14 @@ proof fn cruising_takes_room(shape: Shape, d: Int, v: Int, a: Int, j: Int, rival
   claim shape.reaches_speed
 
   Times { ramp, rise, span } = rival
-  scaling_keeps_order(a * rise, v, span)
-  scaling_keeps_order(j * ramp * rise, v, span)
   match shape {
     :full | :slow => {}
     :short => {
       speeding_up_takes_time(v, a, j, ramp, rise)
-      mul_monotonic(ramp + rise, span, a * j)
       mul_monotonic(v * j + a * a, a * j * span, v)
     }
     :very_short | :slow_and_short => {
       too_short_for_both(shape, d, v, a, j)
-      squares_keep_order(ramp + rise, span)
-      mul_nonnegative(rise - ramp, rise - ramp)
       mul_monotonic(4 * ramp * rise, span * span, j)
       mul_monotonic(4 * v, j * span * span, v * v)
     }
@@ -30,12 +25,10 @@ proof fn speeding_up_takes_time(v: Int, a: Int, j: Int, ramp: Int, rise: Int) {
   require a > 0, j > 0, v * j >= a * a, v <= a * rise, v <= j * ramp * rise
   claim v * j + a * a <= a * j * (ramp + rise)
 
-  mul_monotonic(v, a * rise, j)
-  if j * ramp >= a {
-    mul_monotonic(a, j * ramp, a)
-  } else {
-    scaling_keeps_order(j * rise, a, a)
+  if j * ramp < a {
     mul_monotonic(v, j * ramp * rise, j)
+
+    // A ramp that's shorter than a/j costs the rise at least as much time as it saves.
     mul_nonnegative(a - j * ramp, j * rise - a)
   }
 }
@@ -44,16 +37,9 @@ proof fn holding_takes_room(shape: Shape, d: Int, v: Int, a: Int, j: Int, rival:
   require has_shape(shape, d, v, a, j), rival.fit(d, v, a, j), d == a * rival.rise * rival.span
   claim shape.reaches_acceleration
 
-  Times { ramp, rise, span } = rival
-  scaling_keeps_order(j * ramp, a, rise * span)
-  scaling_keeps_order(v, a * rise, span)
+  Times { rise, span, .. } = rival
   prove a <= j * rise and 2 * a <= j * span
-  mul_monotonic(a * rise, v, j)
-  mul_monotonic(a, j * rise, a)
-  prove v * j >= a * a
   mul_monotonic(a * a, a * j * rise, j * span)
-  mul_monotonic(2 * a, j * span, a * a)
-  prove d * j * j >= 2 * a * a * a
 }
 
 // The times of a trip that reaches the shape's limits. It needn't be the quickest, so they're
@@ -93,8 +79,5 @@ proof fn slow_example_fits(d: Int, v: Int, a: Int, j: Int) {
   claim example_times(:slow, d, v, a, j).fit_in_parts(2 * v, d, v, a, j)
 
   mul_monotonic(4 * v * v * v, d * d * j, v)
-  mul_monotonic(v * j, a * a, d * d)
   squares_keep_order(2 * v * v, a * d)
-  mul_monotonic(2 * v * v, a * d, 4 * v * d)
-  mul_monotonic(4 * v * v * v, d * d * j, 2 * d)
 }

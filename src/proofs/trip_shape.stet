@@ -31,7 +31,4 @@ proof fn phases_suit_shape(phases: [Phase], times: timing.Timing, j: Int) {
   require times.shape.reaches_speed or times.cruise.value() == 0
   require times.shape.reaches_acceleration or times.hold.value() == 0
   claim suit(phases, times.shape)
-
-  prove has_stage(phases, :ramp_up)
-  prove phases[0].stage == :ramp_up
 }
