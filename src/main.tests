@@ -158,6 +158,26 @@ test "a shorter trip says what it can't reach, and drops those phases" with scen
   })
 }
 
+// With these limits, full acceleration takes exactly 1.28 m, and cruising speed 8.25 m.
+test "a trip that only just reaches a limit is said to, and one a micrometer shorter isn't"
+    with scenarios {
+  with_tool(() => {
+    write_file(
+      "edges",
+      "speed 2.5\nacceleration 1\njerk 1.25\nfloor G 0\n"
+        + "floor A 1.279999\nfloor B 1.28\nfloor C 8.249999\nfloor D 8.25",
+    )
+    expect verdict_and_phases("edges G A")
+      == ("The trip is too short for cruising speed, or even full acceleration.", "1357")
+    expect verdict_and_phases("edges G B")
+      == ("The trip is too short for cruising speed, but reaches full acceleration.", "1357")
+    expect verdict_and_phases("edges G C")
+      == ("The trip is too short for cruising speed, but reaches full acceleration.", "123567")
+    expect verdict_and_phases("edges G D")
+      == ("The car reaches full acceleration and cruising speed.", "123567")
+  })
+}
+
 test "a low speed limit isn't blamed on the trip's length" with scenarios {
   with_tool(() => {
     write_file("slow", "speed 0.25\nacceleration 1\njerk 1\nfloor -1 -3\nfloor 0 0\nfloor S 0.1")
@@ -269,6 +289,24 @@ fn expect_true_summary(summary: Str, origin: Height, destination: Height, phases
   expect is_rounded(speed, top_speed) and is_rounded(acceleration, top_acceleration)
 }
 
+// The car comes within a thousandth of each limit that it's said to reach, and stays under the
+// rest.
+fn expect_true_verdict(verdict: Str, phases: [PrintedPhase], speed: Cap, acceleration: Cap) {
+  top_speed = follow(phases, 0.0, phases.sum(phase => phase.duration) / 2.0).speed.abs()
+  if verdict.contains("too short for cruising speed") {
+    expect top_speed < F64(speed) and phases.all(phase => phase.number != "4")
+  } else {
+    expect top_speed >= 0.999 * F64(speed)
+  }
+
+  top_acceleration = follow(phases, 0.0, phases[0].duration).acceleration.abs()
+  if verdict.contains("reaches full acceleration") {
+    expect top_acceleration >= 0.999 * F64(acceleration)
+  } else {
+    expect top_acceleration < F64(acceleration) and phases.all(phase => phase.number != "2")
+  }
+}
+
 fn microseconds(seconds: F64) -> Int { (seconds * 1e6).round().to_int() else panic("too long") }
 
 // The time and the phase of each row that the table should have.
@@ -306,6 +344,7 @@ fn expect_sound_ride(
 
   if origin != destination {
     expect_true_summary(sections[0], origin, destination, phases)
+    expect_true_verdict(sections[0].lines()[1], phases, speed, acceleration)
   }
 
   expect is_near(follow(phases, F64(origin), F64.infinity()), Car { position: F64(destination) })
