@@ -45,8 +45,8 @@ Durations are rounded up to whole microseconds, and the jerk is eased to match, 
 is often just under its limit, such as 0.999999 for 1. The phases are printed exactly as they were
 planned. The peaks and the table are rounded to six places.
 
-It exits with 1 for a mistake in the file or an unknown floor, and with 2 for a wrong command line or
-a file that can't be read.
+It exits with 1 for a mistake in the file or an unknown floor, and with 2 for a wrong command line, a
+file that can't be read or isn't UTF-8, or a report that can't be written.
 
 ## The file
 ```

@@ -222,6 +222,14 @@ test "each mistake has a message and an exit code" with scenarios {
   })
 }
 
+test "a file that isn't UTF-8 is refused, even if the bad byte is in a comment" with scenarios {
+  with_tool(() => {
+    write_file("latin", concat([tower, "# m/s", [0xb2]]))
+    expect run_command("latin G 1")
+      == CommandResult { exit_code: 2, stderr: "ride: latin: it isn't UTF-8 text\n" }
+  })
+}
+
 test "a reader that goes away ends the tool with 141" with scenarios {
   with_tool(() => {
     process = start_command("tower G Roof")

@@ -10,3 +10,8 @@ code=0
 "$PROGRAM" missing G Roof 2> err || code=$?
 test "$code" = 2
 grep -F 'no such file or folder' err
+
+code=0
+"$PROGRAM" tower G Roof > /dev/full 2> err || code=$?
+test "$code" = 2
+grep -F 'standard output: the disk is full' err
