@@ -4,6 +4,16 @@
 - SPEC.md asks for the quickest trip, but its exact durations are often irrational, and can't be
   printed. Here they're rounded up to whole microseconds, and the jerk is eased to match. Is a trip
   that's up to 4 microseconds slower than the ideal quick enough? This program assumes so.
+- Should the report say which limits the ideal trip reaches, or the printed one? This program uses
+  the ideal, since SPEC.md says to tell from the distance and limits. The two are far apart only for
+  a car that speeds up in microseconds: with speed 0.0011, acceleration 1000 and jerk 1e12, it's said
+  to reach full acceleration, and peaks at 550. Judging the printed trip would need a tolerance,
+  since an ordinary one often peaks at 0.999999 for 1.
+- Should a very long table be refused? This program prints it all, so a speed that's mistyped as
+  0.000025 gives 12 million rows for 30 m. A cap would also refuse a fine `--step` that was meant.
+- Should a carriage return with no line feed end a line? Here it counts as a space, though some
+  editors show a new line there. So a comment runs on past it and hides what follows, even a second
+  speed limit, and a file with no other line ends is refused.
 
 ## Rules that must always hold
 1. The car never exceeds my limit on speed, acceleration or jerk, at any instant.

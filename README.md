@@ -74,7 +74,8 @@ Proved of the trip:
   better is a standard result, which isn't proved here.
 - It's classed as reaching cruising speed exactly when some trip of that kind can, and the same goes
   for full acceleration. That's judged before the durations are rounded up. How near the rounded
-  trip comes to those limits is only tested.
+  trip comes to those limits is only tested, with limits from 0.01 to 30, where it's within 0.1%.
+  A car that speeds up in a few microseconds can fall well short.
 - A trip that moves has all four ramps. It has no cruise if it can't reach cruising speed, and no
   hold if it can't reach full acceleration. Its phases are in order, with none twice.
 
@@ -95,7 +96,7 @@ together. So these are only tested:
 - Reading the file and the command line, and the messages about mistakes.
 - Which number is printed where, the summary's words and its dropping of trailing zeros, the phases'
   names, the columns' widths, and the replacing of control characters in a floor's name.
-- That the table has no other rows.
+- That the table has no other rows, and that the report is finished without a crash.
 
 The tests of the report follow the printed phases with their own arithmetic, and check the limits,
 the landing, the summary's figures and each row. They use floating point on generated trips. On the
