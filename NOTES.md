@@ -1,33 +1,26 @@
 # Notes
 
 ## Open questions
-- SPEC.md asks for the quickest trip, but its exact durations are often irrational, and can't be
-  printed. Here they're rounded up to whole microseconds, and the jerk is eased to match. Is a trip
-  that's up to 4 microseconds slower than the ideal quick enough? This program assumes so.
-- Should the report say which limits the ideal trip reaches, or the printed one? This program uses
-  the ideal, since SPEC.md says to tell from the distance and limits. The two are far apart only for
-  a car that speeds up in microseconds: with speed 0.0011, acceleration 1000 and jerk 1e12, it's said
-  to reach full acceleration, and peaks at 550. Judging the printed trip would need a tolerance,
-  since an ordinary one often peaks at 0.999999 for 1.
-- Should a very long table be refused? This program prints it all, so a speed that's mistyped as
-  0.000025 gives 12 million rows for 30 m. A cap would also refuse a fine `--step` that was meant.
-- Should a carriage return with no line feed end a line? Here it counts as a space, though some
-  editors show a new line there. So a comment runs on past it and hides what follows, even a second
-  speed limit, and a file with no other line ends is refused.
+None.
 
 ## Rules that must always hold
-1. The car never exceeds my limit on speed, acceleration or jerk, at any instant.
+1. The car never slows harder than my braking limit, speeds up harder than my acceleration limit, or
+   exceeds my speed or jerk limit, at any instant. With no braking limit, acceleration limits both.
 2. If I follow the printed phases, up or down, the car ends within 0.1 mm of the floor, with no
    speed or acceleration left.
 3. The car never moves away from the floor that I asked for, and never passes it.
-4. No trip within my limits is quicker, by more than 4 microseconds.
-5. I'm told when a trip is too short for cruising speed or full acceleration, and the phases that
-   it has no room for are dropped.
+4. No trip within my limits is quicker, by more than 4 microseconds. If my file has `braking` or
+   `leveling`, the trip is at most a millisecond slower than the ideal one of its form, and is exactly
+   that trip if the ideal durations are all whole microseconds.
+5. I'm told when a trip is too short for cruising speed, for full acceleration or to run above
+   leveling speed, and the phases that it has no room for are dropped.
 6. The table shows the same trip as the phases do.
 7. A mistake in my file is reported, and never guessed at.
+8. Within the leveling distance of the floor that it's going to, the car is never faster than
+   leveling speed, at any instant.
 
 ## Other rules
-- The same limits apply up and down, and to speeding up and braking.
+- The same limits apply up and down.
 - A trip between two floors at the same height, or from a floor to itself, isn't an error. It has no
   phases, and its table has one row.
 - A trip that only just reaches a limit is said to reach it, though it spends no time there, and so
@@ -38,6 +31,11 @@
   a few microseconds, it can be said to reach a limit while its peak is well under it.
 - A ramp lasts at least a microsecond. If the limits would allow a much shorter one, its jerk is well
   under the limit.
+- If the ideal trip is above leveling speed for only a few microseconds, ramps of a whole microsecond
+  may have no room. Then phases 4 to 7 are dropped, though the second line describes the ideal trip.
+- A mistake in a single line is reported first, then a missing limit, then a leveling speed that's
+  too high, and then a leveling distance that's too short.
+- A carriage return with no line feed counts as a space, so a comment runs on past it.
 - A floor's name is matched exactly, including its case, and may be given only once.
 - A number with more than six decimal places is refused, and not rounded. Zeros at its end don't
   count as places, and it may have a plus sign or an exponent, as in 25e-1.
