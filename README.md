@@ -13,14 +13,14 @@ From floor G (0 m) to floor Roof (30 m): 30 m up in 15.3 s
 The car reaches full acceleration and cruising speed.
 Peak speed 2.5 m/s, peak acceleration 1 m/s²
 
-Phase                     Duration (s)   Jerk (m/s³)
-1 ramp acceleration up        0.800000   1.250000000
-2 hold acceleration           1.700000   0.000000000
-3 ramp acceleration down      0.800000  -1.250000000
-4 cruise                      8.700000   0.000000000
-5 ramp braking up             0.800000  -1.250000000
-6 hold braking                1.700000   0.000000000
-7 ramp braking down           0.800000   1.250000000
+Phase                     Duration (s)  Jerk (m/s³)
+1 ramp acceleration up        0.800000     1.250000
+2 hold acceleration           1.700000     0.000000
+3 ramp acceleration down      0.800000    -1.250000
+4 cruise                      8.700000     0.000000
+5 ramp braking up             0.800000    -1.250000
+6 hold braking                1.700000     0.000000
+7 ramp braking down           0.800000     1.250000
 
  Time (s)  Position (m)  Speed (m/s)  Acceleration (m/s²)  Phase
  0.000000      0.000000     0.000000             0.000000      1
@@ -43,7 +43,8 @@ drops phases 2 and 6, as `tmp/main examples/tower.txt G Dock` shows.
 
 Durations are rounded up to whole microseconds, and the jerk is eased to match, so a jerk or a peak
 is often just under its limit, such as 0.999999 for 1. The phases are printed exactly as they were
-planned. The peaks and the table are rounded to six places.
+planned, so the jerks have as many decimal places as that takes, and six at least. The peaks and the
+table are rounded to six places.
 
 It exits with 1 for a mistake in the file or an unknown floor, and with 2 for a wrong command line, a
 file that can't be read or isn't UTF-8, or a report that can't be written.

@@ -23,14 +23,14 @@ test "a long trip has all seven phases" with scenarios {
       The car reaches full acceleration and cruising speed.
       Peak speed 2.5 m/s, peak acceleration 1 m/s²
 
-      Phase                     Duration (s)   Jerk (m/s³)
-      1 ramp acceleration up        0.800000   1.250000000
-      2 hold acceleration           1.700000   0.000000000
-      3 ramp acceleration down      0.800000  -1.250000000
-      4 cruise                      8.700000   0.000000000
-      5 ramp braking up             0.800000  -1.250000000
-      6 hold braking                1.700000   0.000000000
-      7 ramp braking down           0.800000   1.250000000
+      Phase                     Duration (s)  Jerk (m/s³)
+      1 ramp acceleration up        0.800000     1.250000
+      2 hold acceleration           1.700000     0.000000
+      3 ramp acceleration down      0.800000    -1.250000
+      4 cruise                      8.700000     0.000000
+      5 ramp braking up             0.800000    -1.250000
+      6 hold braking                1.700000     0.000000
+      7 ramp braking down           0.800000     1.250000
       """)
   })
 }
@@ -38,7 +38,7 @@ test "a long trip has all seven phases" with scenarios {
 test "the table has a row for each step, each change of phase and the arrival" with scenarios {
   with_tool(() => {
     expect printed("tower Roof G --step 5").ends_with("""
-      7 ramp braking down           0.800000  -1.250000000
+      7 ramp braking down           0.800000    -1.250000
 
        Time (s)  Position (m)  Speed (m/s)  Acceleration (m/s²)  Phase
        0.000000     30.000000     0.000000             0.000000      1
@@ -315,6 +315,12 @@ fn expect_true_verdict(verdict: Str, phases: [PrintedPhase], speed: Cap, acceler
   }
 }
 
+fn expect_fewest_jerk_places(phase_table: Str) {
+  decimals = phase_table.lines()[1..].map(row => row.cut_last('.').1 else panic("expected a jerk"))
+  expect decimals.all(digits => digits.size == decimals[0].size and digits.size >= 6)
+  expect decimals[0].size == 6 or decimals.any(digits => not digits.ends_with("0"))
+}
+
 fn microseconds(seconds: F64) -> Int { (seconds * 1e6).round().to_int() else panic("too long") }
 
 // The time and the phase of each row that the table should have.
@@ -356,6 +362,7 @@ fn expect_sound_ride(
   }
 
   expect is_near(follow(phases, F64(origin), F64.infinity()), Car { position: F64(destination) })
+  if origin != destination { expect_fewest_jerk_places(sections[1]) }
   expect phases.all(phase => phase.duration > 0.0 and phase.jerk.abs() <= F64(jerk))
   for instant in 0..=500 {
     car = follow(phases, F64(origin), total * F64(instant) / 500.0)

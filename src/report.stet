@@ -44,11 +44,12 @@ fn phase_number(stage: Stage) -> Text { "{Int(stage) + 1}" }
 
 fn phase_table(ride: Trip) -> Text {
   var rows: List<List<Text>> = [["Phase", "Duration (s)", "Jerk (m/s³)"]]
-  for phase in ride.phases {
+  jerks = ride.jerk_column()
+  for index, phase in ride.phases {
     rows.push([
       "{phase_number(phase.stage)} {phase.stage.title}",
       fixed(phase.duration),
-      fixed(phase.jerk, ride.jerk_places()),
+      fixed(jerks.units[index], jerks.places),
     ])
   }
 

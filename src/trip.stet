@@ -319,14 +319,43 @@ pub fn Trip.reading(self, state: Motion) -> Reading {
   }
 }
 
-// A phase's jerk is a decimal number of m/s³ with this many places. It's never rounded for
+// The phases' jerks in m/s³, each as a count of its last decimal place.
+pub data JerkColumn { units: List<Integer>, places: Size }
+
+// A jerk of 1 m/s³ is a million times the scale, as in `Limits.bounds`.
+spec fn JerkColumn.is_exact(self, ride: Trip) -> Bool {
+  @units.size == ride.phases.size and every index, phase in ride.phases {
+    @units[index].value() * million * ride.scale.value() == phase.jerk.value() * pow10(@places)
+  }
+}
+
+// Uses the fewest places, six at least, that show every jerk exactly. A jerk is never rounded for
 // printing, so the printed phases are the trip itself.
-pub fn Trip.jerk_places(self) -> Size {
-  // A jerk of 1 m/s³ is a million times the scale, as in `Limits.bounds`.
-  claim pow10(result) == million * @scale.value()
+pub fn Trip.jerk_column(self) -> JerkColumn {
+  claim result.is_exact(self), result.places >= 6
+  claim result.places == 6 or any units in result.units { units.value() % 10 != 0 }
 
   proof zeros_give_the_power(@scale.value())
-  places + @scale.decimal().count("0")
+  var column = JerkColumn {
+    units: @phases.map(phase => phase.jerk),
+    places: places + @scale.decimal().count("0"),
+  }
+
+  while column.places > places and column.units.all(ends_in_zero) {
+    invariant column.is_exact(self), column.places >= 6
+
+    column = JerkColumn { units: column.units.map(tenth), places: column.places - 1 }
+  }
+
+  column
+}
+
+fn tenth(n: Integer) -> Integer { divide(n, Integer.from_int(10), :floor) }
+
+fn ends_in_zero(n: Integer) -> Bool {
+  claim result == (n.value() % 10 == 0)
+
+  n.sub(tenth(n).mul_int(10)).is_zero()
 }
 
 // Where the phases leave the car.
