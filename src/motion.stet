@@ -4,7 +4,7 @@ part proofs/motion_phases, proofs/motion_instants, proofs/motion_progress
 
 import big { Integer }
 import ./exact { Positive, zero }
-import ./timing { Times, Timing }
+import ./schedule { Change, Jerks, Schedule }
 
 // The position is kept times 6 and the speed times 2, so that both stay whole numbers.
 pub data Motion { position_x6: Integer, speed_x2: Integer, acceleration: Integer }
@@ -60,13 +60,30 @@ pub table Stage | jerk_sign: Int | title: Str {
   brake_on      | -1             | "ramp braking up"
   brake_hold    | 0              | "hold braking"
   brake_off     | 1              | "ramp braking down"
+  level         | 0              | "level"
+  stop_on       | -1             | "ramp stopping up"
+  stop_hold     | 0              | "hold stopping"
+  stop_off      | 1              | "ramp stopping down"
 }
 
-pub fn Stage.duration(self, timing: Timing) -> Integer {
+pub fn Stage.duration(self, times: Schedule) -> Integer {
   match self {
-    :ramp_up | :ramp_down | :brake_on | :brake_off => timing.ramp
-    :hold | :brake_hold => timing.hold
-    :cruise => timing.cruise
+    :ramp_up | :ramp_down => times.speed_up.ramp
+    :hold => times.speed_up.hold
+    :cruise => times.cruise
+    :brake_on | :brake_off => times.brake.ramp
+    :brake_hold => times.brake.hold
+    :level => times.level
+    :stop_on | :stop_off => times.stop.ramp
+    :stop_hold => times.stop.hold
+  }
+}
+
+pub fn Stage.jerk(self, jerks: Jerks) -> Integer {
+  match self {
+    :ramp_up | :hold | :ramp_down | :cruise => jerks.speed_up.mul_int(@jerk_sign)
+    :brake_on | :brake_hold | :brake_off | :level => jerks.brake.mul_int(@jerk_sign)
+    :stop_on | :stop_hold | :stop_off => jerks.stop.mul_int(@jerk_sign)
   }
 }
 
@@ -90,11 +107,9 @@ pub spec fn has_stage(phases: [Phase], stage: Stage) -> Bool {
   any phase in phases { phase.stage == stage }
 }
 
-// Says that the phases come in their usual order, with none twice, and that each has the jerk that
-// its name says. j is the jerk of the first.
-pub spec fn are_well_named(phases: [Phase], j: Int) -> Bool {
-  (every phase in phases { phase.jerk.value() == j * phase.stage.jerk_sign })
-    and every i in 1..phases.size { Int(phases[i - 1].stage) < Int(phases[i].stage) }
+// Says that the phases come in their usual order, with none twice.
+pub spec fn are_in_order(phases: [Phase]) -> Bool {
+  every i in 1..phases.size { Int(phases[i - 1].stage) < Int(phases[i].stage) }
 }
 
 // Speed has a bound on each side, so that a claim can also rule out moving the wrong way.
@@ -194,49 +209,88 @@ pub proof fn every_instant_is_on_the_way(
   instant_is_between_ends(phase, bounds, elapsed, parts)
 }
 
-// The extremes of a trip whose first phase has the jerk j.
-pub spec fn peaks(j: Int, times: Times) -> Bounds {
-  acceleration = j * times.ramp
-  speed = acceleration * times.rise
-  Bounds {
-    min_speed: min(speed, 0),
-    max_speed: max(speed, 0),
-    acceleration: max(acceleration, -acceleration),
-    jerk: max(j, -j),
+// A change of speed and the steady run after it, in plain numbers, for claims. `jerk` is that of
+// its first ramp, and its acceleration begins to fall at `rise`.
+pub spec data Leg { jerk: Int, ramp: Int, rise: Int, steady: Int }
+
+pub spec fn Leg.of(jerk: Int, change: Change, steady: Int) -> Leg {
+  Leg { jerk, ramp: change.ramp.value(), rise: change.rise(), steady }
+}
+
+pub spec fn Leg.gain(self) -> Int { @jerk * @ramp * @rise }
+
+// Says that the leg's extremes are within the bounds, if it starts at this speed.
+pub spec fn Leg.fits(self, speed: Int, bounds: Bounds) -> Bool {
+  0 <= @ramp <= @rise
+    and -bounds.jerk <= @jerk <= bounds.jerk
+    and bounds.contain(State.of(0, 2 * speed, 0))
+    and bounds.contain(State.of(0, 2 * (speed + @gain()), @jerk * @ramp))
+}
+
+// A whole trip, from rest at `origin`.
+pub spec data Course { origin: Int, speed_up: Leg, brake: Leg, stop: Leg }
+
+pub spec fn Course.of(origin: Int, times: Schedule, jerks: Jerks) -> Course {
+  Course {
+    origin,
+    speed_up: Leg.of(jerks.speed_up.value(), times.speed_up, times.cruise.value()),
+    brake: Leg.of(-jerks.brake.value(), times.brake, times.level.value()),
+    stop: Leg.of(-jerks.stop.value(), times.stop, 0),
   }
 }
 
-// Returns the phases of a trip from rest at `position`, without those that take no time. `jerk` is
-// that of the first phase, so it's negative for a trip down.
-pub fn lay_out(position: Integer, jerk: Integer, timing: Timing) -> List<Phase> {
-  spec x = position.value()
-  spec j = jerk.value()
-  spec times = timing.times()
-  claim leads(result, resting_at(x), resting_at(x + j * times.ramp * times.rise * times.span))
-  claim every phase in result { phase.is_within(peaks(j, times)) }
-  claim total_time(result) == times.total()
-  claim are_well_named(result, j)
+pub spec fn Course.top_speed(self) -> Int { @speed_up.gain() }
+pub spec fn Course.level_speed(self) -> Int { @speed_up.gain() + @brake.gain() }
+pub spec fn Course.end(self) -> State { @state_after(11) }
+
+pub spec fn Course.fits(self, bounds: Bounds) -> Bool {
+  @speed_up.fits(0, bounds)
+    and @brake.fits(@top_speed(), bounds)
+    and @stop.fits(@level_speed(), bounds)
+}
+
+// Says that the phase is the part of the course that its stage names.
+pub spec fn Course.has(self, phase: Phase) -> Bool {
+  index = Int(phase.stage)
+  phase.start.state() == @state_after(index)
+    and phase.jerk.value() == @jerk_at(index)
+    and phase.end() == @state_after(index + 1)
+}
+
+pub proof fn phases_stay_within(phases: [Phase], course: Course, bounds: Bounds) {
+  require course.fits(bounds), every phase in phases { course.has(phase) }
+  claim every phase in phases { phase.is_within(bounds) } by {
+    stage_stays_within(course, bounds, Int(phase.stage))
+  }
+}
+
+// Returns the phases of a trip from rest at `position`, without those that take no time.
+pub fn lay_out(position: Integer, times: Schedule, jerks: Jerks) -> List<Phase> {
+  spec course = Course.of(position.value(), times, jerks)
+  claim leads(result, resting_at(position.value()), course.end())
+  claim every phase in result { course.has(phase) }
+  claim total_time(result) == course.time_after(11)
+  claim are_in_order(result)
   claim every stage: Stage {
-    has_stage(result, stage) == (stage.duration(timing).value() > 0)
+    has_stage(result, stage) == (stage.duration(times).value() > 0)
   }
 
   var phases = List<Phase>(), start = Motion.at_rest(position)
   for index, stage in Stage.all {
-    invariant start.state() == state_after_stages(index, x, j, times)
-    invariant leads(phases, resting_at(x), start.state())
-    invariant total_time(phases) == time_after_stages(index, times)
+    invariant start.state() == course.state_after(index)
+    invariant leads(phases, resting_at(position.value()), start.state())
+    invariant total_time(phases) == course.time_after(index)
     invariant every other: Stage {
-      has_stage(phases, other) == (Int(other) < index and other.duration(timing).value() > 0)
+      has_stage(phases, other) == (Int(other) < index and other.duration(times).value() > 0)
     }
 
-    duration = stage.duration(timing)
+    duration = stage.duration(times)
     prove index == Int(stage)
-    prove duration.value() == time_after_stages(index + 1, times) - time_after_stages(index, times)
-    proof stage_leads_to_next(stage, x, j, times)
-    proof stage_stays_within(stage, x, j, times)
+    prove duration.value() == course.time_after(index + 1) - course.time_after(index)
+    proof stage_leads_to_next(course, index)
     if duration.is_zero() { continue }
 
-    phase = Phase { stage, duration, jerk: jerk.mul_int(stage.jerk_sign), start }
+    phase = Phase { stage, duration, jerk: stage.jerk(jerks), start }
     start = phase.after(duration)
     phases.push(phase)
   }

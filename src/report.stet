@@ -39,7 +39,7 @@ fn floor_text(name: Str, height: trip.Meters) -> Text {
   "floor {printf.replace_control_chars(name)} ({height.text().without_trailing_zeros()} m)"
 }
 
-// A phase keeps its number from 1 to 7 when others are dropped.
+// A phase keeps its number from 1 to 11 when others are dropped.
 fn phase_number(stage: Stage) -> Text { "{Int(stage) + 1}" }
 
 fn phase_table(ride: Trip) -> Text {

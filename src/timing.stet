@@ -5,6 +5,7 @@ part proofs/timing_fits, proofs/timing_quickest, proofs/timing_reach
 
 import big { Integer }
 import ./exact { Cubic, Natural, Positive, at_least, divide, zero }
+import ./schedule { Change, Schedule, no_change }
 
 pub data Limits { speed: Positive, acceleration: Positive, jerk: Positive }
 
@@ -46,6 +47,11 @@ pub proof fn finer_ticks_keep_shape(shape: Shape, d: Int, v: Int, a: Int, j: Int
 // The car ramps its acceleration up, holds it, and ramps it down. Then it cruises, and brakes in
 // the mirror image of how it sped up. So a trip has four ramps, two holds and one cruise.
 pub data Timing { shape: Shape, ramp: Positive, hold: Natural, cruise: Natural }
+
+pub fn Timing.schedule(self) -> Schedule {
+  change = Change { ramp: @ramp, hold: @hold }
+  Schedule { speed_up: change, cruise: @cruise, brake: change, level: zero, stop: no_change }
+}
 
 // The same times, measured from the start of the trip: the first ramp ends at `ramp`, the
 // acceleration begins to fall at `rise`, and braking begins at `span`.

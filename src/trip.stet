@@ -8,6 +8,7 @@ part proofs/trip_jerk, proofs/trip_scale, proofs/trip_reading, proofs/trip_shape
 import big { Integer }
 import ./exact { Positive, at_least, divide, zero }
 import ./motion { Bounds, Motion, Phase, State, has_stage }
+import ./schedule { Jerks }
 import ./timing { Shape, Times }
 
 pub const places = 6
@@ -88,7 +89,11 @@ pub spec fn calls_for(shape: Shape, origin: Meters, destination: Meters, limits:
 // Says that there are four ramps, and no cruise or hold at a limit that the shape doesn't reach.
 pub spec fn suit(phases: [Phase], shape: Shape) -> Bool {
   phases.size > 0
-    and motion.are_well_named(phases, phases[0].jerk.value())
+    and motion.are_in_order(phases)
+    and (every phase in phases {
+      phase.jerk.value() == phases[0].jerk.value() * phase.stage.jerk_sign
+        and Int(phase.stage) < Int(motion.Stage.level)
+    })
     and has_stage(phases, :ramp_up)
     and has_stage(phases, :ramp_down)
     and has_stage(phases, :brake_on)
@@ -208,13 +213,19 @@ pub fn plan(origin: Meters, destination: Meters, limits: Limits) -> Trip {
   scale = scale_for(leverage)
   jerk = divide(distance.mul(scale), leverage, :floor)
   spec j = jerk.value()
-  first_jerk = if destination > origin { jerk } else { jerk.neg() }
-  phases = motion.lay_out(start.mul(scale), first_jerk, times)
+  upward = Jerks { speed_up: jerk, brake: jerk, stop: zero }
+  jerks = if destination > origin { upward } else { upward.neg() }
+  phases = motion.lay_out(start.mul(scale), times.schedule(), jerks)
 
   spec d = distance.value()
   prove 0 <= d * scale.value() - j * leverage.value() < leverage.value()
   prove j >= 0
-  proof phases_keep_limits(phases, origin, destination, limits, times.times(), scale.value(), d, j)
+  proof jerk_keeps_limits(limits, times.times(), scale.value(), d, j)
+  proof motion.phases_stay_within(
+    phases,
+    motion.Course.of(start.value() * scale.value(), times.schedule(), jerks),
+    limits.bounds(origin, destination, scale.value()),
+  )
 
   spec unit = micrometer(scale.value())
   spec traveled = j * leverage.value()
@@ -222,7 +233,7 @@ pub fn plan(origin: Meters, destination: Meters, limits: Limits) -> Trip {
   prove phases.last() is some(last) and last.end() == motion.resting_at(stop)
   proof nearly_all_the_way_arrives(origin, destination, unit, traveled)
   proof shape_holds_in_seconds(times.shape, origin, destination, limits, million)
-  proof phases_suit_shape(phases, times, first_jerk.value())
+  proof phases_suit_shape(phases, times)
   Trip { origin, destination, limits, shape: times.shape, phases, scale }
 }
 

@@ -6,26 +6,15 @@ spec fn signed(size: Int, origin: Meters, destination: Meters) -> Int {
   if destination > origin { size } else { -size }
 }
 
-proof fn phases_keep_limits(
-  phases: [Phase],
-  origin: Meters,
-  destination: Meters,
-  limits: Limits,
-  times: Times,
-  scale: Int,
-  d: Int,
-  j: Int,
-) {
+proof fn jerk_keeps_limits(limits: Limits, times: Times, scale: Int, d: Int, j: Int) {
   spec v = limits.speed.units * speed_unit
   spec a = limits.acceleration.units * acceleration_unit
-  spec peaks = motion.peaks(signed(j, origin, destination), times)
-  spec bounds = limits.bounds(origin, destination, scale)
 
-  require origin != destination, j >= 0, scale > 0, times.fit(d, v, a, limits.jerk.units)
+  require j >= 0, scale > 0, times.fit(d, v, a, limits.jerk.units)
   require j * (times.ramp * times.rise * times.span) <= d * scale
-  require every phase in phases { phase.is_within(peaks) }
 
-  claim every phase in phases { phase.is_within(bounds) }
+  claim j * times.ramp * times.rise <= v * scale
+  claim j * times.ramp <= a * scale, j <= limits.jerk.units * scale
 
   Times { ramp, rise, span } = times
   cancel(j * ramp * rise, v * scale, span)

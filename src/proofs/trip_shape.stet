@@ -22,10 +22,10 @@ proof fn shape_holds_in_seconds(
   timing.finer_ticks_keep_shape(shape, d, v, a, j, ticks)
 }
 
-proof fn phases_suit_shape(phases: [Phase], times: timing.Timing, j: Int) {
-  require motion.are_well_named(phases, j)
+proof fn phases_suit_shape(phases: [Phase], times: timing.Timing) {
+  require motion.are_in_order(phases)
   require every stage: motion.Stage {
-    has_stage(phases, stage) == (stage.duration(times).value() > 0)
+    has_stage(phases, stage) == (stage.duration(times.schedule()).value() > 0)
   }
 
   require times.shape.reaches_speed or times.cruise.value() == 0

@@ -1,0 +1,23 @@
+// How long each part of a trip lasts, in ticks, and how hard its ramps are.
+import big { Integer }
+import ./exact { Natural, zero }
+
+// A change from one steady speed to another. The acceleration ramps up, holds, and ramps down again
+// in as long as it took to ramp up.
+pub data Change { ramp: Natural, hold: Natural }
+
+pub const no_change = Change { ramp: zero, hold: zero }
+
+// The time until the acceleration begins to fall.
+pub spec fn Change.rise(self) -> Int { @ramp.value() + @hold.value() }
+
+// The car speeds up, cruises, brakes to leveling speed, levels and stops. Without leveling, braking
+// brings it to rest, and the last two take no time.
+pub data Schedule { speed_up: Change, cruise: Natural, brake: Change, level: Natural, stop: Change }
+
+// The jerk in each change's ramps. They're all positive for a trip up, and negative for one down.
+pub data Jerks { speed_up: Integer, brake: Integer, stop: Integer }
+
+pub fn Jerks.neg(self) -> Jerks {
+  Jerks { speed_up: @speed_up.neg(), brake: @brake.neg(), stop: @stop.neg() }
+}
