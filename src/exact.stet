@@ -18,6 +18,12 @@ pub fn larger(a: Integer, b: Integer) -> Integer {
   if at_least(a, b) { a } else { b }
 }
 
+pub fn smaller(a: Integer, b: Integer) -> Integer {
+  claim result.value() == min(a.value(), b.value())
+
+  if at_least(a, b) { b } else { a }
+}
+
 pub fn divide(dividend: Integer, divisor: Positive, rounding: Round) -> Integer {
   claim big.is_rounded_quotient(result.value(), dividend.value(), divisor.value(), rounding)
 

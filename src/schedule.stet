@@ -11,9 +11,17 @@ pub const no_change = Change { ramp: zero, hold: zero }
 // The time until the acceleration begins to fall.
 pub spec fn Change.rise(self) -> Int { @ramp.value() + @hold.value() }
 
+pub fn Change.duration(self) -> Natural { @ramp.mul_int(2).add(@hold) }
+
 // The car speeds up, cruises, brakes to leveling speed, levels and stops. Without leveling, braking
 // brings it to rest, and the last two take no time.
 pub data Schedule { speed_up: Change, cruise: Natural, brake: Change, level: Natural, stop: Change }
+
+// Twice the distance that the car covers for each unit of speed that it sheds by braking. A change
+// of speed is symmetric, so it counts for half its time.
+pub fn Schedule.fast_span_x2(self) -> Natural {
+  @speed_up.duration().add(@cruise.mul_int(2)).add(@brake.duration())
+}
 
 // The jerk in each change's ramps. They're all positive for a trip up, and negative for one down.
 pub data Jerks { speed_up: Integer, brake: Integer, stop: Integer }

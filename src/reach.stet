@@ -1,0 +1,55 @@
+// Tells which limits a drive's ideal trip reaches, before its times are rounded.
+//
+// The distances here have square roots in them, so they're compared by their squares, which is
+// exact. Speeds are kept times the jerk limit, so that a²/j is a whole number too.
+import big { Integer }
+import ./drive { Limits }
+import ./exact { at_least, zero }
+import ./timing { Shape }
+
+// Returns the square of the distance that it takes to change between two speeds, with that distance
+// times 2aj². The speeds are times j.
+fn change_squared(low_xj: Integer, high_xj: Integer, acceleration: Integer) -> Integer {
+  gain_xj = high_xj.sub(low_xj)
+  by_ramps_xj = squared(acceleration)
+
+  // The time is gain/a + a/j if there's a hold, and 2√(gain/j) if not. Here it's times aj.
+  time_squared = if at_least(gain_xj, by_ramps_xj) {
+    squared(gain_xj.add(by_ramps_xj))
+  } else {
+    gain_xj.mul(by_ramps_xj).mul_int(4)
+  }
+
+  squared(low_xj.add(high_xj)).mul(time_squared)
+}
+
+fn squared(n: Integer) -> Integer { n.mul(n) }
+
+// Says whether √x + √y <= total.
+fn roots_fit(x: Integer, y: Integer, total: Integer) -> Bool {
+  spare = squared(total).sub(x).sub(y)
+  at_least(spare, zero) and at_least(squared(spare), x.mul(y).mul_int(4))
+}
+
+// Says whether the car can reach this speed and brake again within the distance.
+fn has_room_for(speed_xj: Integer, distance: Integer, limits: Limits) -> Bool {
+  Limits { acceleration, braking, jerk, .. } = limits
+  roots_fit(
+    change_squared(zero, speed_xj, acceleration).mul(squared(braking)),
+    change_squared(zero, speed_xj, braking).mul(squared(acceleration)),
+    distance.mul(acceleration).mul(braking).mul(squared(jerk)).mul_int(2),
+  )
+}
+
+// Full acceleration means that of speeding up, which takes a top speed of a²/j.
+pub fn shape_of(distance: Integer, limits: Limits) -> Shape {
+  cruising_xj = limits.speed.mul(limits.jerk)
+  holding_xj = squared(limits.acceleration)
+  cruises = has_room_for(cruising_xj, distance, limits)
+  if not at_least(cruising_xj, holding_xj) {
+    return if cruises { :slow } else { :slow_and_short }
+  }
+
+  if cruises { return :full }
+  if has_room_for(holding_xj, distance, limits) { :short } else { :very_short }
+}
