@@ -3,7 +3,7 @@ import ./trip { Limit, Limits, Meters, Rate }
 
 pub data Building { limits: Limits, floors: Map<Text, Meters> }
 
-pub type Quantity = speed | acceleration | jerk
+pub type Quantity = speed | acceleration | jerk | braking
 
 pub type Mistake =
   | unknown_line
@@ -16,6 +16,9 @@ pub type FileError = bad_line(number: Int, Mistake) | missing_limit(Quantity)
 
 const number_format = "a number such as 2.5, with at most 6 decimal places and under 9 trillion"
 
+const line_formats =
+  "`floor NAME HEIGHT`, `speed N`, `acceleration N` or `jerk N`, " + "or the optional `braking N`"
+
 pub fn FileError.message(self) -> Text {
   match self {
     :bad_line(number, mistake) => "line {number}: {mistake.message()}"
@@ -25,7 +28,7 @@ pub fn FileError.message(self) -> Text {
 
 fn Mistake.message(self) -> Text {
   match self {
-    :unknown_line => "expected `floor NAME HEIGHT`, `speed N`, `acceleration N` or `jerk N`"
+    :unknown_line => "expected {line_formats}"
     :bad_number(word) => "`{word}` isn't {number_format}"
     :not_positive(quantity) => "the {quantity} limit has to be above 0"
     :repeated_limit(quantity) => "the {quantity} limit is given twice"
@@ -68,6 +71,7 @@ pub fn parse(text: Str) -> Building {
     speed: draft.limit(:speed),
     acceleration: draft.limit(:acceleration),
     jerk: draft.limit(:jerk),
+    braking: draft.limits.get(:braking),
   }
 
   Building { limits, floors: draft.floors }

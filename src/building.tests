@@ -11,6 +11,7 @@ test "lines may come in any order, with comments, tabs, CR LF and a byte-order m
 
 test "what's written is read back exactly" (limits: Limits, heights: List<Meters>) {
   var text = "speed {limits.speed}\nacceleration {limits.acceleration}\njerk {limits.jerk}\n"
+  if limits.braking is some(braking) { text.add("braking {braking}\n") }
   for index, height in heights { text.add("floor F{index} {height}\n") }
   building = parse(text)
   expect building.limits == limits
@@ -77,7 +78,7 @@ test "the first mistake is reported wherever it is, even after a complete file" 
   added: List<Line>,
   limits_first: Bool,
 ) {
-  limits: List<Line> = Quantity.all.map(quantity => Line.limit(quantity, 1))
+  limits: List<Line> = [:limit(:speed, 1), :limit(:acceleration, 1), :limit(:jerk, 1)]
   lines = if limits_first { limits + added } else { added + limits }
   text = lines.map(line => line.text()).join("\n")
   for index, line in lines {
@@ -104,7 +105,7 @@ fn complaint_about(text: Str) -> Text {
 
 test complaint_about {
   "speed 1"              => "the acceleration limit is missing"
-  "floor 3"              => "line 1: expected `floor NAME HEIGHT`, `speed N`, `acceleration N` or `jerk N`"
+  "floor 3"              => "line 1: expected `floor NAME HEIGHT`, `speed N`, `acceleration N` or `jerk N`, or the optional `braking N`"
   "jerk 1,2"             => "line 1: `1,2` isn't {number_format}"
   "jerk 1\njerk 2"       => "line 2: the jerk limit is given twice"
   "floor G 0\nfloor G 1" => "line 2: floor G is given twice"

@@ -4,7 +4,7 @@
 // Such a trip's top speed has no simple formula, so it's found by a search.
 import big { Integer }
 import ./exact { Cubic, Natural, Positive, at_least, divide, smaller, zero }
-import ./schedule { Change, Schedule, no_change }
+import ./schedule { Change, Jerks, Schedule, no_change }
 
 pub data Limits { speed: Positive, acceleration: Positive, braking: Positive, jerk: Positive }
 
@@ -65,3 +65,24 @@ pub fn quickest(distance: Positive, limits: Limits) -> Schedule {
 
   Run.at(high, limits).times
 }
+
+// Twice the distance that the car may lose when `jerks` rounds down, at a scale of 1.
+pub fn grain_x2(times: Schedule) -> Positive {
+  times.speed_up.leverage().mul(times.brake.leverage()).mul(times.fast_span_x2())
+}
+
+// Returns the jerks that take the car the distance in these times, in units of 1 / `scale`. They're
+// rounded down, so the car can't exceed a limit or pass the floor.
+pub fn jerks(times: Schedule, distance: Positive, scale: Positive) -> Jerks {
+  leverage = times.brake.leverage()
+  finest = divide(distance.mul_int(2).mul(scale), leverage.mul(times.fast_span_x2()), :floor)
+
+  // The car only ends at rest if speeding up gains exactly the speed that braking loses. If no
+  // whole jerk does that, braking is rounded further, to a multiple of the leverage of speeding up.
+  step = times.speed_up.leverage()
+  lost = finest.mul(leverage)
+  brake = if round_down(lost, step) == lost { finest } else { round_down(finest, step) }
+  Jerks { speed_up: divide(brake.mul(leverage), step, :floor), brake, stop: zero }
+}
+
+fn round_down(n: Integer, step: Positive) -> Integer { divide(n, step, :floor).mul(step) }

@@ -238,6 +238,91 @@ test "a reader that goes away ends the tool with 141" with scenarios {
   })
 }
 
+// A file with the tower's limits, these further lines, and floors A and B.
+fn write_site(lines: Str, origin: Str, destination: Str) {
+  floors = "floor A {origin}\nfloor B {destination}\n"
+  write_file("site", "speed 2.5\nacceleration 1\njerk 1.25\n{lines}\n{floors}")
+}
+
+test "braking may be harder than speeding up, and the summary says where it starts" with scenarios {
+  with_tool(() => {
+    write_site("braking 1.6", "0", "4.5")
+    expect printed("site A B --step 2") == """
+      From floor A (0 m) to floor B (4.5 m): 4.5 m up in 5 s
+      The trip is too short for cruising speed, but reaches full acceleration.
+      Peak speed 1.8 m/s, peak acceleration 1 m/s², peak braking 1.5 m/s²
+      Braking starts 2.16 m from the floor.
+
+      Phase                     Duration (s)  Jerk (m/s³)
+      1 ramp acceleration up        0.800000     1.250000
+      2 hold acceleration           1.000000     0.000000
+      3 ramp acceleration down      0.800000    -1.250000
+      5 ramp braking up             1.200000    -1.250000
+      7 ramp braking down           1.200000     1.250000
+
+      Time (s)  Position (m)  Speed (m/s)  Acceleration (m/s²)  Phase
+      0.000000      0.000000     0.000000             0.000000      1
+      0.800000      0.106667     0.400000             1.000000      2
+      1.800000      1.006667     1.400000             1.000000      3
+      2.000000      1.305000     1.575000             0.750000      3
+      2.600000      2.340000     1.800000             0.000000      5
+      3.800000      4.140000     0.900000            -1.500000      7
+      4.000000      4.291667     0.625000            -1.250000      7
+      5.000000      4.500000     0.000000             0.000000    end
+
+      """
+  })
+}
+
+test "a file with neither new line has no braking figures" with scenarios {
+  with_tool(() => {
+    write_site("", "0", "11.5")
+    expect printed("site A B --step 5") == """
+      From floor A (0 m) to floor B (11.5 m): 11.5 m up in 7.9 s
+      The car reaches full acceleration and cruising speed.
+      Peak speed 2.5 m/s, peak acceleration 1 m/s²
+
+      Phase                     Duration (s)  Jerk (m/s³)
+      1 ramp acceleration up        0.800000     1.250000
+      2 hold acceleration           1.700000     0.000000
+      3 ramp acceleration down      0.800000    -1.250000
+      4 cruise                      1.300000     0.000000
+      5 ramp braking up             0.800000    -1.250000
+      6 hold braking                1.700000     0.000000
+      7 ramp braking down           0.800000     1.250000
+
+      Time (s)  Position (m)  Speed (m/s)  Acceleration (m/s²)  Phase
+      0.000000      0.000000     0.000000             0.000000      1
+      0.800000      0.106667     0.400000             1.000000      2
+      2.500000      2.231667     2.100000             1.000000      3
+      3.300000      4.125000     2.500000             0.000000      4
+      4.600000      7.375000     2.500000             0.000000      5
+      5.000000      8.361667     2.400000            -0.500000      5
+      5.400000      9.268333     2.100000            -1.000000      6
+      7.100000     11.393333     0.400000            -1.000000      7
+      7.900000     11.500000     0.000000             0.000000    end
+
+      """
+  })
+}
+
+test "a braking limit adds its figures even if it changes nothing, unless the car stays put"
+    with scenarios {
+  with_tool(() => {
+    write_site("braking 1", "30", "0")
+    expect printed("site A B").lines()[..4] == [
+      "From floor A (30 m) to floor B (0 m): 30 m down in 15.3 s",
+      "The car reaches full acceleration and cruising speed.",
+      "Peak speed 2.5 m/s, peak acceleration 1 m/s², peak braking 1 m/s²",
+      "Braking starts 4.125 m from the floor.",
+    ]
+
+    with_braking = printed("site A A")
+    write_site("", "30", "0")
+    expect with_braking == printed("site A A")
+  })
+}
+
 // The rest of this file does what the engineer would: it follows the printed phases, in floating
 // point and with none of the program's code.
 data Car { position: F64, speed: F64 = 0.0, acceleration: F64 = 0.0 }

@@ -112,12 +112,36 @@ pub spec fn are_in_order(phases: [Phase]) -> Bool {
   every i in 1..phases.size { Int(phases[i - 1].stage) < Int(phases[i].stage) }
 }
 
-// Speed has a bound on each side, so that a claim can also rule out moving the wrong way.
-pub spec data Bounds { min_speed: Int, max_speed: Int, acceleration: Int, jerk: Int }
+// Speed has a bound on each side, so that a claim can also rule out moving the wrong way. So has
+// acceleration, since braking has its own limit.
+pub spec data Bounds {
+  min_speed: Int,
+  max_speed: Int,
+  min_acceleration: Int,
+  max_acceleration: Int,
+  jerk: Int,
+}
+
+// The bounds for a trip up, or for one down.
+pub spec fn Bounds.heading(
+  is_up: Bool,
+  speed: Int,
+  acceleration: Int,
+  braking: Int,
+  jerk: Int,
+) -> Bounds {
+  Bounds {
+    min_speed: if is_up { 0 } else { -speed },
+    max_speed: if is_up { speed } else { 0 },
+    min_acceleration: if is_up { -braking } else { -acceleration },
+    max_acceleration: if is_up { acceleration } else { braking },
+    jerk,
+  }
+}
 
 pub spec fn Bounds.contain(self, state: State) -> Bool {
   2 * @min_speed <= state.speed_x2 <= 2 * @max_speed
-    and -@acceleration <= state.acceleration <= @acceleration
+    and @min_acceleration <= state.acceleration <= @max_acceleration
 }
 
 // Says that a phase is within the bounds at both ends, and that its acceleration doesn't change
@@ -148,7 +172,8 @@ pub spec fn Bounds.in_parts(self, parts: Int) -> Bounds {
   Bounds {
     min_speed: @min_speed * parts * parts,
     max_speed: @max_speed * parts * parts,
-    acceleration: @acceleration * parts,
+    min_acceleration: @min_acceleration * parts,
+    max_acceleration: @max_acceleration * parts,
     jerk: @jerk,
   }
 }

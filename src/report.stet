@@ -6,7 +6,7 @@ import printf
 import unicode
 import ./exact { Positive }
 import ./motion { Stage }
-import ./peaks { Peaks }
+import ./peaks
 import ./samples
 import ./timing { Shape }
 import ./trip { Reading, Trip, places }
@@ -56,18 +56,32 @@ fn phase_table(ride: Trip) -> Text {
   unicode.format_table(rows, [:left, :right, :right])
 }
 
+// The peaks, and for a drive with its own way of braking, where that starts.
+fn figures(ride: Trip) -> Text {
+  top = peaks.of(ride)
+  speed = "Peak speed {brief(top.speed)} m/s"
+  if ride.limits.are_mirrored() {
+    return "{speed}, peak acceleration {brief(top.hardest())} m/s²"
+  }
+
+  distance = ride.braking_distance() else panic("a car that moves has to slow down")
+  """
+    {speed}, peak acceleration {brief(top.acceleration)} m/s², peak braking {brief(top.braking)} m/s²
+    Braking starts {brief(distance)} m from the floor.
+    """
+}
+
 // Says what kind of trip it is, and lists its phases.
 fn summary(ride: Trip, origin_name: Str, destination_name: Str) -> Text {
   route = "From {floor_text(origin_name, ride.origin)} "
     + "to {floor_text(destination_name, ride.destination)}"
   shape = ride.shape else return "{route}: the car doesn't move.\n"
 
-  direction = if ride.destination > ride.origin { "up" } else { "down" }
-  Peaks { speed, acceleration } = peaks.of(ride)
+  direction = if ride.is_up() { "up" } else { "down" }
   """
     {route}: {brief(ride.distance())} m {direction} in {brief(ride.duration())} s
     {verdict(shape)}
-    Peak speed {brief(speed)} m/s, peak acceleration {brief(acceleration)} m/s²
+    {figures(ride)}
 
     {phase_table(ride)}
     """
@@ -83,12 +97,12 @@ const headings: [Text; 5] = [
 
 // The rows are written as they're made, so each column's width comes from its extremes.
 fn column_widths(ride: Trip) -> List<Int> {
-  Peaks { speed, acceleration } = peaks.of(ride)
+  top = peaks.of(ride)
   longest = [
     fixed(ride.duration()).size,
     max(ride.origin.text().size, ride.destination.text().size),
-    fixed(speed.neg()).size,
-    fixed(acceleration.neg()).size,
+    fixed(top.speed.neg()).size,
+    fixed(top.hardest().neg()).size,
     0,
   ]
 

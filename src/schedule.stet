@@ -13,6 +13,9 @@ pub spec fn Change.rise(self) -> Int { @ramp.value() + @hold.value() }
 
 pub fn Change.duration(self) -> Natural { @ramp.mul_int(2).add(@hold) }
 
+// The speed that's gained or lost for each unit of jerk in the ramps.
+pub fn Change.leverage(self) -> Natural { @ramp.mul(@ramp.add(@hold)) }
+
 // The car speeds up, cruises, brakes to leveling speed, levels and stops. Without leveling, braking
 // brings it to rest, and the last two take no time.
 pub data Schedule { speed_up: Change, cruise: Natural, brake: Change, level: Natural, stop: Change }

@@ -6,9 +6,11 @@
 part proofs/trip_jerk, proofs/trip_scale, proofs/trip_reading, proofs/trip_shape
 
 import big { Integer }
-import ./exact { Positive, at_least, divide, zero }
+import ./drive
+import ./exact { Positive, at_least, divide, smaller, zero }
 import ./motion { Bounds, Motion, Phase, State, has_stage }
-import ./schedule { Jerks }
+import ./reach
+import ./schedule { Jerks, Schedule }
 import ./timing { Shape, Times }
 
 pub const places = 6
@@ -18,7 +20,10 @@ pub type Rate = Decimal(6)
 pub type Limit = Rate where it > 0
 
 // In m/s, m/s² and m/s³.
-pub data Limits { speed: Limit, acceleration: Limit, jerk: Limit }
+pub data Limits { speed: Limit, acceleration: Limit, jerk: Limit, braking: Limit? = none }
+
+// Says that braking simply mirrors speeding up, since nothing else was asked for.
+pub fn Limits.are_mirrored(self) -> Bool { @braking is none }
 
 // A millionth of a meter, of a m/s and of a m/s², in the units of a trip whose scale is 1.
 const position_unit = 1_000_000_000_000_000_000
@@ -42,9 +47,11 @@ pub type Trip {
   claim every phase in @phases { phase.is_within(@bounds()) }
   claim is_power_of_ten(@scale.value())
 
-  // The shape is the one that the distance and the limits call for, and the phases suit it.
+  // A mirrored trip's shape is the one that the distance and the limits call for, and the phases
+  // suit it.
   claim if @shape is some(shape) {
-    calls_for(shape, @origin, @destination, @limits) and suit(@phases, shape)
+    not @limits.are_mirrored()
+      or (calls_for(shape, @origin, @destination, @limits) and suit(@phases, shape))
   } else {
     @origin == @destination and @phases.size == 0
   }
@@ -105,14 +112,16 @@ pub spec fn suit(phases: [Phase], shape: Shape) -> Bool {
 
 // The engineer's limits. The speed may not point away from the destination.
 pub spec fn Limits.bounds(self, origin: Meters, destination: Meters, scale: Int) -> Bounds {
-  speed = @speed.units * million * million * scale
-  Bounds {
-    min_speed: if destination < origin { -speed } else { 0 },
-    max_speed: if destination > origin { speed } else { 0 },
-    acceleration: @acceleration.units * million * scale,
-    jerk: @jerk.units * scale,
-  }
+  Bounds.heading(
+    destination > origin,
+    if destination == origin { 0 } else { @speed.units * million * million * scale },
+    @acceleration.units * million * scale,
+    (@braking else @acceleration).units * million * scale,
+    @jerk.units * scale,
+  )
 }
+
+pub fn Trip.is_up(self) -> Bool { @destination > @origin }
 
 pub spec fn Trip.bounds(self) -> Bounds { @limits.bounds(@origin, @destination, @scale.value()) }
 
@@ -158,12 +167,12 @@ pub proof fn stays_between_the_floors(ride: Trip, index: Size, elapsed: Int, par
 
 // Returns the least power of ten that makes a unit of jerk fine enough to land the car within the
 // tolerance. `leverage` is how far the car travels for each unit of jerk.
-fn scale_for(leverage: Positive) -> Positive {
-  claim leverage.value() <= result.value() * landing_tolerance
+fn scale_for(leverage: Positive, tolerance: Positive) -> Positive {
+  claim leverage.value() <= result.value() * tolerance.value()
   claim is_power_of_ten(result.value())
 
   var scale: Positive = Integer.from_int(1)
-  while not at_least(scale.mul_int(landing_tolerance), leverage) {
+  while not at_least(scale.mul(tolerance), leverage) {
     decreases leverage.value() - scale.value()
 
     // allow(slow-guard): this runs a few dozen times at most, on numbers of a few words.
@@ -183,15 +192,52 @@ fn Limits.in_units(self) -> timing.Limits {
   }
 }
 
+fn Limits.for_drive(self) -> drive.Limits {
+  timing.Limits { speed, acceleration, jerk } = @in_units()
+  braking = in_units((@braking else @acceleration).units, acceleration_unit)
+  drive.Limits { speed, acceleration, braking, jerk }
+}
+
 fn distance_between(origin: Meters, destination: Meters) -> Positive {
   require origin != destination
 
   in_units(destination.units, position_unit).sub(in_units(origin.units, position_unit)).abs()
 }
 
+// A trip as it would be if it went up. The jerks are in units of 1 / `scale`.
+data Profile { shape: Shape, times: Schedule, jerks: Jerks, scale: Positive }
+
+fn mirrored_profile(distance: Positive, limits: Limits) -> Profile {
+  times = timing.quickest(distance, limits.in_units())
+
+  // The jerk is rounded down, so the car can't exceed a limit or pass the floor.
+  leverage = times.leverage()
+  scale = scale_for(leverage, Integer.from_int(landing_tolerance))
+  jerk = divide(distance.mul(scale), leverage, :floor)
+
+  spec j = jerk.value()
+  spec d = distance.value()
+  prove 0 <= d * scale.value() - j * leverage.value() < leverage.value()
+  prove j >= 0
+  proof jerk_keeps_limits(limits, times.times(), scale.value(), d, j)
+
+  jerks = Jerks { speed_up: jerk, brake: jerk, stop: zero }
+  Profile { shape: times.shape, times: times.schedule(), jerks, scale }
+}
+
+fn drive_profile(distance: Positive, limits: drive.Limits) -> Profile {
+  times = drive.quickest(distance, limits)
+
+  // On a tiny trip, the landing tolerance alone would let rounding take much of the jerk away.
+  millionth = divide(distance, Integer.from_int(million), :ceiling)
+  scale = scale_for(drive.grain_x2(times), smaller(Integer.from_int(landing_tolerance), millionth))
+  jerks = drive.jerks(times, distance, scale)
+  Profile { shape: reach.shape_of(distance, limits), times, jerks, scale }
+}
+
 pub fn plan(origin: Meters, destination: Meters, limits: Limits) -> Trip {
   claim result.origin == origin, result.destination == destination, result.limits == limits
-  claim if origin != destination {
+  claim if origin != destination and limits.are_mirrored() {
     motion.total_time(result.phases)
       == timing.quickest(distance_between(origin, destination), limits.in_units()).times().total()
   }
@@ -204,37 +250,27 @@ pub fn plan(origin: Meters, destination: Meters, limits: Limits) -> Trip {
     return Trip { origin, destination, limits, shape: none, phases: [], scale: Integer.from_int(1) }
   }
 
-  start = in_units(origin.units, position_unit)
   distance = distance_between(origin, destination)
-  times = timing.quickest(distance, limits.in_units())
+  Profile { shape, times, jerks, scale } = if limits.are_mirrored() {
+    mirrored_profile(distance, limits)
+  } else {
+    drive_profile(distance, limits.for_drive())
+  }
 
-  // The jerk is rounded down, so the car can't exceed a limit or pass the floor.
-  leverage = times.leverage()
-  scale = scale_for(leverage)
-  jerk = divide(distance.mul(scale), leverage, :floor)
-  spec j = jerk.value()
-  upward = Jerks { speed_up: jerk, brake: jerk, stop: zero }
-  jerks = if destination > origin { upward } else { upward.neg() }
-  phases = motion.lay_out(start.mul(scale), times.schedule(), jerks)
+  start = in_units(origin.units, position_unit).mul(scale)
+  signed_jerks = if destination > origin { jerks } else { jerks.neg() }
+  phases = motion.lay_out(start, times, signed_jerks)
 
-  spec d = distance.value()
-  prove 0 <= d * scale.value() - j * leverage.value() < leverage.value()
-  prove j >= 0
-  proof jerk_keeps_limits(limits, times.times(), scale.value(), d, j)
-  proof motion.phases_stay_within(
-    phases,
-    motion.Course.of(start.value() * scale.value(), times.schedule(), jerks),
-    limits.bounds(origin, destination, scale.value()),
-  )
+  spec course = motion.Course.of(start.value(), times, signed_jerks)
+  spec traveled = signed(course.end().position_x6 / 6 - start.value(), origin, destination)
+  proof motion.phases_stay_within(phases, course, limits.bounds(origin, destination, scale.value()))
+  proof nearly_all_the_way_arrives(origin, destination, micrometer(scale.value()), traveled)
+  proof if limits.are_mirrored() {
+    shape_holds_in_seconds(shape, origin, destination, limits, million)
+    phases_suit_shape(phases, timing.quickest(distance, limits.in_units()))
+  }
 
-  spec unit = micrometer(scale.value())
-  spec traveled = j * leverage.value()
-  spec stop = origin.units * unit + signed(traveled, origin, destination)
-  prove phases.last() is some(last) and last.end() == motion.resting_at(stop)
-  proof nearly_all_the_way_arrives(origin, destination, unit, traveled)
-  proof shape_holds_in_seconds(times.shape, origin, destination, limits, million)
-  proof phases_suit_shape(phases, times)
-  Trip { origin, destination, limits, shape: times.shape, phases, scale }
+  Trip { origin, destination, limits, shape, phases, scale }
 }
 
 // No trip that's made of the same seven phases, and that covers the distance within the limits, is
@@ -250,7 +286,8 @@ pub proof fn no_rival_is_quicker(
   spec v = limits.speed.units * million * million
   spec a = limits.acceleration.units * million
 
-  require origin != destination, parts > 0, rival.fit_in_parts(parts, d, v, a, limits.jerk.units)
+  require origin != destination, limits.are_mirrored()
+  require parts > 0, rival.fit_in_parts(parts, d, v, a, limits.jerk.units)
 
   claim (motion.total_time(plan(origin, destination, limits).phases) - 4) * parts <= rival.total()
 
@@ -279,8 +316,11 @@ pub spec fn Trip.reads_as(self, state: State, reading: Reading) -> Bool {
 // Says that the reading is within the limits, and doesn't show the car moving the wrong way.
 spec fn Trip.allows_motion(self, reading: Reading) -> Bool {
   speed = reading.speed.value()
+  acceleration = reading.acceleration.value()
   0 <= (if @destination >= @origin { speed } else { -speed }) <= @limits.speed.units
-    and -@limits.acceleration.units <= reading.acceleration.value() <= @limits.acceleration.units
+    and -(@limits.braking else @limits.acceleration).units
+      <= (if @destination > @origin { acceleration } else { -acceleration })
+      <= @limits.acceleration.units
 }
 
 // Says that it also shows the car between the two floors.
@@ -382,6 +422,14 @@ pub fn Trip.distance(self) -> Integer {
   claim result.value() == micrometers_between(@origin, @destination)
 
   Integer.from_int(@destination.units).sub_int(@origin.units).abs()
+}
+
+// How far the car is from the floor when it starts to slow down, to the nearest micrometer.
+pub fn Trip.braking_distance(self) -> Integer? {
+  first = try @phases.first_where(phase => phase.stage is :brake_on | :stop_on)
+  micrometer_x6 = @scale.mul_int(6 * position_unit)
+  left_x6 = micrometer_x6.mul_int(@destination.units).sub(first.start.position_x6).abs()
+  divide(left_x6, micrometer_x6, :half_up)
 }
 
 // In microseconds.

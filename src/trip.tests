@@ -30,7 +30,13 @@ fn expect_safe_arrival(origin: Meters, destination: Meters, limits: Limits) {
   for phase in trip.phases {
     reading = trip.reading(phase.start)
     expect at_least(whole(limits.speed.units), reading.speed.abs())
-    expect at_least(whole(limits.acceleration.units), reading.acceleration.abs())
+    limit = if reading.acceleration.negative == (destination < origin) {
+      limits.acceleration
+    } else {
+      limits.braking else limits.acceleration
+    }
+
+    expect at_least(whole(limit.units), reading.acceleration.abs())
     expect at_least(whole(limits.jerk.units).mul(trip.scale), phase.jerk.abs())
   }
 }
@@ -42,10 +48,11 @@ test "any trip arrives, within its limits" (origin: Meters, destination: Meters,
 test "so do trips with the largest and smallest numbers" {
   top = Int.max_value()
   extremes = [Rate.units(1), Rate.units(top)]
+  braking: Limit? = each(none, extremes[0], extremes[1])
   for speed in extremes {
     for acceleration in extremes {
       for jerk in extremes {
-        limits = Limits { speed, acceleration, jerk }
+        limits = Limits { speed, acceleration, jerk, braking }
         expect_safe_arrival(Meters.units(top), Meters.units(Int.min_value()), limits)
         expect_safe_arrival(Meters.units(top - 1), Meters.units(top), limits)
       }

@@ -4,6 +4,9 @@ part of peaks
 proof fn rounding_stays_in_bounds(peaks: Peaks, ride: Trip, state: State, reading: Reading) {
   require ride.reads_as(state, reading)
   require size(reading.speed.value()) <= peaks.speed.value()
-  require size(reading.acceleration.value()) <= peaks.acceleration.value()
+  require forward(state.speed_x2, ride) >= 0
+  require -peaks.braking.value()
+    <= forward(reading.acceleration.value(), ride)
+    <= peaks.acceleration.value()
   claim peaks.bounds(ride).contain(state)
 }

@@ -12,6 +12,8 @@ proof fn rounding_keeps_limits(ride: Trip, state: State, reading: Reading) {
 
   scale = ride.scale.value()
   speed = ride.limits.speed.units
+  acceleration = ride.limits.acceleration.units
+  braking = (ride.limits.braking else ride.limits.acceleration).units
   nearest_stays_between(
     reading.speed.value(),
     state.speed_x2,
@@ -23,7 +25,7 @@ proof fn rounding_keeps_limits(ride: Trip, state: State, reading: Reading) {
     reading.acceleration.value(),
     state.acceleration,
     million * scale,
-    -ride.limits.acceleration.units,
-    ride.limits.acceleration.units,
+    if ride.destination > ride.origin { -braking } else { -acceleration },
+    if ride.destination > ride.origin { acceleration } else { braking },
   )
 }
