@@ -3,9 +3,12 @@
 // The distances here have square roots in them, so they're compared by their squares, which is
 // exact. Speeds are kept times the jerk limit, so that a²/j is a whole number too.
 import big { Integer }
-import ./drive { Limits }
+import ./drive { Leveling, Limits }
 import ./exact { at_least, zero }
 import ./timing { Shape }
+
+// A trip that `only_levels` is too short to run above leveling speed.
+pub type Verdict = runs(Shape) | only_levels
 
 // Returns the square of the distance that it takes to change between two speeds, with that distance
 // times 2aj². The speeds are times j.
@@ -31,25 +34,44 @@ fn roots_fit(x: Integer, y: Integer, total: Integer) -> Bool {
   at_least(spare, zero) and at_least(squared(spare), x.mul(y).mul_int(4))
 }
 
-// Says whether the car can reach this speed and brake again within the distance.
-fn has_room_for(speed_xj: Integer, distance: Integer, limits: Limits) -> Bool {
+// Says whether the car can get above leveling speed and back before the leveling distance, which it
+// can if it has any room to spare once it's up to that speed.
+pub fn runs_above(leveling: Leveling, distance: Integer, limits: Limits) -> Bool {
+  claim if result { distance.value() > leveling.distance.value() }
+
+  Limits { acceleration, jerk, .. } = limits
+  if at_least(leveling.distance, distance) { return false }
+  room = distance.sub(leveling.distance).mul(acceleration).mul(squared(jerk)).mul_int(2)
+  not at_least(change_squared(zero, leveling.speed.mul(jerk), acceleration), squared(room))
+}
+
+// Says whether the car can reach this speed, and then brake to `base_xj`, within the distance.
+fn has_room_for(speed_xj: Integer, base_xj: Integer, distance: Integer, limits: Limits) -> Bool {
   Limits { acceleration, braking, jerk, .. } = limits
-  roots_fit(
-    change_squared(zero, speed_xj, acceleration).mul(squared(braking)),
-    change_squared(zero, speed_xj, braking).mul(squared(acceleration)),
-    distance.mul(acceleration).mul(braking).mul(squared(jerk)).mul_int(2),
-  )
+  at_least(base_xj, speed_xj)
+    or roots_fit(
+      change_squared(zero, speed_xj, acceleration).mul(squared(braking)),
+      change_squared(base_xj, speed_xj, braking).mul(squared(acceleration)),
+      distance.mul(acceleration).mul(braking).mul(squared(jerk)).mul_int(2),
+    )
 }
 
 // Full acceleration means that of speeding up, which takes a top speed of a²/j.
-pub fn shape_of(distance: Integer, limits: Limits) -> Shape {
+fn shape_of(distance: Integer, base: Integer, limits: Limits) -> Shape {
+  base_xj = base.mul(limits.jerk)
   cruising_xj = limits.speed.mul(limits.jerk)
   holding_xj = squared(limits.acceleration)
-  cruises = has_room_for(cruising_xj, distance, limits)
+  cruises = has_room_for(cruising_xj, base_xj, distance, limits)
   if not at_least(cruising_xj, holding_xj) {
     return if cruises { :slow } else { :slow_and_short }
   }
 
   if cruises { return :full }
-  if has_room_for(holding_xj, distance, limits) { :short } else { :very_short }
+  if has_room_for(holding_xj, base_xj, distance, limits) { :short } else { :very_short }
+}
+
+pub fn verdict(distance: Integer, limits: Limits) -> Verdict {
+  leveling = limits.leveling else return :runs(shape_of(distance, zero, limits))
+  if not runs_above(leveling, distance, limits) { return :only_levels }
+  :runs(shape_of(distance.sub(leveling.distance), leveling.speed, limits))
 }

@@ -7,6 +7,7 @@ import unicode
 import ./exact { Positive }
 import ./motion { Stage }
 import ./peaks
+import ./reach { Verdict }
 import ./samples
 import ./timing { Shape }
 import ./trip { Reading, Trip, places }
@@ -27,12 +28,19 @@ fn fixed(units: Integer, decimals: Size = places) -> Text {
 
 fn brief(millionths: Integer) -> Text { fixed(millionths).without_trailing_zeros() }
 
-table verdict(shape: Shape) -> Str {
+table shape_text(shape: Shape) -> Str {
   :full           => "The car reaches full acceleration and cruising speed."
   :short          => "The trip is too short for cruising speed, but reaches full acceleration."
   :very_short     => "The trip is too short for cruising speed, or even full acceleration."
   :slow           => "The car reaches cruising speed, which is too low to allow full acceleration."
   :slow_and_short => "The trip is too short for cruising speed, which is too low to allow full acceleration."
+}
+
+fn verdict_text(verdict: Verdict) -> Str {
+  match verdict {
+    :runs(shape) => shape_text(shape)
+    :only_levels => "The trip is too short to run above leveling speed."
+  }
 }
 
 fn floor_text(name: Str, height: trip.Meters) -> Text {
@@ -75,12 +83,12 @@ fn figures(ride: Trip) -> Text {
 fn summary(ride: Trip, origin_name: Str, destination_name: Str) -> Text {
   route = "From {floor_text(origin_name, ride.origin)} "
     + "to {floor_text(destination_name, ride.destination)}"
-  shape = ride.shape else return "{route}: the car doesn't move.\n"
+  verdict = ride.verdict else return "{route}: the car doesn't move.\n"
 
   direction = if ride.is_up() { "up" } else { "down" }
   """
     {route}: {brief(ride.distance())} m {direction} in {brief(ride.duration())} s
-    {verdict(shape)}
+    {verdict_text(verdict)}
     {figures(ride)}
 
     {phase_table(ride)}

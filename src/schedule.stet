@@ -26,6 +26,11 @@ pub fn Schedule.fast_span_x2(self) -> Natural {
   @speed_up.duration().add(@cruise.mul_int(2)).add(@brake.duration())
 }
 
+// The same for each unit of leveling speed, which the car keeps until it stops.
+pub fn Schedule.level_span_x2(self) -> Natural {
+  @fast_span_x2().add(@brake.duration()).add(@level.mul_int(2)).add(@stop.duration())
+}
+
 // The jerk in each change's ramps. They're all positive for a trip up, and negative for one down.
 pub data Jerks { speed_up: Integer, brake: Integer, stop: Integer }
 

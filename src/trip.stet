@@ -9,7 +9,7 @@ import big { Integer }
 import ./drive
 import ./exact { Positive, at_least, divide, smaller, zero }
 import ./motion { Bounds, Motion, Phase, State, has_stage }
-import ./reach
+import ./reach { Verdict }
 import ./schedule { Jerks, Schedule }
 import ./timing { Shape, Times }
 
@@ -37,7 +37,7 @@ pub type Trip {
   pub readonly origin: Meters,
   pub readonly destination: Meters,
   pub readonly limits: Limits,
-  pub readonly shape: Shape?,  // It's none if the car doesn't have to move.
+  pub readonly verdict: Verdict?,  // It's none if the car doesn't have to move.
   pub readonly phases: List<Phase>,
   pub readonly scale: Positive,
 }
@@ -49,9 +49,11 @@ pub type Trip {
 
   // A mirrored trip's shape is the one that the distance and the limits call for, and the phases
   // suit it.
-  claim if @shape is some(shape) {
+  claim if @verdict is some(verdict) {
     not @limits.are_mirrored()
-      or (calls_for(shape, @origin, @destination, @limits) and suit(@phases, shape))
+      or (verdict is :runs(shape)
+        and calls_for(shape, @origin, @destination, @limits)
+        and suit(@phases, shape))
   } else {
     @origin == @destination and @phases.size == 0
   }
@@ -195,7 +197,7 @@ fn Limits.in_units(self) -> timing.Limits {
 fn Limits.for_drive(self) -> drive.Limits {
   timing.Limits { speed, acceleration, jerk } = @in_units()
   braking = in_units((@braking else @acceleration).units, acceleration_unit)
-  drive.Limits { speed, acceleration, braking, jerk }
+  drive.Limits { speed, acceleration, braking, jerk, leveling: none }
 }
 
 fn distance_between(origin: Meters, destination: Meters) -> Positive {
@@ -205,7 +207,7 @@ fn distance_between(origin: Meters, destination: Meters) -> Positive {
 }
 
 // A trip as it would be if it went up. The jerks are in units of 1 / `scale`.
-data Profile { shape: Shape, times: Schedule, jerks: Jerks, scale: Positive }
+data Profile { verdict: Verdict, times: Schedule, jerks: Jerks, scale: Positive }
 
 fn mirrored_profile(distance: Positive, limits: Limits) -> Profile {
   times = timing.quickest(distance, limits.in_units())
@@ -222,17 +224,18 @@ fn mirrored_profile(distance: Positive, limits: Limits) -> Profile {
   proof jerk_keeps_limits(limits, times.times(), scale.value(), d, j)
 
   jerks = Jerks { speed_up: jerk, brake: jerk, stop: zero }
-  Profile { shape: times.shape, times: times.schedule(), jerks, scale }
+  Profile { verdict: :runs(times.shape), times: times.schedule(), jerks, scale }
 }
 
 fn drive_profile(distance: Positive, limits: drive.Limits) -> Profile {
-  times = drive.quickest(distance, limits)
+  quickest = drive.quickest(distance, limits)
 
-  // On a tiny trip, the landing tolerance alone would let rounding take much of the jerk away.
-  millionth = divide(distance, Integer.from_int(million), :ceiling)
-  scale = scale_for(drive.grain_x2(times), smaller(Integer.from_int(landing_tolerance), millionth))
-  jerks = drive.jerks(times, distance, scale)
-  Profile { shape: reach.shape_of(distance, limits), times, jerks, scale }
+  // The landing tolerance alone would let rounding take away much of a tiny part's jerk, or all of
+  // it.
+  millionth = divide(quickest.least_part_x2(), Integer.from_int(million), :ceiling)
+  scale = scale_for(quickest.grain_x2(), smaller(Integer.from_int(landing_tolerance), millionth))
+  jerks = quickest.jerks(scale)
+  Profile { verdict: reach.verdict(distance, limits), times: quickest.times, jerks, scale }
 }
 
 pub fn plan(origin: Meters, destination: Meters, limits: Limits) -> Trip {
@@ -247,11 +250,18 @@ pub fn plan(origin: Meters, destination: Meters, limits: Limits) -> Trip {
   claim terminates
 
   if origin == destination {
-    return Trip { origin, destination, limits, shape: none, phases: [], scale: Integer.from_int(1) }
+    return Trip {
+      origin,
+      destination,
+      limits,
+      verdict: none,
+      phases: [],
+      scale: Integer.from_int(1),
+    }
   }
 
   distance = distance_between(origin, destination)
-  Profile { shape, times, jerks, scale } = if limits.are_mirrored() {
+  Profile { verdict, times, jerks, scale } = if limits.are_mirrored() {
     mirrored_profile(distance, limits)
   } else {
     drive_profile(distance, limits.for_drive())
@@ -266,11 +276,17 @@ pub fn plan(origin: Meters, destination: Meters, limits: Limits) -> Trip {
   proof motion.phases_stay_within(phases, course, limits.bounds(origin, destination, scale.value()))
   proof nearly_all_the_way_arrives(origin, destination, micrometer(scale.value()), traveled)
   proof if limits.are_mirrored() {
-    shape_holds_in_seconds(shape, origin, destination, limits, million)
+    shape_holds_in_seconds(
+      timing.quickest(distance, limits.in_units()).shape,
+      origin,
+      destination,
+      limits,
+      million,
+    )
     phases_suit_shape(phases, timing.quickest(distance, limits.in_units()))
   }
 
-  Trip { origin, destination, limits, shape, phases, scale }
+  Trip { origin, destination, limits, verdict, phases, scale }
 }
 
 // No trip that's made of the same seven phases, and that covers the distance within the limits, is

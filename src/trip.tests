@@ -8,7 +8,7 @@ fn resting_at(height: Meters) -> Reading {
 
 test "a trip whose ideal times are whole microseconds uses the limits exactly" {
   trip = plan(0, 30, usual)
-  expect trip.shape == :full
+  expect trip.verdict == :runs(:full)
   expect trip.phases.map(phase => phase.duration)
     == [800, 1700, 800, 8700, 800, 1700, 800].map(ms => whole(ms * 1000))
   expect trip.duration() == whole(15_300_000)
@@ -19,7 +19,7 @@ test "a trip whose ideal times are whole microseconds uses the limits exactly" {
 
 test "a trip to the same height has no phases" {
   trip = plan(-3.5, -3.5, usual)
-  expect trip.shape is none and trip.phases.is_empty()
+  expect trip.verdict is none and trip.phases.is_empty()
   expect trip.duration() == whole(0)
   expect trip.reading(trip.end()) == resting_at(-3.5)
 }
