@@ -1,5 +1,5 @@
 // Why putting a point into a number's padded digits divides it by a power of ten.
-part of report
+part of numbers
 
 proof fn padded_digits_split_at_the_point(n: Int, decimals: Int) {
   spec whole = decimal(n / pow10(decimals))
