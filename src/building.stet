@@ -1,5 +1,8 @@
 // Reads the file of limits and floor heights.
-import ./trip { Limit, Limits, Meters, Rate }
+import big { Integer }
+import ./exact { at_least }
+import ./numbers
+import ./trip { Leveling, Limit, Limits, Meters, Rate }
 
 pub data Building { limits: Limits, floors: Map<Text, Meters> }
 
@@ -11,13 +14,17 @@ pub type Mistake =
   | not_positive(Quantity)
   | repeated_limit(Quantity)
   | repeated_floor(Text)
+  | leveling_not_positive
+  | repeated_leveling
+  | leveling_too_fast
+  | leveling_too_short(least_micrometers: Integer)
 
 pub type FileError = bad_line(number: Int, Mistake) | missing_limit(Quantity)
 
 const number_format = "a number such as 2.5, with at most 6 decimal places and under 9 trillion"
 
-const line_formats =
-  "`floor NAME HEIGHT`, `speed N`, `acceleration N` or `jerk N`, " + "or the optional `braking N`"
+const line_formats = "`floor NAME HEIGHT`, `speed N`, `acceleration N` or `jerk N`, "
+  + "or the optional `braking N` or `leveling SPEED DISTANCE`"
 
 pub fn FileError.message(self) -> Text {
   match self {
@@ -33,19 +40,37 @@ fn Mistake.message(self) -> Text {
     :not_positive(quantity) => "the {quantity} limit has to be above 0"
     :repeated_limit(quantity) => "the {quantity} limit is given twice"
     :repeated_floor(name) => "floor {name} is given twice"
+    :leveling_not_positive => "the leveling speed and distance have to be above 0"
+    :repeated_leveling => "leveling is given twice"
+    :leveling_too_fast => "the leveling speed has to be below the speed limit"
+    :leveling_too_short(least) => "the leveling distance has to be at least {numbers.brief(least)} m, to stop from leveling speed"
   }
 }
 
-// What the lines so far have said.
-type Draft { limits: Map<Quantity, Limit> = Map(), floors: Map<Text, Meters> = Map() }
+// It can't be checked until the limits are known, so it keeps its line's number.
+type LevelingLine { number: Int, leveling: Leveling }
 
-fn Draft.add_line(edit self, line: Str) {
+// What the lines so far have said.
+type Draft {
+  limits: Map<Quantity, Limit> = Map(),
+  leveling_line: LevelingLine? = none,
+  floors: Map<Text, Meters> = Map(),
+}
+
+fn Draft.add_line(edit self, line_number: Int, line: Str) {
   (content, _) = line.cut('#')
   match content.words().list() {
     [] => {}
     ["floor", name, height] => {
       if @floors.has(name) { fail Mistake.repeated_floor(name) }
       @floors[name] = Meters.read(height) else fail Mistake.bad_number(height)
+    }
+    ["leveling", speed, distance] => {
+      if @leveling_line is not none { fail Mistake.repeated_leveling }
+      @leveling_line = LevelingLine {
+        number: line_number,
+        leveling: read_leveling(speed, distance),
+      }
     }
     [keyword, number] => {
       quantity = Quantity.from_name(keyword) else fail Mistake.unknown_line
@@ -57,6 +82,23 @@ fn Draft.add_line(edit self, line: Str) {
   }
 }
 
+fn read_leveling(speed_word: Str, distance_word: Str) -> Leveling {
+  speed = Rate.read(speed_word) else fail Mistake.bad_number(speed_word)
+  distance = Meters.read(distance_word) else fail Mistake.bad_number(distance_word)
+  if speed <= 0 or distance <= 0 { fail Mistake.leveling_not_positive }
+  Leveling { speed, distance }
+}
+
+fn with_leveling(limits: Limits, leveling: Leveling) -> Limits {
+  if leveling.speed >= limits.speed { fail Mistake.leveling_too_fast }
+  least = limits.stopping_distance(leveling.speed)
+  if not at_least(Integer.from_int(leveling.distance.units), least) {
+    fail Mistake.leveling_too_short(least)
+  }
+
+  Limits { ..limits, leveling }
+}
+
 fn Draft.limit(self, quantity: Quantity) -> Limit {
   @limits.get(quantity) else fail FileError.missing_limit(quantity)
 }
@@ -64,14 +106,20 @@ fn Draft.limit(self, quantity: Quantity) -> Limit {
 pub fn parse(text: Str) -> Building {
   var draft = Draft {}
   for index, line in text.lines() {
-    draft.add_line(line) catch mistake { fail FileError.bad_line(index + 1, mistake) }
+    draft.add_line(index + 1, line) catch mistake { fail FileError.bad_line(index + 1, mistake) }
   }
 
-  limits = Limits {
+  var limits = Limits {
     speed: draft.limit(:speed),
     acceleration: draft.limit(:acceleration),
     jerk: draft.limit(:jerk),
     braking: draft.limits.get(:braking),
+  }
+
+  if draft.leveling_line is some(line) {
+    limits = with_leveling(limits, line.leveling) catch mistake {
+      fail FileError.bad_line(line.number, mistake)
+    }
   }
 
   Building { limits, floors: draft.floors }

@@ -13,13 +13,32 @@ test "what's written is read back exactly" (limits: Limits, heights: List<Meters
   var text = "speed {limits.speed}\nacceleration {limits.acceleration}\njerk {limits.jerk}\n"
   if limits.braking is some(braking) { text.add("braking {braking}\n") }
   for index, height in heights { text.add("floor F{index} {height}\n") }
+  if limits.leveling is some(Leveling { speed, distance }) {
+    text.add("leveling {speed} {distance}\n")
+    if not at_least(Integer.from_int(distance.units), limits.stopping_distance(speed)) {
+      expect parse(text) fails :bad_line(_, :leveling_too_short(_))
+      return
+    }
+  }
+
   building = parse(text)
   expect building.limits == limits
   expect building.floors.values() == heights
 }
 
 test "a line that isn't understood is refused" {
-  line = each("sped 2", "speed", "speed 2 m/s", "floor 3", "floor Sky Lobby 80", "G 0 0")
+  line = each(
+    "sped 2",
+    "speed",
+    "speed 2 m/s",
+    "floor 3",
+    "floor Sky Lobby 80",
+    "G 0 0",
+    "braking",
+    "braking 1 2",
+    "leveling 1",
+    "leveling 1 2 3",
+  )
   expect parse("\n{line}\n{limit_lines}") fails :bad_line(2, :unknown_line)
 }
 
@@ -27,6 +46,9 @@ test "a number is never rounded or guessed at" {
   number = each("tall", "3,5", "3m", "nan", "inf", "0.0000001", "1e13")
   expect parse("floor G {number}") fails :bad_line(1, :bad_number(_))
   expect parse("jerk {number}") fails :bad_line(1, :bad_number(_))
+  expect parse("braking {number}") fails :bad_line(1, :bad_number(_))
+  expect parse("leveling {number} 1") fails :bad_line(1, :bad_number(_))
+  expect parse("leveling 1 {number}") fails :bad_line(1, :bad_number(_))
 }
 
 test "any exact spelling of a number is read" {
@@ -35,12 +57,51 @@ test "any exact spelling of a number is read" {
 }
 
 test "a limit has to be above zero" {
-  expect parse("speed {each("0", "-1")}") fails :bad_line(1, :not_positive(:speed))
+  number = each("0", "-1")
+  expect parse("speed {number}") fails :bad_line(1, :not_positive(:speed))
+  expect parse("braking {number}") fails :bad_line(1, :not_positive(:braking))
+  expect parse("leveling {number} 1") fails :bad_line(1, :leveling_not_positive)
+  expect parse("leveling 1 {number}") fails :bad_line(1, :leveling_not_positive)
 }
 
 test "nothing may be given twice" {
   expect parse("{limit_lines}jerk 1.2") fails :bad_line(4, :repeated_limit(:jerk))
   expect parse("floor G 0\nfloor G 4") fails :bad_line(2, :repeated_floor("G"))
+}
+
+test "leveling is checked against limits that come after it" {
+  expect parse("\nleveling {each("2.5", "3")} 99\n{limit_lines}") fails :bad_line(
+    2,
+    :leveling_too_fast,
+  )
+  expect parse("leveling 2.499999 99\n{limit_lines}").limits.leveling
+    == Leveling { speed: 2.499999, distance: 99 }
+
+  expect parse("leveling 0.3 0.15\n{limit_lines}").limits.leveling is not none
+  expect parse("leveling 0.3 0.15\n{limit_lines}braking 0.5") fails :bad_line(
+    1,
+    :leveling_too_short(_),
+  )
+}
+
+fn least_leveling_distance(speed: Str, braking: Str) -> Text {
+  _ = parse(
+    "speed 9e12\nacceleration 1\njerk 1.25\nbraking {braking}\nleveling {speed} 1e-6"
+  ) catch e {
+    :bad_line(5, :leveling_too_short(least)) = e else panic("expected too short a distance")
+    return numbers.brief(least)
+  }
+
+  "a micrometer is enough"
+}
+
+test least_leveling_distance {
+  "0.2", "0.4"      => "0.082"
+  "0.2", "0.8"      => "0.08"
+  "0.1", "0.8"      => "0.028285"  // It's 0.0282843.
+  "0.2", "0.3"      => "0.090667"
+  "0.000001", "1"   => "a micrometer is enough"
+  "1e12", "0.00001" => "50000000000000000000004000000"
 }
 
 test "every limit is needed" {
@@ -104,9 +165,12 @@ fn complaint_about(text: Str) -> Text {
 }
 
 test complaint_about {
-  "speed 1"              => "the acceleration limit is missing"
-  "floor 3"              => "line 1: expected `floor NAME HEIGHT`, `speed N`, `acceleration N` or `jerk N`, or the optional `braking N`"
-  "jerk 1,2"             => "line 1: `1,2` isn't {number_format}"
-  "jerk 1\njerk 2"       => "line 2: the jerk limit is given twice"
-  "floor G 0\nfloor G 1" => "line 2: floor G is given twice"
+  "speed 1"                    => "the acceleration limit is missing"
+  "floor 3"                    => "line 1: expected `floor NAME HEIGHT`, `speed N`, `acceleration N` or `jerk N`, or the optional `braking N` or `leveling SPEED DISTANCE`"
+  "jerk 1,2"                   => "line 1: `1,2` isn't {number_format}"
+  "jerk 1\njerk 2"             => "line 2: the jerk limit is given twice"
+  "braking 1\nbraking 1"       => "line 2: the braking limit is given twice"
+  "leveling 1 1\nleveling 1 1" => "line 2: leveling is given twice"
+  "leveling 1 0"               => "line 1: the leveling speed and distance have to be above 0"
+  "floor G 0\nfloor G 1"       => "line 2: floor G is given twice"
 }

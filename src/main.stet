@@ -10,7 +10,9 @@ import ./trip { Meters }
 // Works out an elevator's quickest trip between two floors, within limits on speed, acceleration
 // and jerk.
 data Options {
-  file: cli.File,     // has the lines `speed N`, `acceleration N`, `jerk N` and `floor NAME HEIGHT`
+  // has the lines `speed N`, `acceleration N`, `jerk N` and `floor NAME HEIGHT`,
+  // and may have `braking N` and `leveling SPEED DISTANCE`
+  file: cli.File,
   origin: Text,       // the floor to leave
   destination: Text,  // the floor to stop at
   step: Step = 0.1,   // the time between the table's rows

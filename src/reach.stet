@@ -4,7 +4,7 @@
 // exact. Speeds are kept times the jerk limit, so that a²/j is a whole number too.
 import big { Integer }
 import ./drive { Leveling, Limits }
-import ./exact { at_least, zero }
+import ./exact { Cubic, Positive, at_least, zero }
 import ./timing { Shape }
 
 // A trip that `only_levels` is too short to run above leveling speed.
@@ -74,4 +74,10 @@ pub fn verdict(distance: Integer, limits: Limits) -> Verdict {
   leveling = limits.leveling else return :runs(shape_of(distance, zero, limits))
   if not runs_above(leveling, distance, limits) { return :only_levels }
   :runs(shape_of(distance.sub(leveling.distance), leveling.speed, limits))
+}
+
+// Returns the distance that it takes to stop from this speed, rounded up to a whole unit.
+pub fn stopping_distance(speed: Positive, braking: Positive, jerk: Positive) -> Positive {
+  factor = braking.mul(squared(jerk)).mul_int(2)
+  Cubic { squared: squared(factor) }.solve(change_squared(zero, speed.mul(jerk), braking))
 }

@@ -19,11 +19,29 @@ pub type Meters = Decimal(6)
 pub type Rate = Decimal(6)
 pub type Limit = Rate where it > 0
 
-// In m/s, m/s² and m/s³.
-pub data Limits { speed: Limit, acceleration: Limit, jerk: Limit, braking: Limit? = none }
+// The speed limit for the last `distance` meters of a trip.
+pub data Leveling { speed: Limit, distance: Meters } where distance > 0
 
-// Says that braking simply mirrors speeding up, since nothing else was asked for.
-pub fn Limits.are_mirrored(self) -> Bool { @braking is none }
+// In m/s, m/s² and m/s³.
+pub data Limits {
+  speed: Limit,
+  acceleration: Limit,
+  jerk: Limit,
+  braking: Limit? = none,
+  leveling: Leveling? = none,
+} where leveling is not some(slow) or slow.speed < speed
+
+// Says that slowing down simply mirrors speeding up, since nothing else was asked for.
+pub fn Limits.are_mirrored(self) -> Bool { @braking is none and @leveling is none }
+
+// Returns the fewest whole micrometers in which the car can stop from this speed.
+pub fn Limits.stopping_distance(self, speed: Limit) -> Integer {
+  reach.stopping_distance(
+    Integer.from_int(speed.units),
+    Integer.from_int((@braking else @acceleration).units),
+    Integer.from_int(@jerk.units),
+  )
+}
 
 // A millionth of a meter, of a m/s and of a m/s², in the units of a trip whose scale is 1.
 const position_unit = 1_000_000_000_000_000_000
@@ -197,7 +215,12 @@ fn Limits.in_units(self) -> timing.Limits {
 fn Limits.for_drive(self) -> drive.Limits {
   timing.Limits { speed, acceleration, jerk } = @in_units()
   braking = in_units((@braking else @acceleration).units, acceleration_unit)
-  drive.Limits { speed, acceleration, braking, jerk, leveling: none }
+  leveling = @leveling.map(slow => drive.Leveling {
+    speed: in_units(slow.speed.units, speed_unit),
+    distance: in_units(slow.distance.units, position_unit),
+  })
+
+  drive.Limits { speed, acceleration, braking, jerk, leveling }
 }
 
 fn distance_between(origin: Meters, destination: Meters) -> Positive {
