@@ -2,8 +2,11 @@
 // are the caller's, as in the timing module.
 //
 // Such a trip's top speed has no simple formula, so it's found by a search.
+part proofs/drive_jerks
+
 import big { Integer }
-import ./exact { Cubic, Natural, Positive, at_least, divide, larger, smaller, zero }
+import ./exact { Cubic, Natural, Positive, at_least, cancel, divide, larger, smaller, zero }
+import ./motion { Bounds, Course }
 import ./reach
 import ./schedule { Change, Jerks, Schedule, no_change }
 
@@ -17,10 +20,16 @@ pub data Limits {
   leveling: Leveling?,
 } where leveling is not some(slow) or not at_least(slow.speed, speed)
 
-// The car's speed is the sum of two parts, which it gains together. Braking sheds the fast part,
-// and stopping sheds the level part. `fast_x2` and `level_x2` are twice the distance that each
-// covers, and are 0 for a part that the trip doesn't have.
-pub data Timing { times: Schedule, fast_x2: Natural, level_x2: Natural }
+// The limits on a trip up, with lengths in units of 1 / `scale`.
+pub spec fn Limits.bounds(self, scale: Int) -> Bounds {
+  Bounds.heading(
+    true,
+    @speed.value() * scale,
+    @acceleration.value() * scale,
+    @braking.value() * scale,
+    @jerk.value() * scale,
+  )
+}
 
 // Says that a change with these times can gain or lose this much speed within the limits a and j.
 pub spec fn can_gain(change: Change, gain: Int, a: Int, j: Int) -> Bool {
@@ -38,18 +47,44 @@ fn quickest_change(gain: Natural, acceleration: Positive, jerk: Positive) -> Cha
   // Ramping up to full acceleration and straight down again gains a speed of a²/j.
   if at_least(gain.mul(jerk), acceleration.mul(acceleration)) {
     ramp = divide(acceleration, jerk, :ceiling)
-    Change { ramp, hold: divide(gain, acceleration, :ceiling).sub(ramp) }
+    rise = divide(gain, acceleration, :ceiling)
+    proof hold_fits(gain.value(), acceleration.value(), jerk.value(), ramp.value(), rise.value())
+    Change { hold: rise.sub(ramp), ramp }
   } else {
-    Change { ramp: Cubic { squared: jerk }.solve(gain), hold: zero }
+    ramp = Cubic { squared: jerk }.solve(gain)
+    proof ramps_fit(gain.value(), acceleration.value(), jerk.value(), ramp.value())
+    Change { ramp, hold: zero }
   }
 }
 
 // The car speeds up from rest to `gain` above the `base` speed, cruises, and brakes to `base`.
-data Run { base: Natural, gain: Natural, times: Schedule }
+pub data Run { base: Natural, gain: Natural, times: Schedule }
+
+spec fn Run.fits(self, limits: Limits) -> Bool {
+  top = @base.value() + @gain.value()
+  top <= limits.speed.value()
+    and can_gain(@times.speed_up, top, limits.acceleration.value(), limits.jerk.value())
+    and can_gain(@times.brake, @gain.value(), limits.braking.value(), limits.jerk.value())
+    and (@gain.value() > 0 or @times.cruise.value() == 0)
+}
+
+// Says that the run fits the limits, and ends as soon as it has braked to `base`.
+spec fn Run.ends_at(self, base: Int, limits: Limits) -> Bool {
+  @fits(limits) and @base.value() == base and @times.level.value() == 0 and @times.stop.rise() == 0
+}
+
+spec fn Run.length_x2(self) -> Int {
+  @gain.value() * @times.fast_ticks_x2() + @base.value() * @times.level_ticks_x2()
+}
 
 // Puts the runs in order of length. Each unit of effort adds a unit of speed until the car reaches
 // its limit, and then a tick of cruising.
 fn Run.at(effort: Natural, base: Natural, limits: Limits) -> Run {
+  require not at_least(base, limits.speed)
+  claim result.ends_at(base.value(), limits)
+  claim result.gain.value() == min(effort.value(), limits.speed.value() - base.value())
+  claim result.gain.value() + result.times.cruise.value() == effort.value()
+
   gain = smaller(effort, limits.speed.sub(base))
   times = Schedule {
     speed_up: quickest_change(base.add(gain), limits.acceleration, limits.jerk),
@@ -64,7 +99,11 @@ fn Run.at(effort: Natural, base: Natural, limits: Limits) -> Run {
 
 fn Run.fast_x2(self) -> Natural { @gain.mul(@times.fast_span_x2()) }
 
-fn Run.distance_x2(self) -> Natural { @fast_x2().add(@base.mul(@times.level_span_x2())) }
+fn Run.distance_x2(self) -> Natural {
+  claim result.value() == @length_x2()
+
+  @fast_x2().add(@base.mul(@times.level_span_x2()))
+}
 
 // `long` is the first run that gains some speed and covers a distance, and `short` is the one
 // before.
@@ -72,59 +111,120 @@ data Bracket { short: Run, long: Run }
 
 // The long run goes a little too far, unless the ideal times are whole ticks.
 fn search(distance: Positive, base: Natural, limits: Limits) -> Bracket {
+  require not at_least(base, limits.speed)
+  claim result.short.ends_at(base.value(), limits), result.long.ends_at(base.value(), limits)
+  claim result.short.gain.value() == 0 or result.short.length_x2() < 2 * distance.value()
+  claim result.long.gain.value() > 0, result.long.length_x2() >= 2 * distance.value()
+
   var low = zero, high = limits.speed.add(distance)
+  var short = Run.at(low, base, limits), long = Run.at(high, base, limits)
+  proof mul_monotonic(1, long.gain.value(), long.times.fast_ticks_x2())
   while at_least(high, low.add_int(2)) {
+    invariant 0 <= low.value() < high.value()
+    invariant short.ends_at(base.value(), limits), long.ends_at(base.value(), limits)
+    invariant short.gain.value() == 0 or short.length_x2() < 2 * distance.value()
+    invariant long.gain.value() > 0, long.length_x2() >= 2 * distance.value()
+    decreases high.value() - low.value()
+
     middle = low.add(high).shr(1)
-    if at_least(Run.at(middle, base, limits).distance_x2(), distance.mul_int(2)) {
+    run = Run.at(middle, base, limits)
+    if at_least(run.distance_x2(), distance.mul_int(2)) {
       high = middle
+      long = run
     } else {
       low = middle
+      short = run
     }
   }
 
-  Bracket { short: Run.at(low, base, limits), long: Run.at(high, base, limits) }
+  Bracket { short, long }
+}
+
+// The car's speed is the sum of two parts, which it gains together. Braking sheds the fast part,
+// which is at most the run's `gain`, and stopping sheds the level part, which is at most its
+// `base`. `fast_x2` and `level_x2` are twice the distance that each covers, and are 0 for a part
+// that the trip doesn't have.
+pub data Timing { run: Run, fast_x2: Natural, level_x2: Natural }
+
+// Says that the parts add up to the distance d, and can cover it within the limits.
+pub spec fn Timing.fits(self, d: Int, limits: Limits) -> Bool {
+  Run { base, gain, times } = @run
+  @run.fits(limits)
+    and can_gain(times.stop, base.value(), limits.braking.value(), limits.jerk.value())
+    and @fast_x2.value() + @level_x2.value() == 2 * d
+    and @fast_x2.value() <= gain.value() * times.fast_ticks_x2()
+    and @level_x2.value() <= base.value() * times.level_ticks_x2()
+    and @has_its_ramps()
+}
+
+pub spec fn Timing.has_its_ramps(self) -> Bool {
+  @run.times.speed_up.ramp.value() > 0
+    and (@fast_x2.value() > 0) == (@run.times.brake.ramp.value() > 0)
+    and (@level_x2.value() > 0) == (@run.times.stop.ramp.value() > 0)
 }
 
 // Leveling speed is the whole trip's limit, so the car levels where it would cruise, and stops
 // where it would brake.
 fn only_leveling(distance: Positive, limits: Limits, leveling: Leveling) -> Timing {
+  require not at_least(leveling.speed, limits.speed)
+  claim result.fits(distance.value(), limits)
+
   slow = Limits { ..limits, speed: leveling.speed, leveling: none }
-  Schedule { speed_up, cruise, brake, .. } = search(distance, zero, slow).long.times
-  times = Schedule { speed_up, cruise: zero, brake: no_change, level: cruise, stop: brake }
-  Timing { times, fast_x2: zero, level_x2: distance.mul_int(2) }
+  Run { gain, times, .. } = search(distance, zero, slow).long
+  Schedule { speed_up, cruise, brake, .. } = times
+  leveled = Schedule { speed_up, cruise: zero, brake: no_change, level: cruise, stop: brake }
+  run = Run { base: gain, gain: zero, times: leveled }
+  Timing { run, fast_x2: zero, level_x2: distance.mul_int(2) }
 }
 
 // Adds a stop to the run, and enough leveling for the two to cover at least `left_x2` / 2.
-fn Run.finished(self, left_x2: Integer, limits: Limits) -> Schedule {
+fn Run.finished(self, left_x2: Integer, limits: Limits) -> Run {
+  require not @base.is_zero()
+  claim result.base.value() == @base.value(), result.gain.value() == @gain.value()
+  claim result.times.speed_up == @times.speed_up, result.times.cruise == @times.cruise
+  claim result.times.brake == @times.brake
+  claim can_gain(result.times.stop, @base.value(), limits.braking.value(), limits.jerk.value())
+  claim @base.value() * (2 * result.times.level.value() + result.times.stop.ticks())
+    >= left_x2.value()
+
   stop = quickest_change(@base, limits.braking, limits.jerk)
   level = divide(left_x2.sub(@base.mul(stop.duration())), @base.mul_int(2), :ceiling)
-  Schedule { ..@times, level: larger(level, zero), stop }
+  Run { ..self, times: Schedule { ..@times, level: larger(level, zero), stop } }
 }
 
 // With its times rounded up, the car would go too far, so one part of its speed is eased.
 fn with_leveling(distance: Positive, limits: Limits, leveling: Leveling) -> Timing {
+  require not at_least(leveling.speed, limits.speed), not at_least(leveling.distance, distance)
+  claim result.fits(distance.value(), limits)
+
   Bracket { short, long } = search(distance.sub(leveling.distance), leveling.speed, limits)
   distance_x2 = distance.mul_int(2)
 
   // That's the fast part if it can be, since easing a low leveling speed could cost a lot of time.
-  times = long.finished(leveling.distance.mul_int(2), limits)
-  level_x2 = leveling.speed.mul(times.level_span_x2())
+  run = long.finished(leveling.distance.mul_int(2), limits)
+  level_x2 = run.base.mul(run.times.level_span_x2())
+  prove run.times.fast_ticks_x2() == long.times.fast_ticks_x2()
+  prove level_x2.value()
+    >= long.base.value() * long.times.level_ticks_x2() + 2 * leveling.distance.value()
   if not at_least(level_x2, distance_x2) {
-    return Timing { times, fast_x2: distance_x2.sub(level_x2), level_x2 }
+    return Timing { run, fast_x2: distance_x2.sub(level_x2), level_x2 }
   }
 
   // If that would leave none of it, the fast part saves only a few ticks. Then the car can afford
   // to brake early, and make up the distance by leveling.
   if short.gain.is_zero() { return only_leveling(distance, limits, leveling) }
-  Timing {
-    times: short.finished(distance_x2.sub(short.distance_x2()), limits),
-    fast_x2: short.fast_x2(),
-    level_x2: distance_x2.sub(short.fast_x2()),
-  }
+  early = short.finished(distance_x2.sub(short.distance_x2()), limits)
+  prove early.times.fast_ticks_x2() == short.times.fast_ticks_x2()
+  fast_x2 = early.fast_x2()
+  Timing { run: early, level_x2: distance_x2.sub(fast_x2), fast_x2 }
 }
 
 // Returns whole times that are within a few ticks of the ideal ones, and are those if they can be.
 pub fn quickest(distance: Positive, limits: Limits) -> Timing {
+  claim never panics except ["deep recursion"]
+  claim terminates
+  claim result.fits(distance.value(), limits)
+
   if limits.leveling is some(leveling) {
     if not reach.runs_above(leveling, distance, limits) {
       return only_leveling(distance, limits, leveling)
@@ -133,8 +233,7 @@ pub fn quickest(distance: Positive, limits: Limits) -> Timing {
     return with_leveling(distance, limits, leveling)
   }
 
-  times = search(distance, zero, limits).long.times
-  Timing { times, fast_x2: distance.mul_int(2), level_x2: zero }
+  Timing { run: search(distance, zero, limits).long, fast_x2: distance.mul_int(2), level_x2: zero }
 }
 
 // The smaller of the parts that the trip has.
@@ -144,39 +243,103 @@ pub fn Timing.least_part_x2(self) -> Integer {
 }
 
 // Twice the distance that each part covers for a unit of jerk in the change that sheds it.
-fn Timing.fast_leverage_x2(self) -> Natural { @times.brake.leverage().mul(@times.fast_span_x2()) }
-fn Timing.level_leverage_x2(self) -> Natural { @times.stop.leverage().mul(@times.level_span_x2()) }
+spec fn Timing.fast_per_jerk(self) -> Int {
+  @run.times.brake.gain_per_jerk() * @run.times.fast_ticks_x2()
+}
+
+spec fn Timing.level_per_jerk(self) -> Int {
+  @run.times.stop.gain_per_jerk() * @run.times.level_ticks_x2()
+}
+
+fn Timing.fast_leverage_x2(self) -> Natural {
+  claim result.value() == @fast_per_jerk()
+
+  @run.times.brake.leverage().mul(@run.times.fast_span_x2())
+}
+
+fn Timing.level_leverage_x2(self) -> Natural {
+  claim result.value() == @level_per_jerk()
+
+  @run.times.stop.leverage().mul(@run.times.level_span_x2())
+}
+
+pub spec fn Timing.grain(self) -> Int {
+  @run.times.speed_up.gain_per_jerk() * (@fast_per_jerk() + @level_per_jerk())
+}
 
 // Twice the distance that the car may lose when `jerks` rounds down, at a scale of 1.
-pub fn Timing.grain_x2(self) -> Positive {
-  @times.speed_up.leverage().mul(@fast_leverage_x2().add(@level_leverage_x2()))
+pub fn Timing.grain_x2(self) -> Natural {
+  claim result.value() == @grain()
+
+  @run.times.speed_up.leverage().mul(@fast_leverage_x2().add(@level_leverage_x2()))
+}
+
+// Says that the jerk covers the distance, or would with at most `step` more.
+spec fn covers(jerk: Int, distance: Int, leverage: Int, step: Int) -> Bool {
+  if leverage == 0 {
+    jerk == 0 and distance == 0
+  } else {
+    jerk >= 0 and jerk * leverage <= distance < (jerk + step) * leverage
+  }
+}
+
+pub spec fn Timing.is_covered_by(self, jerks: Jerks, scale: Int) -> Bool {
+  step = @run.times.speed_up.gain_per_jerk()
+  jerks.are_balanced(@run.times)
+    and jerks.speed_up.value() >= 0
+    and covers(jerks.brake.value(), @fast_x2.value() * scale, @fast_per_jerk(), step)
+    and covers(jerks.stop.value(), @level_x2.value() * scale, @level_per_jerk(), step)
 }
 
 // Returns the jerks that make each part cover its distance, in units of 1 / `scale`. They're
 // rounded down, so the car can't exceed a limit or pass the floor.
 pub fn Timing.jerks(self, scale: Positive) -> Jerks {
+  proved require @has_its_ramps()
+  claim @is_covered_by(result, scale.value())
+
+  times = @run.times
   brake = jerk_to_cover(@fast_x2.mul(scale), @fast_leverage_x2())
   stop = jerk_to_cover(@level_x2.mul(scale), @level_leverage_x2())
 
-  // The car only ends at rest if speeding up gains exactly the speed that it then loses. If no
-  // whole jerk does that, the other two are rounded further, to multiples of the leverage of
-  // speeding up.
-  step = @times.speed_up.leverage()
-  balanced(@times, brake, stop)
-    else balanced(@times, round_down(brake, step), round_down(stop, step))
-    else panic("a sum of multiples is a multiple")
+  // The car only ends at rest if speeding up gains exactly the speed that it then loses.
+  step = times.speed_up.leverage()
+  top_speed = speed_lost(times, brake, stop)
+  speed_up = divide(top_speed, step, :floor)
+  if at_least(speed_up.mul(step), top_speed) { return Jerks { speed_up, brake, stop } }
+
+  // No whole jerk does, but one will if the other two are multiples of its leverage.
+  brake_steps = divide(brake, step, :floor)
+  stop_steps = divide(stop, step, :floor)
+  Jerks {
+    speed_up: speed_lost(times, brake_steps, stop_steps),
+    brake: brake_steps.mul(step),
+    stop: stop_steps.mul(step),
+  }
 }
 
 fn jerk_to_cover(distance: Natural, leverage: Natural) -> Natural {
+  require distance.is_zero() == leverage.is_zero()
+  claim covers(result.value(), distance.value(), leverage.value(), 1)
+
   if distance.is_zero() { zero } else { divide(distance, leverage, :floor) }
 }
 
-// Finds the jerk of speeding up that the other two undo exactly, if it's a whole number.
-fn balanced(times: Schedule, brake: Natural, stop: Natural) -> Jerks? {
-  top_speed = brake.mul(times.brake.leverage()).add(stop.mul(times.stop.leverage()))
-  speed_up = divide(top_speed, times.speed_up.leverage(), :floor)
-  if not at_least(speed_up.mul(times.speed_up.leverage()), top_speed) { return none }
-  Jerks { speed_up, brake, stop }
+fn speed_lost(times: Schedule, brake: Natural, stop: Natural) -> Natural {
+  claim result.value()
+    == brake.value() * times.brake.gain_per_jerk() + stop.value() * times.stop.gain_per_jerk()
+
+  brake.mul(times.brake.leverage()).add(stop.mul(times.stop.leverage()))
 }
 
-fn round_down(n: Natural, step: Positive) -> Natural { divide(n, step, :floor).mul(step) }
+// The jerks keep the car within the limits, and bring it to rest at most half a grain short.
+pub proof fn jerks_are_safe(timing: Timing, jerks: Jerks, d: Int, limits: Limits, scale: Int) {
+  spec course = Course.of(0, timing.run.times, jerks)
+
+  require scale > 0, timing.fits(d, limits), timing.is_covered_by(jerks, scale)
+
+  claim course.fits(limits.bounds(scale))
+  claim course.end_speed() == 0, 0 <= 2 * d * scale - course.travel_x2() <= timing.grain()
+
+  eased_course_fits(timing, jerks, d, limits, scale)
+  eased_course_arrives(timing, jerks, d, limits, scale)
+}

@@ -15,7 +15,7 @@ fn limits_of(speed: Int, acceleration: Int, braking: Int, jerk: Int) -> Limits {
 // The ramp and the hold of speeding up, the cruise, and the ramp and the hold of braking.
 fn outline(distance: Int, speed: Int, acceleration: Int, braking: Int, jerk: Int) -> List<Int> {
   Schedule { speed_up, cruise, brake, .. } =
-    quickest(whole(distance), limits_of(speed, acceleration, braking, jerk)).times
+    quickest(whole(distance), limits_of(speed, acceleration, braking, jerk)).run.times
   [ticks(speed_up.ramp), ticks(speed_up.hold), ticks(cruise), ticks(brake.ramp), ticks(brake.hold)]
 }
 
@@ -39,7 +39,7 @@ fn Schedule.total(self) -> Int {
 // speed takes a distance of 20,000, and so does stopping.
 fn leveled_outline(distance: Int) -> List<Int> {
   limits = limits_of(50_000, 5000, 5000, 2500).leveled(10_000, 300_000)
-  Schedule { speed_up, cruise, brake, level, stop } = quickest(whole(distance), limits).times
+  Schedule { speed_up, cruise, brake, level, stop } = quickest(whole(distance), limits).run.times
   [
     ticks(speed_up.duration()),
     ticks(cruise),
@@ -112,7 +112,7 @@ fn expect_ideal(distance: Int, limits: Limits) {
   }
 
   ideal = model.run(room)
-  times = quickest(whole(distance), limits).times
+  times = quickest(whole(distance), limits).run.times
   expect -0.001 <= F64(times.total()) - ideal.time - leveling_time <= 10.0
 
   almost = 1.0 - 1e-13

@@ -60,3 +60,8 @@ pub fn Cubic.solve(self, target: Positive) -> Positive {
 
   high
 }
+
+pub proof fn cancel(x: Int, y: Int, factor: Int) {
+  require factor > 0, x * factor <= y * factor
+  claim x <= y
+}

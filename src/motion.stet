@@ -266,7 +266,24 @@ pub spec fn Course.of(origin: Int, times: Schedule, jerks: Jerks) -> Course {
 
 pub spec fn Course.top_speed(self) -> Int { @speed_up.gain() }
 pub spec fn Course.level_speed(self) -> Int { @speed_up.gain() + @brake.gain() }
-pub spec fn Course.end(self) -> State { @state_after(11) }
+pub spec fn Course.end_speed(self) -> Int { @level_speed() + @stop.gain() }
+
+// Twice the distance until braking is over. A change of speed is symmetric, so the car's average
+// speed is halfway between those at its ends.
+pub spec fn Course.approach_x2(self) -> Int {
+  @top_speed() * (@speed_up.ramp + @speed_up.rise + 2 * @speed_up.steady)
+    + (@top_speed() + @level_speed()) * (@brake.ramp + @brake.rise)
+}
+
+pub spec fn Course.travel_x2(self) -> Int {
+  @approach_x2()
+    + 2 * @level_speed() * @brake.steady
+    + (@level_speed() + @end_speed()) * (@stop.ramp + @stop.rise)
+}
+
+pub spec fn Course.end(self) -> State {
+  State.of(6 * @origin + 3 * @travel_x2(), 2 * @end_speed(), 0)
+}
 
 pub spec fn Course.fits(self, bounds: Bounds) -> Bool {
   @speed_up.fits(0, bounds)
@@ -304,6 +321,7 @@ pub fn lay_out(position: Integer, times: Schedule, jerks: Jerks) -> List<Phase> 
   for index, stage in Stage.all {
     invariant start.state() == course.state_after(index)
     invariant leads(phases, resting_at(position.value()), start.state())
+    invariant every phase in phases { course.has(phase) }
     invariant total_time(phases) == course.time_after(index)
     invariant every other: Stage {
       has_stage(phases, other) == (Int(other) < index and other.duration(times).value() > 0)
@@ -316,9 +334,13 @@ pub fn lay_out(position: Integer, times: Schedule, jerks: Jerks) -> List<Phase> 
     if duration.is_zero() { continue }
 
     phase = Phase { stage, duration, jerk: stage.jerk(jerks), start }
+    prove phase.jerk.value() == course.jerk_at(index)
+    prove phase.end() == course.state_after(index + 1)
+    prove course.has(phase)
     start = phase.after(duration)
     phases.push(phase)
   }
 
+  proof distances_add_up(course)
   phases
 }

@@ -7,8 +7,8 @@ part proofs/trip_jerk, proofs/trip_scale, proofs/trip_reading, proofs/trip_shape
 
 import big { Integer }
 import ./drive
-import ./exact { Positive, at_least, divide, smaller, zero }
-import ./motion { Bounds, Motion, Phase, State, has_stage }
+import ./exact { Natural, Positive, at_least, cancel, divide, smaller, zero }
+import ./motion { Bounds, Course, Leg, Motion, Phase, State, has_stage }
 import ./reach { Verdict }
 import ./schedule { Jerks, Schedule }
 import ./timing { Shape, Times }
@@ -187,7 +187,7 @@ pub proof fn stays_between_the_floors(ride: Trip, index: Size, elapsed: Int, par
 
 // Returns the least power of ten that makes a unit of jerk fine enough to land the car within the
 // tolerance. `leverage` is how far the car travels for each unit of jerk.
-fn scale_for(leverage: Positive, tolerance: Positive) -> Positive {
+fn scale_for(leverage: Natural, tolerance: Positive) -> Positive {
   claim leverage.value() <= result.value() * tolerance.value()
   claim is_power_of_ten(result.value())
 
@@ -232,7 +232,21 @@ fn distance_between(origin: Meters, destination: Meters) -> Positive {
 // A trip as it would be if it went up. The jerks are in units of 1 / `scale`.
 data Profile { verdict: Verdict, times: Schedule, jerks: Jerks, scale: Positive }
 
+// Says that it keeps to the limits, and ends at rest less than the tolerance short of d.
+spec fn Profile.is_safe(self, d: Int, limits: Limits) -> Bool {
+  course = Course.of(0, @times, @jerks)
+  scale = @scale.value()
+  is_power_of_ten(scale)
+    and course.fits(limits.upward_bounds(scale))
+    and course.end_speed() == 0
+    and 0 <= 2 * d * scale - course.travel_x2() < 2 * scale * landing_tolerance
+}
+
 fn mirrored_profile(distance: Positive, limits: Limits) -> Profile {
+  require limits.are_mirrored()
+  claim result.is_safe(distance.value(), limits)
+  claim result.mirrors(timing.quickest(distance, limits.in_units()))
+
   times = timing.quickest(distance, limits.in_units())
 
   // The jerk is rounded down, so the car can't exceed a limit or pass the floor.
@@ -244,21 +258,48 @@ fn mirrored_profile(distance: Positive, limits: Limits) -> Profile {
   spec d = distance.value()
   prove 0 <= d * scale.value() - j * leverage.value() < leverage.value()
   prove j >= 0
-  proof jerk_keeps_limits(limits, times.times(), scale.value(), d, j)
 
   jerks = Jerks { speed_up: jerk, brake: jerk, stop: zero }
+  proof mirrored_course_is_safe(
+    Course.of(0, times.schedule(), jerks),
+    limits,
+    times.times(),
+    scale.value(),
+    d,
+    j,
+  )
   Profile { verdict: :runs(times.shape), times: times.schedule(), jerks, scale }
 }
 
-fn drive_profile(distance: Positive, limits: drive.Limits) -> Profile {
-  quickest = drive.quickest(distance, limits)
+// The landing tolerance alone would let rounding take away much of a tiny part's jerk, or all of
+// it, so it may take at most a millionth of any part.
+fn drive_scale(grain: Natural, least_part: Positive) -> Positive {
+  claim is_power_of_ten(result.value())
+  claim grain.value() <= result.value() * min(landing_tolerance, least_part.value())
 
-  // The landing tolerance alone would let rounding take away much of a tiny part's jerk, or all of
-  // it.
-  millionth = divide(quickest.least_part_x2(), Integer.from_int(million), :ceiling)
-  scale = scale_for(quickest.grain_x2(), smaller(Integer.from_int(landing_tolerance), millionth))
+  millionth = divide(least_part, Integer.from_int(million), :ceiling)
+  tolerance: Positive = smaller(Integer.from_int(landing_tolerance), millionth)
+  scale = scale_for(grain, tolerance)
+  proof mul_monotonic(tolerance.value(), min(landing_tolerance, least_part.value()), scale.value())
+  scale
+}
+
+fn drive_profile(distance: Positive, limits: Limits) -> Profile {
+  claim result.is_safe(distance.value(), limits)
+
+  drive_limits = limits.for_drive()
+  quickest = drive.quickest(distance, drive_limits)
+  scale = drive_scale(quickest.grain_x2(), quickest.least_part_x2())
   jerks = quickest.jerks(scale)
-  Profile { verdict: reach.verdict(distance, limits), times: quickest.times, jerks, scale }
+  prove drive_limits.bounds(scale.value()) == limits.upward_bounds(scale.value())
+  proof drive.jerks_are_safe(quickest, jerks, distance.value(), drive_limits, scale.value())
+  prove Course.of(0, quickest.run.times, jerks).fits(limits.upward_bounds(scale.value()))
+  Profile {
+    verdict: reach.verdict(distance, drive_limits),
+    times: quickest.run.times,
+    jerks,
+    scale,
+  }
 }
 
 pub fn plan(origin: Meters, destination: Meters, limits: Limits) -> Trip {
@@ -284,29 +325,24 @@ pub fn plan(origin: Meters, destination: Meters, limits: Limits) -> Trip {
   }
 
   distance = distance_between(origin, destination)
-  Profile { verdict, times, jerks, scale } = if limits.are_mirrored() {
+  profile = if limits.are_mirrored() {
     mirrored_profile(distance, limits)
   } else {
-    drive_profile(distance, limits.for_drive())
+    drive_profile(distance, limits)
   }
 
+  Profile { verdict, times, jerks, scale } = profile
   start = in_units(origin.units, position_unit).mul(scale)
   signed_jerks = if destination > origin { jerks } else { jerks.neg() }
   phases = motion.lay_out(start, times, signed_jerks)
 
-  spec course = motion.Course.of(start.value(), times, signed_jerks)
-  spec traveled = signed(course.end().position_x6 / 6 - start.value(), origin, destination)
+  spec course = Course.of(start.value(), times, signed_jerks)
+  proof safe_either_way(profile, course, origin, destination, limits)
   proof motion.phases_stay_within(phases, course, limits.bounds(origin, destination, scale.value()))
-  proof nearly_all_the_way_arrives(origin, destination, micrometer(scale.value()), traveled)
   proof if limits.are_mirrored() {
-    shape_holds_in_seconds(
-      timing.quickest(distance, limits.in_units()).shape,
-      origin,
-      destination,
-      limits,
-      million,
-    )
-    phases_suit_shape(phases, timing.quickest(distance, limits.in_units()))
+    quickest = timing.quickest(distance, limits.in_units())
+    shape_holds_in_seconds(quickest.shape, origin, destination, limits, million)
+    phases_suit_shape(phases, course, quickest)
   }
 
   Trip { origin, destination, limits, verdict, phases, scale }

@@ -125,3 +125,9 @@ proof fn stage_stays_within(course: Course, bounds: Bounds, index: Int) {
     leg_stays_within(course.stop, course.state_after(8), course.level_speed(), bounds, index - 8)
   }
 }
+
+proof fn distances_add_up(course: Course) {
+  claim course.state_after(7)
+    == State.of(6 * course.origin + 3 * course.approach_x2(), 2 * course.level_speed(), 0)
+  claim course.state_after(11) == course.end()
+}

@@ -22,17 +22,80 @@ proof fn jerk_keeps_limits(limits: Limits, times: Times, scale: Int, d: Int, j: 
   cancel(j, limits.jerk.units * scale, ramp * rise * span)
 }
 
-proof fn cancel(x: Int, y: Int, factor: Int) {
-  require factor > 0, x * factor <= y * factor
-  claim x <= y
+spec fn Limits.upward_bounds(self, scale: Int) -> Bounds {
+  Bounds.heading(
+    true,
+    @speed.units * speed_unit * scale,
+    @acceleration.units * acceleration_unit * scale,
+    (@braking else @acceleration).units * acceleration_unit * scale,
+    @jerk.units * scale,
+  )
 }
 
-// `unit` is a micrometer, and `traveled` is how far the car goes.
-proof fn nearly_all_the_way_arrives(origin: Meters, destination: Meters, unit: Int, traveled: Int) {
-  spec distance = signed(destination.units - origin.units, origin, destination) * unit
-  spec stop = origin.units * unit + signed(traveled, origin, destination)
+proof fn mirrored_course_is_safe(
+  course: Course,
+  limits: Limits,
+  times: Times,
+  scale: Int,
+  d: Int,
+  j: Int,
+) {
+  spec v = limits.speed.units * speed_unit
+  spec a = limits.acceleration.units * acceleration_unit
 
-  require origin != destination, 0 <= 10 * (distance - traveled) < unit
+  require limits.braking is none, j >= 0, scale > 0, times.fit(d, v, a, limits.jerk.units)
+  require j * (times.ramp * times.rise * times.span) <= d * scale
+  require course.speed_up == Leg {
+    jerk: j,
+    ramp: times.ramp,
+    rise: times.rise,
+    steady: times.span - times.ramp - times.rise,
+  }
 
-  claim is_arrival(motion.resting_at(stop), origin, destination, unit)
+  require course.brake == Leg { jerk: -j, ramp: times.ramp, rise: times.rise, steady: 0 }
+  require course.stop == Leg { jerk: 0, ramp: 0, rise: 0, steady: 0 }
+
+  claim course.fits(limits.upward_bounds(scale)), course.end_speed() == 0
+  claim course.travel_x2() == 2 * j * (times.ramp * times.rise * times.span)
+
+  jerk_keeps_limits(limits, times, scale, d, j)
+}
+
+spec fn headed(leg: Leg, origin: Meters, destination: Meters) -> Leg {
+  Leg { ..leg, jerk: signed(leg.jerk, origin, destination) }
+}
+
+// Says that the course is the profile's, from the origin and toward the destination.
+spec fn Profile.leads_from(self, course: Course, origin: Meters, destination: Meters) -> Bool {
+  upward = Course.of(0, @times, @jerks)
+  course.origin == origin.units * micrometer(@scale.value())
+    and course.speed_up == headed(upward.speed_up, origin, destination)
+    and course.brake == headed(upward.brake, origin, destination)
+    and course.stop == headed(upward.stop, origin, destination)
+}
+
+proof fn heading_sets_signs(upward: Course, course: Course, origin: Meters, destination: Meters) {
+  require course.speed_up == headed(upward.speed_up, origin, destination)
+  require course.brake == headed(upward.brake, origin, destination)
+  require course.stop == headed(upward.stop, origin, destination)
+  claim course.top_speed() == signed(upward.top_speed(), origin, destination)
+  claim course.level_speed() == signed(upward.level_speed(), origin, destination)
+  claim course.end_speed() == signed(upward.end_speed(), origin, destination)
+  claim course.approach_x2() == signed(upward.approach_x2(), origin, destination)
+  claim course.travel_x2() == signed(upward.travel_x2(), origin, destination)
+}
+
+proof fn safe_either_way(
+  profile: Profile,
+  course: Course,
+  origin: Meters,
+  destination: Meters,
+  limits: Limits,
+) {
+  require origin != destination, profile.leads_from(course, origin, destination)
+  require profile.is_safe(micrometers_between(origin, destination) * position_unit, limits)
+  claim course.fits(limits.bounds(origin, destination, profile.scale.value()))
+  claim is_arrival(course.end(), origin, destination, micrometer(profile.scale.value()))
+
+  heading_sets_signs(Course.of(0, profile.times, profile.jerks), course, origin, destination)
 }

@@ -22,7 +22,13 @@ proof fn shape_holds_in_seconds(
   timing.finer_ticks_keep_shape(shape, d, v, a, j, ticks)
 }
 
-proof fn phases_suit_shape(phases: [Phase], times: timing.Timing) {
+// Says that the profile has these times, and brakes with the jerk that it speeds up with.
+spec fn Profile.mirrors(self, times: timing.Timing) -> Bool {
+  @verdict == :runs(times.shape) and @times == times.schedule() and @jerks.brake == @jerks.speed_up
+}
+
+proof fn phases_suit_shape(phases: [Phase], course: Course, times: timing.Timing) {
+  require every phase in phases { course.has(phase) }, course.brake.jerk == -course.speed_up.jerk
   require motion.are_in_order(phases)
   require every stage: motion.Stage {
     has_stage(phases, stage) == (stage.duration(times.schedule()).value() > 0)
