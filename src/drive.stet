@@ -6,7 +6,7 @@ part proofs/drive_jerks
 
 import big { Integer }
 import ./exact { Cubic, Natural, Positive, at_least, cancel, divide, larger, smaller, zero }
-import ./motion { Bounds, Course }
+import ./motion { Bounds, Course, Zone }
 import ./reach
 import ./schedule { Change, Jerks, Schedule, no_change }
 
@@ -29,6 +29,11 @@ pub spec fn Limits.bounds(self, scale: Int) -> Bounds {
     @braking.value() * scale,
     @jerk.value() * scale,
   )
+}
+
+// The end of a trip up from 0 to d, in the same units.
+pub spec fn Leveling.zone(self, d: Int, scale: Int) -> Zone {
+  Zone { is_up: true, edge: (d - @distance.value()) * scale, speed: @speed.value() * scale }
 }
 
 // Says that a change with these times can gain or lose this much speed within the limits a and j.
@@ -157,6 +162,14 @@ pub spec fn Timing.fits(self, d: Int, limits: Limits) -> Bool {
     and @has_its_ramps()
 }
 
+// Says that the car is never above leveling speed, or has braked to it by the leveling distance.
+pub spec fn Timing.levels(self, d: Int, leveling: Leveling) -> Bool {
+  Run { base, gain, times } = @run
+  approach_x2 = @fast_x2.value() + base.value() * (times.fast_ticks_x2() + times.brake.ticks())
+  base.value() <= leveling.speed.value()
+    and (gain.value() == 0 or approach_x2 <= 2 * (d - leveling.distance.value()))
+}
+
 pub spec fn Timing.has_its_ramps(self) -> Bool {
   @run.times.speed_up.ramp.value() > 0
     and (@fast_x2.value() > 0) == (@run.times.brake.ramp.value() > 0)
@@ -167,7 +180,7 @@ pub spec fn Timing.has_its_ramps(self) -> Bool {
 // where it would brake.
 fn only_leveling(distance: Positive, limits: Limits, leveling: Leveling) -> Timing {
   require not at_least(leveling.speed, limits.speed)
-  claim result.fits(distance.value(), limits)
+  claim result.fits(distance.value(), limits), result.levels(distance.value(), leveling)
 
   slow = Limits { ..limits, speed: leveling.speed, leveling: none }
   Run { gain, times, .. } = search(distance, zero, slow).long
@@ -195,7 +208,7 @@ fn Run.finished(self, left_x2: Integer, limits: Limits) -> Run {
 // With its times rounded up, the car would go too far, so one part of its speed is eased.
 fn with_leveling(distance: Positive, limits: Limits, leveling: Leveling) -> Timing {
   require not at_least(leveling.speed, limits.speed), not at_least(leveling.distance, distance)
-  claim result.fits(distance.value(), limits)
+  claim result.fits(distance.value(), limits), result.levels(distance.value(), leveling)
 
   Bracket { short, long } = search(distance.sub(leveling.distance), leveling.speed, limits)
   distance_x2 = distance.mul_int(2)
@@ -224,6 +237,7 @@ pub fn quickest(distance: Positive, limits: Limits) -> Timing {
   claim never panics except ["deep recursion"]
   claim terminates
   claim result.fits(distance.value(), limits)
+  claim if limits.leveling is some(leveling) { result.levels(distance.value(), leveling) }
 
   if limits.leveling is some(leveling) {
     if not reach.runs_above(leveling, distance, limits) {
@@ -342,4 +356,20 @@ pub proof fn jerks_are_safe(timing: Timing, jerks: Jerks, d: Int, limits: Limits
 
   eased_course_fits(timing, jerks, d, limits, scale)
   eased_course_arrives(timing, jerks, d, limits, scale)
+}
+
+// They also keep it to leveling speed near the floor.
+pub proof fn jerks_level_in_time(
+  timing: Timing,
+  jerks: Jerks,
+  d: Int,
+  limits: Limits,
+  leveling: Leveling,
+  scale: Int,
+) {
+  require scale > 0, timing.fits(d, limits), timing.is_covered_by(jerks, scale)
+  require timing.levels(d, leveling)
+  claim Course.of(0, timing.run.times, jerks).obeys(leveling.zone(d, scale))
+
+  eased_course_levels(timing, jerks, d, limits, leveling, scale)
 }

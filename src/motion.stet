@@ -1,6 +1,6 @@
 // How the car moves under constant jerk, and the phases that make up a trip. The units are the
 // caller's, as in the timing module.
-part proofs/motion_phases, proofs/motion_instants, proofs/motion_progress
+part proofs/motion_phases, proofs/motion_instants, proofs/motion_progress, proofs/motion_zone
 
 import big { Integer }
 import ./exact { Positive, zero }
@@ -304,6 +304,84 @@ pub proof fn phases_stay_within(phases: [Phase], course: Course, bounds: Bounds)
   claim every phase in phases { phase.is_within(bounds) } by {
     stage_stays_within(course, bounds, Int(phase.stage))
   }
+}
+
+// A lower speed limit, which holds from `edge` onward.
+pub spec data Zone { is_up: Bool, edge: Int, speed: Int }
+
+// Says that the bounds only let the car move the zone's way.
+pub spec fn Zone.is_ahead(self, bounds: Bounds) -> Bool {
+  @speed >= 0 and if @is_up { bounds.min_speed == 0 } else { bounds.max_speed == 0 }
+}
+
+// How far the car has yet to go to reach the edge.
+pub spec fn Zone.gap_x6(self, state: State) -> Int {
+  if @is_up { 6 * @edge - state.position_x6 } else { state.position_x6 - 6 * @edge }
+}
+
+pub spec fn Zone.is_slow(self, state: State) -> Bool { -2 * @speed <= state.speed_x2 <= 2 * @speed }
+
+pub spec fn Zone.allows(self, state: State) -> Bool { @gap_x6(state) > 0 or @is_slow(state) }
+
+// Says that the car is outside the zone, or is slow and only on its edge.
+pub spec fn Zone.is_clear(self, state: State) -> Bool { @gap_x6(state) >= 0 and @allows(state) }
+
+// Says that a phase stays clear of the zone, or is slow from start to end.
+pub spec fn Zone.allows_phase(self, start: State, end: State) -> Bool {
+  @is_clear(end) or (@is_slow(start) and @is_slow(end))
+}
+
+pub spec fn Zone.in_parts(self, parts: Int) -> Zone {
+  Zone { is_up: @is_up, edge: @edge * parts * parts * parts, speed: @speed * parts * parts }
+}
+
+pub spec fn Course.goes_forward_in_time(self) -> Bool {
+  @speed_up.steady >= 0 and @brake.steady >= 0
+}
+
+// Says that the car has braked to the zone's speed by its edge, or is never any faster than that.
+pub spec fn Course.obeys(self, zone: Zone) -> Bool {
+  braked = State.of(6 * @origin + 3 * @approach_x2(), 2 * @level_speed(), 0)
+  @end_speed() == 0
+    and zone.is_slow(braked)
+    and (zone.is_clear(braked) or -zone.speed <= @top_speed() <= zone.speed)
+}
+
+pub proof fn phases_obey(phases: [Phase], course: Course, bounds: Bounds, zone: Zone) {
+  require course.fits(bounds), course.goes_forward_in_time(), zone.is_ahead(bounds)
+  require course.obeys(zone), every phase in phases { course.has(phase) }
+  claim every phase in phases { zone.allows_phase(phase.start.state(), phase.end()) } by {
+    stage_obeys(course, bounds, zone, Int(phase.stage))
+  }
+}
+
+pub proof fn every_instant_obeys(
+  phase: Phase,
+  bounds: Bounds,
+  zone: Zone,
+  elapsed: Int,
+  parts: Int,
+) {
+  require phase.is_within(bounds), zone.is_ahead(bounds)
+  require zone.allows_phase(phase.start.state(), phase.end())
+  require parts > 0, 0 <= elapsed <= phase.duration.value() * parts
+  claim zone.in_parts(parts).allows(phase.state_at(elapsed, parts))
+
+  start = phase.start.state().in_parts(parts)
+  duration = phase.duration.value() * parts
+  prove start.after(phase.jerk.value(), duration) == phase.end().in_parts(parts)
+  finer_ticks_keep_bounds(bounds, phase.start.state(), parts)
+  finer_ticks_keep_bounds(bounds, phase.end(), parts)
+  finer_ticks_keep_zone(zone, phase.start.state(), parts)
+  finer_ticks_keep_zone(zone, phase.end(), parts)
+  tick_obeys(
+    zone.in_parts(parts),
+    bounds.in_parts(parts),
+    start,
+    phase.jerk.value(),
+    duration,
+    elapsed,
+  )
 }
 
 // Returns the phases of a trip from rest at `position`, without those that take no time.

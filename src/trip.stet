@@ -8,7 +8,7 @@ part proofs/trip_jerk, proofs/trip_scale, proofs/trip_reading, proofs/trip_shape
 import big { Integer }
 import ./drive
 import ./exact { Natural, Positive, at_least, cancel, divide, smaller, zero }
-import ./motion { Bounds, Course, Leg, Motion, Phase, State, has_stage }
+import ./motion { Bounds, Course, Leg, Motion, Phase, State, Zone, has_stage }
 import ./reach { Verdict }
 import ./schedule { Jerks, Schedule }
 import ./timing { Shape, Times }
@@ -63,6 +63,13 @@ pub type Trip {
   claim motion.leads(@phases, @first_state(), @last_state())
   claim is_arrival(@last_state(), @origin, @destination, micrometer(@scale.value()))
   claim every phase in @phases { phase.is_within(@bounds()) }
+  claim if @limits.leveling is some(leveling) {
+    every phase in @phases {
+      leveling.zone(@origin, @destination, @scale.value())
+        .allows_phase(phase.start.state(), phase.end())
+    }
+  }
+
   claim is_power_of_ten(@scale.value())
 
   // A mirrored trip's shape is the one that the distance and the limits call for, and the phases
@@ -154,6 +161,42 @@ pub proof fn limits_hold_at_every_instant(ride: Trip, index: Size, elapsed: Int,
   motion.ends_bound_every_instant(ride.phases[index], ride.bounds(), elapsed, parts)
 }
 
+spec fn Leveling.zone(self, origin: Meters, destination: Meters, scale: Int) -> Zone {
+  Zone {
+    is_up: destination > origin,
+    edge: (destination.units - signed(@distance.units, origin, destination)) * micrometer(scale),
+    speed: @speed.units * million * million * scale,
+  }
+}
+
+// Within the leveling distance of the floor, or exactly that far from it, the car is never faster
+// than leveling speed.
+pub proof fn levels_at_every_instant(
+  ride: Trip,
+  leveling: Leveling,
+  index: Size,
+  elapsed: Int,
+  parts: Int,
+) {
+  spec unit_x6 = 6 * micrometer(ride.scale.value()) * parts * parts * parts
+  spec limit_x2 = 2 * leveling.speed.units * ride.speed_millionth() * parts * parts
+
+  require ride.limits.leveling == leveling, index < ride.phases.size, parts > 0
+  require 0 <= elapsed <= ride.phases[index].duration.value() * parts
+
+  spec state = ride.phases[index].state_at(elapsed, parts)
+  spec left_x6 = ride.destination.units * unit_x6 - state.position_x6
+  claim if max(left_x6, -left_x6) <= leveling.distance.units * unit_x6 {
+    -limit_x2 <= state.speed_x2 <= limit_x2
+  }
+
+  zone = leveling.zone(ride.origin, ride.destination, ride.scale.value())
+  motion.every_instant_obeys(ride.phases[index], ride.bounds(), zone, elapsed, parts)
+  prove zone.in_parts(parts).gap_x6(state)
+    == signed(left_x6, ride.origin, ride.destination) - leveling.distance.units * unit_x6
+  prove 2 * zone.in_parts(parts).speed == limit_x2
+}
+
 // The car is never behind the floor that it left, or past the one that it's going to.
 pub proof fn stays_between_the_floors(ride: Trip, index: Size, elapsed: Int, parts: Int) {
   spec unit = micrometer(ride.scale.value())
@@ -240,6 +283,7 @@ spec fn Profile.is_safe(self, d: Int, limits: Limits) -> Bool {
     and course.fits(limits.upward_bounds(scale))
     and course.end_speed() == 0
     and 0 <= 2 * d * scale - course.travel_x2() < 2 * scale * landing_tolerance
+    and if limits.leveling is some(leveling) { course.obeys(leveling.upward_zone(d, scale)) }
 }
 
 fn mirrored_profile(distance: Positive, limits: Limits) -> Profile {
@@ -294,6 +338,14 @@ fn drive_profile(distance: Positive, limits: Limits) -> Profile {
   prove drive_limits.bounds(scale.value()) == limits.upward_bounds(scale.value())
   proof drive.jerks_are_safe(quickest, jerks, distance.value(), drive_limits, scale.value())
   prove Course.of(0, quickest.run.times, jerks).fits(limits.upward_bounds(scale.value()))
+  proof if limits.leveling is some(leveling) and drive_limits.leveling is some(slow) {
+    drive.jerks_level_in_time(quickest, jerks, distance.value(), drive_limits, slow, scale.value())
+    prove slow.zone(distance.value(), scale.value())
+      == leveling.upward_zone(distance.value(), scale.value())
+    prove Course.of(0, quickest.run.times, jerks)
+      .obeys(leveling.upward_zone(distance.value(), scale.value()))
+  }
+
   Profile {
     verdict: reach.verdict(distance, drive_limits),
     times: quickest.run.times,
@@ -339,6 +391,11 @@ pub fn plan(origin: Meters, destination: Meters, limits: Limits) -> Trip {
   spec course = Course.of(start.value(), times, signed_jerks)
   proof safe_either_way(profile, course, origin, destination, limits)
   proof motion.phases_stay_within(phases, course, limits.bounds(origin, destination, scale.value()))
+  proof if limits.leveling is some(leveling) {
+    zone = leveling.zone(origin, destination, scale.value())
+    motion.phases_obey(phases, course, limits.bounds(origin, destination, scale.value()), zone)
+  }
+
   proof if limits.are_mirrored() {
     quickest = timing.quickest(distance, limits.in_units())
     shape_holds_in_seconds(quickest.shape, origin, destination, limits, million)

@@ -55,6 +55,8 @@ proof fn parts_add_up(times: Schedule, jerks: Jerks) {
 
   claim course.top_speed() == fast + level, course.level_speed() == level, course.end_speed() == 0
   claim course.travel_x2() == fast * times.fast_ticks_x2() + level * times.level_ticks_x2()
+  claim course.approach_x2()
+    == fast * times.fast_ticks_x2() + level * (times.fast_ticks_x2() + times.brake.ticks())
 }
 
 proof fn eased_speeds_are_lower(timing: Timing, jerks: Jerks, d: Int, limits: Limits, scale: Int) {
@@ -95,4 +97,33 @@ proof fn eased_course_arrives(timing: Timing, jerks: Jerks, d: Int, limits: Limi
   claim course.end_speed() == 0, 0 <= 2 * d * scale - course.travel_x2() <= timing.grain()
 
   parts_add_up(timing.run.times, jerks)
+}
+
+proof fn eased_course_levels(
+  timing: Timing,
+  jerks: Jerks,
+  d: Int,
+  limits: Limits,
+  leveling: Leveling,
+  scale: Int,
+) {
+  require scale > 0, timing.fits(d, limits), timing.is_covered_by(jerks, scale)
+  require timing.levels(d, leveling)
+  claim Course.of(0, timing.run.times, jerks).obeys(leveling.zone(d, scale))
+
+  Run { base, gain, times } = timing.run
+  course = Course.of(0, times, jerks)
+  approach_ticks_x2 = times.fast_ticks_x2() + times.brake.ticks()
+  parts_add_up(times, jerks)
+  eased_speeds_are_lower(timing, jerks, d, limits, scale)
+  mul_monotonic(base.value(), leveling.speed.value(), scale)
+  if gain.value() > 0 {
+    mul_monotonic(course.level_speed(), base.value() * scale, approach_ticks_x2)
+    mul_monotonic(
+      timing.fast_x2.value() + base.value() * approach_ticks_x2,
+      2 * (d - leveling.distance.value()),
+      scale,
+    )
+    prove course.approach_x2() <= 2 * (d - leveling.distance.value()) * scale
+  }
 }

@@ -32,6 +32,14 @@ spec fn Limits.upward_bounds(self, scale: Int) -> Bounds {
   )
 }
 
+spec fn Leveling.upward_zone(self, d: Int, scale: Int) -> Zone {
+  Zone {
+    is_up: true,
+    edge: (d - @distance.units * position_unit) * scale,
+    speed: @speed.units * speed_unit * scale,
+  }
+}
+
 proof fn mirrored_course_is_safe(
   course: Course,
   limits: Limits,
@@ -96,6 +104,9 @@ proof fn safe_either_way(
   require profile.is_safe(micrometers_between(origin, destination) * position_unit, limits)
   claim course.fits(limits.bounds(origin, destination, profile.scale.value()))
   claim is_arrival(course.end(), origin, destination, micrometer(profile.scale.value()))
+  claim if limits.leveling is some(leveling) {
+    course.obeys(leveling.zone(origin, destination, profile.scale.value()))
+  }
 
   heading_sets_signs(Course.of(0, profile.times, profile.jerks), course, origin, destination)
 }
