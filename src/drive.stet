@@ -166,7 +166,7 @@ pub spec fn Timing.fits(self, d: Int, limits: Limits) -> Bool {
 pub spec fn Timing.levels(self, d: Int, leveling: Leveling) -> Bool {
   Run { base, gain, times } = @run
   approach_x2 = @fast_x2.value() + base.value() * (times.fast_ticks_x2() + times.brake.ticks())
-  base.value() <= leveling.speed.value()
+  0 < base.value() <= leveling.speed.value()
     and (gain.value() == 0 or approach_x2 <= 2 * (d - leveling.distance.value()))
 }
 
@@ -181,6 +181,7 @@ pub spec fn Timing.has_its_ramps(self) -> Bool {
 fn only_leveling(distance: Positive, limits: Limits, leveling: Leveling) -> Timing {
   require not at_least(leveling.speed, limits.speed)
   claim result.fits(distance.value(), limits), result.levels(distance.value(), leveling)
+  claim result.run.times.only_levels()
 
   slow = Limits { ..limits, speed: leveling.speed, leveling: none }
   Run { gain, times, .. } = search(distance, zero, slow).long
@@ -237,7 +238,12 @@ pub fn quickest(distance: Positive, limits: Limits) -> Timing {
   claim never panics except ["deep recursion"]
   claim terminates
   claim result.fits(distance.value(), limits)
-  claim if limits.leveling is some(leveling) { result.levels(distance.value(), leveling) }
+  claim if limits.leveling is some(leveling) {
+    result.levels(distance.value(), leveling)
+      and (reach.runs_above(leveling, distance, limits) or result.run.times.only_levels())
+  } else {
+    result.run.times.never_levels()
+  }
 
   if limits.leveling is some(leveling) {
     if not reach.runs_above(leveling, distance, limits) {

@@ -65,3 +65,13 @@ pub proof fn cancel(x: Int, y: Int, factor: Int) {
   require factor > 0, x * factor <= y * factor
   claim x <= y
 }
+
+pub proof fn squares_keep_order(x: Int, y: Int) {
+  require x >= 0, y >= 0
+  claim (x < y) == (x * x < y * y), (x <= y) == (x * x <= y * y)
+}
+
+pub proof fn scaling_keeps_order(x: Int, y: Int, factor: Int) {
+  require factor > 0
+  claim (x < y) == (x * factor < y * factor)
+}

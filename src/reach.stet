@@ -2,17 +2,29 @@
 //
 // The distances here have square roots in them, so they're compared by their squares, which is
 // exact. Speeds are kept times the jerk limit, so that a²/j is a whole number too.
+part proofs/reach_stopping
+
 import big { Integer }
 import ./drive { Leveling, Limits }
-import ./exact { Cubic, Positive, at_least, zero }
+import ./exact { Cubic, Positive, at_least, scaling_keeps_order, squares_keep_order, zero }
 import ./timing { Shape }
 
 // A trip that `only_levels` is too short to run above leveling speed.
 pub type Verdict = runs(Shape) | only_levels
 
+spec fn square(n: Int) -> Int { n * n }
+
+spec fn squared_length(low_xj: Int, high_xj: Int, a: Int) -> Int {
+  gain = high_xj - low_xj
+  time_squared = if gain >= a * a { square(gain + a * a) } else { 4 * gain * a * a }
+  square(low_xj + high_xj) * time_squared
+}
+
 // Returns the square of the distance that it takes to change between two speeds, with that distance
 // times 2aj². The speeds are times j.
 fn change_squared(low_xj: Integer, high_xj: Integer, acceleration: Integer) -> Integer {
+  claim result.value() == squared_length(low_xj.value(), high_xj.value(), acceleration.value())
+
   gain_xj = high_xj.sub(low_xj)
   by_ramps_xj = squared(acceleration)
 
@@ -23,10 +35,17 @@ fn change_squared(low_xj: Integer, high_xj: Integer, acceleration: Integer) -> I
     gain_xj.mul(by_ramps_xj).mul_int(4)
   }
 
+  spec gain = gain_xj.value()
+  spec a = acceleration.value()
+  prove time_squared.value() == if gain >= a * a { square(gain + a * a) } else { 4 * gain * a * a }
   squared(low_xj.add(high_xj)).mul(time_squared)
 }
 
-fn squared(n: Integer) -> Integer { n.mul(n) }
+fn squared(n: Integer) -> Integer {
+  claim result.value() == square(n.value())
+
+  n.mul(n)
+}
 
 // Says whether √x + √y <= total.
 fn roots_fit(x: Integer, y: Integer, total: Integer) -> Bool {
@@ -71,13 +90,34 @@ fn shape_of(distance: Integer, base: Integer, limits: Limits) -> Shape {
 }
 
 pub fn verdict(distance: Integer, limits: Limits) -> Verdict {
+  claim (result is :only_levels)
+    == (limits.leveling is some(leveling) and not runs_above(leveling, distance, limits))
+
   leveling = limits.leveling else return :runs(shape_of(distance, zero, limits))
   if not runs_above(leveling, distance, limits) { return :only_levels }
   :runs(shape_of(distance.sub(leveling.distance), leveling.speed, limits))
 }
 
+// Says that the distance d is enough to stop in from the speed v, within the limits b and j. It
+// takes v/2·(v/b + b/j) if there's time to reach full braking, and v·√(v/j) if not.
+pub spec fn can_stop(d: Int, v: Int, b: Int, j: Int) -> Bool {
+  if v * j >= b * b { 2 * d * b * j >= v * (v * j + b * b) } else { d * d * j >= v * v * v }
+}
+
 // Returns the distance that it takes to stop from this speed, rounded up to a whole unit.
 pub fn stopping_distance(speed: Positive, braking: Positive, jerk: Positive) -> Positive {
+  spec v = speed.value()
+  spec b = braking.value()
+  spec j = jerk.value()
+  claim can_stop(result.value(), v, b, j), not can_stop(result.value() - 1, v, b, j)
+
   factor = braking.mul(squared(jerk)).mul_int(2)
-  Cubic { squared: squared(factor) }.solve(change_squared(zero, speed.mul(jerk), braking))
+  scaled = Cubic { squared: squared(factor) }
+  needed: Positive = change_squared(zero, speed.mul(jerk), braking)
+  least = scaled.solve(needed)
+  prove scaled.squared.value() == square(2 * b * j * j),
+    needed.value() == squared_length(0, v * j, b)
+  proof squares_tell_if_it_stops(scaled, least.value(), v, b, j)
+  proof squares_tell_if_it_stops(scaled, least.value() - 1, v, b, j)
+  least
 }

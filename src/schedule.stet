@@ -31,6 +31,9 @@ pub fn Change.leverage(self) -> Natural {
 // brings it to rest, and the last two take no time.
 pub data Schedule { speed_up: Change, cruise: Natural, brake: Change, level: Natural, stop: Change }
 
+pub spec fn Schedule.only_levels(self) -> Bool { @cruise.value() == 0 and @brake.ticks() == 0 }
+pub spec fn Schedule.never_levels(self) -> Bool { @level.value() == 0 and @stop.ticks() == 0 }
+
 pub spec fn Schedule.fast_ticks_x2(self) -> Int {
   @speed_up.ticks() + 2 * @cruise.value() + @brake.ticks()
 }

@@ -4,7 +4,9 @@
 part proofs/timing_fits, proofs/timing_quickest, proofs/timing_reach
 
 import big { Integer }
-import ./exact { Cubic, Natural, Positive, at_least, divide, zero }
+import ./exact {
+  Cubic, Natural, Positive, at_least, divide, scaling_keeps_order, squares_keep_order, zero,
+}
 import ./schedule { Change, Schedule, no_change }
 
 pub data Limits { speed: Positive, acceleration: Positive, jerk: Positive }

@@ -8,7 +8,7 @@ part proofs/trip_jerk, proofs/trip_scale, proofs/trip_reading, proofs/trip_shape
 import big { Integer }
 import ./drive
 import ./exact { Natural, Positive, at_least, cancel, divide, smaller, zero }
-import ./motion { Bounds, Course, Leg, Motion, Phase, State, Zone, has_stage }
+import ./motion { Bounds, Course, Leg, Motion, Phase, Stage, State, Zone, has_stage }
 import ./reach { Verdict }
 import ./schedule { Jerks, Schedule }
 import ./timing { Shape, Times }
@@ -36,6 +36,10 @@ pub fn Limits.are_mirrored(self) -> Bool { @braking is none and @leveling is non
 
 // Returns the fewest whole micrometers in which the car can stop from this speed.
 pub fn Limits.stopping_distance(self, speed: Limit) -> Integer {
+  spec braking = (@braking else @acceleration).units
+  claim reach.can_stop(result.value(), speed.units, braking, @jerk.units)
+  claim not reach.can_stop(result.value() - 1, speed.units, braking, @jerk.units)
+
   reach.stopping_distance(
     Integer.from_int(speed.units),
     Integer.from_int((@braking else @acceleration).units),
@@ -71,6 +75,8 @@ pub type Trip {
   }
 
   claim is_power_of_ten(@scale.value())
+
+  claim if @verdict is some(verdict) { have_their_stages(@phases, verdict, @limits) }
 
   // A mirrored trip's shape is the one that the distance and the limits call for, and the phases
   // suit it.
@@ -120,13 +126,35 @@ pub spec fn calls_for(shape: Shape, origin: Meters, destination: Meters, limits:
   )
 }
 
+// Says that the phases are in order and have the ramps that they need, that there are none from 8
+// to 11 without leveling, and none from 4 to 7 on a trip that's too short to run above leveling
+// speed.
+pub spec fn have_their_stages(phases: [Phase], verdict: Verdict, limits: Limits) -> Bool {
+  motion.are_in_order(phases)
+    and has_stage(phases, :ramp_up)
+    and has_stage(phases, :ramp_down)
+    and has_stage(phases, :brake_on) == has_stage(phases, :brake_off)
+    and (verdict is not :only_levels or has_none_of(phases, :cruise, :brake_off))
+    and if limits.leveling is none {
+      has_stage(phases, :brake_on) and has_none_of(phases, :level, :stop_off)
+    } else {
+      has_stage(phases, :stop_on) and has_stage(phases, :stop_off)
+    }
+}
+
+spec fn has_none_of(phases: [Phase], first: Stage, last: Stage) -> Bool {
+  every stage: Stage {
+    not (Int(first) <= Int(stage) <= Int(last) and has_stage(phases, stage))
+  }
+}
+
 // Says that there are four ramps, and no cruise or hold at a limit that the shape doesn't reach.
 pub spec fn suit(phases: [Phase], shape: Shape) -> Bool {
   phases.size > 0
     and motion.are_in_order(phases)
     and (every phase in phases {
       phase.jerk.value() == phases[0].jerk.value() * phase.stage.jerk_sign
-        and Int(phase.stage) < Int(motion.Stage.level)
+        and Int(phase.stage) < Int(Stage.level)
     })
     and has_stage(phases, :ramp_up)
     and has_stage(phases, :ramp_down)
@@ -288,7 +316,7 @@ spec fn Profile.is_safe(self, d: Int, limits: Limits) -> Bool {
 
 fn mirrored_profile(distance: Positive, limits: Limits) -> Profile {
   require limits.are_mirrored()
-  claim result.is_safe(distance.value(), limits)
+  claim result.is_safe(distance.value(), limits), result.has_its_times(limits)
   claim result.mirrors(timing.quickest(distance, limits.in_units()))
 
   times = timing.quickest(distance, limits.in_units())
@@ -329,7 +357,7 @@ fn drive_scale(grain: Natural, least_part: Positive) -> Positive {
 }
 
 fn drive_profile(distance: Positive, limits: Limits) -> Profile {
-  claim result.is_safe(distance.value(), limits)
+  claim result.is_safe(distance.value(), limits), result.has_its_times(limits)
 
   drive_limits = limits.for_drive()
   quickest = drive.quickest(distance, drive_limits)
@@ -389,6 +417,7 @@ pub fn plan(origin: Meters, destination: Meters, limits: Limits) -> Trip {
   phases = motion.lay_out(start, times, signed_jerks)
 
   spec course = Course.of(start.value(), times, signed_jerks)
+  proof times_give_the_stages(profile, phases, limits)
   proof safe_either_way(profile, course, origin, destination, limits)
   proof motion.phases_stay_within(phases, course, limits.bounds(origin, destination, scale.value()))
   proof if limits.leveling is some(leveling) {
@@ -556,9 +585,25 @@ pub fn Trip.distance(self) -> Integer {
   Integer.from_int(@destination.units).sub_int(@origin.units).abs()
 }
 
-// How far the car is from the floor when it starts to slow down, to the nearest micrometer.
+// Says that `distance` is how far the phase starts from the floor, to the nearest micrometer.
+spec fn Trip.is_left_at(self, phase: Phase, distance: Int) -> Bool {
+  unit_x6 = 6 * micrometer(@scale.value())
+  left_x6 = @destination.units * unit_x6 - phase.start.state().position_x6
+  is_nearest(distance, max(left_x6, -left_x6), unit_x6)
+}
+
+// How far the car is from the floor when it starts to slow down, in micrometers.
 pub fn Trip.braking_distance(self) -> Integer? {
-  first = try @phases.first_where(phase => phase.stage is :brake_on | :stop_on)
+  spec first_stage = if has_stage(@phases, :brake_on) { Stage.brake_on } else { Stage.stop_on }
+  claim (result is none) == (@verdict is none)
+  claim if result is some(distance) {
+    any phase in @phases {
+      phase.stage == first_stage and @is_left_at(phase, distance.value())
+    }
+  }
+
+  stage: Stage = if @phases.any(phase => phase.stage is :brake_on) { :brake_on } else { :stop_on }
+  first = try @phases.first_where(phase => phase.stage == stage)
   micrometer_x6 = @scale.mul_int(6 * position_unit)
   left_x6 = micrometer_x6.mul_int(@destination.units).sub(first.start.position_x6).abs()
   divide(left_x6, micrometer_x6, :half_up)

@@ -116,17 +116,7 @@ proof fn ramps_alone_fit(d: Int, v: Int, a: Int, j: Int, ramp: Int) {
   }
 }
 
-proof fn squares_keep_order(x: Int, y: Int) {
-  require x >= 0, y >= 0
-  claim (x < y) == (x * x < y * y), (x <= y) == (x * x <= y * y)
-}
-
 proof fn cubes_keep_order(x: Int, y: Int) {
   require 0 <= x <= y
   claim x * x * x <= y * y * y
-}
-
-proof fn scaling_keeps_order(x: Int, y: Int, factor: Int) {
-  require factor > 0
-  claim (x < y) == (x * factor < y * factor)
 }

@@ -38,3 +38,22 @@ proof fn phases_suit_shape(phases: [Phase], course: Course, times: timing.Timing
   require times.shape.reaches_acceleration or times.hold.value() == 0
   claim suit(phases, times.shape)
 }
+
+spec fn Profile.has_its_times(self, limits: Limits) -> Bool {
+  @times.speed_up.ramp.value() > 0
+    and (@verdict is not :only_levels or @times.only_levels())
+    and if limits.leveling is none {
+      @times.brake.ramp.value() > 0 and @times.never_levels()
+    } else {
+      @times.stop.ramp.value() > 0
+    }
+}
+
+proof fn times_give_the_stages(profile: Profile, phases: [Phase], limits: Limits) {
+  require profile.has_its_times(limits), motion.are_in_order(phases)
+  require every stage: Stage {
+    has_stage(phases, stage) == (stage.duration(profile.times).value() > 0)
+  }
+
+  claim have_their_stages(phases, profile.verdict, limits)
+}

@@ -1,0 +1,19 @@
+// Why comparing the squares tells whether there's room to stop.
+part of reach
+
+proof fn squares_tell_if_it_stops(scaled: Cubic, d: Int, v: Int, b: Int, j: Int) {
+  require d >= 0, v > 0, b > 0, j > 0, scaled.squared.value() == square(2 * b * j * j)
+  require scaled.cubed.value() == 0, scaled.linear.value() == 0
+  claim can_stop(d, v, b, j) == (scaled.value_at(d) >= squared_length(0, v * j, b))
+
+  prove scaled.value_at(d) == square(2 * d * b * j * j)
+
+  if v * j >= b * b {
+    needed = v * (v * j + b * b)
+    prove squared_length(0, v * j, b) == (needed * j) * (needed * j)
+    scaling_keeps_order(2 * d * b * j, needed, j)
+    squares_keep_order(2 * d * b * j * j, needed * j)
+  } else {
+    scaling_keeps_order(d * d * j, v * v * v, 4 * b * b * j * j * j)
+  }
+}
