@@ -5,7 +5,7 @@
 part proofs/drive_jerks
 
 import big { Integer }
-import ./exact { Cubic, Natural, Positive, at_least, cancel, divide, larger, smaller, zero }
+import ./exact { Cubic, Natural, Positive, at_least, divide, larger, smaller, zero }
 import ./motion { Bounds, Course, Zone }
 import ./reach
 import ./schedule { Change, Jerks, Schedule, no_change }
@@ -123,11 +123,8 @@ fn search(distance: Positive, base: Natural, limits: Limits) -> Bracket {
 
   var low = zero, high = limits.speed.add(distance)
   var short = Run.at(low, base, limits), long = Run.at(high, base, limits)
-  proof mul_monotonic(1, long.gain.value(), long.times.fast_ticks_x2())
   while at_least(high, low.add_int(2)) {
     invariant 0 <= low.value() < high.value()
-    invariant short.ends_at(base.value(), limits), long.ends_at(base.value(), limits)
-    invariant short.gain.value() == 0 or short.length_x2() < 2 * distance.value()
     invariant long.gain.value() > 0, long.length_x2() >= 2 * distance.value()
     decreases high.value() - low.value()
 

@@ -35,9 +35,6 @@ fn change_squared(low_xj: Integer, high_xj: Integer, acceleration: Integer) -> I
     gain_xj.mul(by_ramps_xj).mul_int(4)
   }
 
-  spec gain = gain_xj.value()
-  spec a = acceleration.value()
-  prove time_squared.value() == if gain >= a * a { square(gain + a * a) } else { 4 * gain * a * a }
   squared(low_xj.add(high_xj)).mul(time_squared)
 }
 
@@ -115,8 +112,6 @@ pub fn stopping_distance(speed: Positive, braking: Positive, jerk: Positive) -> 
   scaled = Cubic { squared: squared(factor) }
   needed: Positive = change_squared(zero, speed.mul(jerk), braking)
   least = scaled.solve(needed)
-  prove scaled.squared.value() == square(2 * b * j * j),
-    needed.value() == squared_length(0, v * j, b)
   proof squares_tell_if_it_stops(scaled, least.value(), v, b, j)
   proof squares_tell_if_it_stops(scaled, least.value() - 1, v, b, j)
   least

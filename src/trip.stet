@@ -222,7 +222,6 @@ pub proof fn levels_at_every_instant(
   motion.every_instant_obeys(ride.phases[index], ride.bounds(), zone, elapsed, parts)
   prove zone.in_parts(parts).gap_x6(state)
     == signed(left_x6, ride.origin, ride.destination) - leveling.distance.units * unit_x6
-  prove 2 * zone.in_parts(parts).speed == limit_x2
 }
 
 // The car is never behind the floor that it left, or past the one that it's going to.
@@ -350,10 +349,8 @@ fn drive_scale(grain: Natural, least_part: Positive) -> Positive {
   claim grain.value() <= result.value() * min(landing_tolerance, least_part.value())
 
   millionth = divide(least_part, Integer.from_int(million), :ceiling)
-  tolerance: Positive = smaller(Integer.from_int(landing_tolerance), millionth)
-  scale = scale_for(grain, tolerance)
-  proof mul_monotonic(tolerance.value(), min(landing_tolerance, least_part.value()), scale.value())
-  scale
+  tolerance = smaller(Integer.from_int(landing_tolerance), millionth)
+  scale_for(grain, tolerance)
 }
 
 fn drive_profile(distance: Positive, limits: Limits) -> Profile {

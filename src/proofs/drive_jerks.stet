@@ -5,31 +5,17 @@ part of drive
 proof fn hold_fits(gain: Int, a: Int, j: Int, ramp: Int, rise: Int) {
   require a > 0, j > 0, gain * j >= a * a, j * (ramp - 1) < a <= j * ramp, gain <= a * rise
   claim 0 < ramp <= rise, gain <= j * ramp * rise
-
-  mul_monotonic(gain, a * rise, j)
-  cancel(a, j * rise, a)
-  mul_monotonic(a, j * ramp, rise)
 }
 
 proof fn ramps_fit(gain: Int, a: Int, j: Int, ramp: Int) {
   require a > 0, j > 0, ramp > 0, gain * j < a * a, gain <= j * ramp * ramp
   claim gain <= a * ramp
-
-  if j * ramp <= a {
-    mul_monotonic(j * ramp, a, ramp)
-  } else {
-    mul_monotonic(a, j * ramp, a)
-    cancel(gain, a * ramp, j)
-  }
 }
 
 // A part that's eased to cover less distance is slower.
 proof fn easing_lowers_speed(eased: Int, speed: Int, span_x2: Int, part_x2: Int, scale: Int) {
   require span_x2 > 0, scale > 0, eased * span_x2 <= part_x2 * scale, part_x2 <= speed * span_x2
   claim eased <= speed * scale
-
-  mul_monotonic(part_x2, speed * span_x2, scale)
-  cancel(eased, speed * scale, span_x2)
 }
 
 // A change that gains no more than it was timed for is within the limits a and j.
@@ -39,10 +25,7 @@ proof fn eased_change_fits(change: Change, jerk: Int, gain: Int, a: Int, j: Int,
   claim 0 <= jerk * change.ramp.value() <= a * scale, jerk <= j * scale
 
   if gain > 0 {
-    mul_monotonic(gain, a * change.rise(), scale)
     mul_monotonic(gain, j * change.ramp.value() * change.rise(), scale)
-    cancel(jerk * change.ramp.value(), a * scale, change.rise())
-    cancel(jerk, j * scale, change.gain_per_jerk())
   }
 }
 

@@ -117,6 +117,7 @@ proof fn stage_stays_within(course: Course, bounds: Bounds, index: Int) {
     course.state_after(index + 1),
   )
 
+  // Each leg starts at the speed that the one before it left.
   if index < 4 {
     leg_stays_within(course.speed_up, resting_at(course.origin), 0, bounds, index)
   } else if index < 8 {

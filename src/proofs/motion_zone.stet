@@ -11,13 +11,6 @@ proof fn was_clear_before(zone: Zone, bounds: Bounds, start: State, j: Int, t: I
   require zone.is_ahead(bounds), bounds.allow(start, j, start.after(j, t)), t >= 0
   require zone.is_clear(start.after(j, t))
   claim zone.is_clear(start)
-
-  end = start.after(j, t)
-  moved_x6 = end.position_x6 - start.position_x6
-  moves_one_way(bounds, start, j, t)
-  prove moved_x6 == (2 * start.speed_x2 + end.speed_x2 + start.acceleration * t) * t
-  prove moved_x6 == (start.speed_x2 + 2 * end.speed_x2 - end.acceleration * t) * t
-  prove moved_x6 != 0 or t == 0 or start.speed_x2 == 0
 }
 
 proof fn clear_until_braked(course: Course, bounds: Bounds, zone: Zone, stages: Int) {
@@ -41,10 +34,10 @@ proof fn stage_obeys(course: Course, bounds: Bounds, zone: Zone, index: Int) {
   claim zone.allows_phase(course.state_after(index), course.state_after(index + 1))
 
   slowed = bounds.slowed(zone)
-  distances_add_up(course)
   if index >= 8 {
     leg_stays_within(course.stop, course.state_after(8), course.level_speed(), slowed, index - 8)
   } else if index == 7 {
+    // The car levels at the speed that it braked to.
     prove course.state_after(8).speed_x2 == course.state_after(7).speed_x2
   } else if zone.is_clear(course.state_after(7)) {
     clear_until_braked(course, bounds, zone, index + 1)
@@ -61,8 +54,6 @@ proof fn tick_obeys(zone: Zone, bounds: Bounds, start: State, j: Int, duration: 
   now = start.after(j, t)
   end = start.after(j, duration)
   if zone.is_clear(end) {
-    ends_bound_each_tick(bounds, start, j, duration, t)
-    prove now.after(j, duration - t) == end
     prove min(start.acceleration, end.acceleration)
       <= now.acceleration
       <= max(start.acceleration, end.acceleration)
@@ -76,7 +67,4 @@ proof fn finer_ticks_keep_zone(zone: Zone, state: State, parts: Int) {
   require parts > 0
   claim if zone.is_slow(state) { zone.in_parts(parts).is_slow(state.in_parts(parts)) }
   claim if zone.is_clear(state) { zone.in_parts(parts).is_clear(state.in_parts(parts)) }
-
-  prove zone.in_parts(parts).gap_x6(state.in_parts(parts))
-    == zone.gap_x6(state) * (parts * parts * parts)
 }

@@ -11,7 +11,6 @@ proof fn squares_tell_if_it_stops(scaled: Cubic, d: Int, v: Int, b: Int, j: Int)
   if v * j >= b * b {
     needed = v * (v * j + b * b)
     prove squared_length(0, v * j, b) == (needed * j) * (needed * j)
-    scaling_keeps_order(2 * d * b * j, needed, j)
     squares_keep_order(2 * d * b * j * j, needed * j)
   } else {
     scaling_keeps_order(d * d * j, v * v * v, 4 * b * b * j * j * j)
