@@ -33,6 +33,8 @@ None.
   under the limit.
 - If the ideal trip is above leveling speed for only a few microseconds, ramps of a whole microsecond
   may have no room. Then phases 4 to 7 are dropped, though the second line describes the ideal trip.
+- A trip that's barely above leveling speed may brake a few microseconds early, and so have a phase 8
+  that short where the ideal trip has none.
 - A mistake in a single line is reported first, then a missing limit, then a leveling speed that's
   too high, and then a leveling distance that's too short.
 - A carriage return with no line feed counts as a space, so a comment runs on past it.

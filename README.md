@@ -1,7 +1,8 @@
 # ride
 
 Works out an elevator's quickest trip between two floors, from rest to rest, within limits on speed,
-acceleration and jerk. It prints the trip's phases, and a table of its motion over time.
+acceleration and jerk. The drive may have its own braking limit, and may level into the floor. It
+prints the trip's phases, and a table of its motion over time.
 
 ## Running it
 Build it with `stet build`, which writes tmp/main. It takes `FILE FROM TO`, and `--step SECONDS` sets
@@ -54,22 +55,55 @@ file that can't be read or isn't UTF-8, or a report that can't be written.
 speed 2.5         # m/s
 acceleration 1.0  # m/s²
 jerk 1.25         # m/s³
+braking 0.8       # optional, in m/s²
+leveling 0.1 0.15 # optional: 0.1 m/s for the last 0.15 m
 floor B1 -3.5     # a one-word name, and a height in meters
 floor G 0
 ```
-Lines may come in any order. Each limit is given once, and is above 0. A number has at most six
-decimal places, and may be as large as about 9 trillion.
+Lines may come in any order. Each limit is given at most once, and is above 0. A number has at most
+six decimal places, and may be as large as about 9 trillion.
+
+## Braking and leveling
+`braking` limits slowing down, and `acceleration` then limits only speeding up. `leveling` is the
+speed limit for the last part of every trip. Its speed has to be below `speed`, and its distance has
+to be enough to stop in. If it isn't, the message gives the least that would do.
+
+With either line, the summary also gives the peak braking, and where phase 5 starts, or phase 9 if
+there's no 5:
+```
+$ tmp/main examples/drive.txt B1 G
+From floor B1 (-3.5 m) to floor G (0 m): 3.5 m up in 6.311992 s
+The trip is too short for cruising speed, but reaches full acceleration.
+Peak speed 1.42851 m/s, peak acceleration 1 m/s², peak braking 0.8 m/s²
+Braking starts 1.908274 m from the floor.
+```
+
+"Full acceleration" is about speeding up alone, so phase 6 can be there without phase 2, or the
+other way round. With leveling, phases 5 to 7 slow the car to leveling speed, and then come
+`8 level`, `9 ramp stopping up`, `10 hold stopping` and `11 ramp stopping down`. A trip that's too
+short to run above leveling speed says so, and drops phases 4 to 7.
+
+Speeding up, braking and stopping each have their own jerk. Unless the ideal durations are whole
+microseconds, those often take about 20 decimal places, so that the car ends exactly at rest.
 
 ## What's proved, and what's tested
 The program uses exact integers, and no floating point. The proofs cover all heights and limits.
 
 Proved of the trip:
 - The planner always finds one, given enough memory and stack.
-- No limit is exceeded at any instant, even between two microseconds. The car never moves away from
-  its destination, and is always between the two floors.
+- No limit is exceeded at any instant, even between two microseconds. Speeding up is held to the
+  acceleration limit, and slowing down to the braking limit. The car never moves away from its
+  destination, and is always between the two floors.
+- At every instant when it's the leveling distance from the floor or nearer, the car is no faster
+  than leveling speed.
 - The phases start at rest at the first floor, and join with no jump in position, speed or
   acceleration. They end with exactly no speed or acceleration, at the floor or less than 0.0001 mm
   short of it.
+- The phases are in order, with none twice. A trip that moves has phases 1 and 3. With leveling it
+  has 9 and 11, and without, it has 5 and 7 and none from 8 to 11. If it's said to be too short to
+  run above leveling speed, it has none from 4 to 7.
+
+Proved only if the file has neither `braking` nor `leveling`:
 - No trip that covers the distance within the limits, and is made of these seven phases with braking
   that mirrors speeding up, is more than 4 microseconds quicker. That no other kind of trip does
   better is a standard result, which isn't proved here.
@@ -77,28 +111,38 @@ Proved of the trip:
   for full acceleration. That's judged before the durations are rounded up. How near the rounded
   trip comes to those limits is only tested, with limits from 0.01 to 30, where it's within 0.1%.
   A car that speeds up in a few microseconds can fall well short.
-- A trip that moves has all four ramps. It has no cruise if it can't reach cruising speed, and no
-  hold if it can't reach full acceleration. Its phases are in order, with none twice.
+- It has no cruise if it can't reach cruising speed, and no hold if it can't reach full acceleration.
+
+With either line, these are only tested, against a plain model of the ideal trip: that the trip is
+within a millisecond of it (in fact 10 microseconds, in the planner's tests), that it's exactly that
+trip if its durations are whole microseconds, the report's second line, and which other phases are
+dropped.
 
 Proved of the report's numbers:
 - The distance is that between the floors, and the time is the sum of the phases' durations.
-- The peaks are the trip's largest speed and acceleration at any instant, to the nearest millionth,
-  and are never above the limits.
+- The peaks are the trip's largest speed, acceleration and braking at any instant, to the nearest
+  millionth, and are never above the limits.
+- Where braking starts is the distance left at the start of phase 5, or of phase 9 if there's no 5,
+  to the nearest micrometer.
 - The table's rows are in order of time. There's one for each multiple of the step during the trip,
   for the start of each phase and for the arrival, unless writing the output fails.
 - Each row has the phase that's under way, and where that has taken the car, to the nearest
   millionth. No row is past a limit or outside the two floors, and the last is at rest at the
   floor's exact height.
-- A phase's jerk is given enough decimal places to be exact, and a number that's written with a
-  fixed count of places has exactly the right digits.
+- The jerks are given the fewest decimal places, six at least, that make them all exact, and a
+  number that's written with a fixed count of places has exactly the right digits.
 
 The proofs start once the heights and limits have been read, and stop before the report is put
 together. So these are only tested:
-- Reading the file and the command line, and the messages about mistakes.
+- Reading the file and the command line, and the messages about mistakes. The least leveling
+  distance is proved to be the textbook stopping distance, rounded up to a micrometer, but refusing
+  a shorter one is only tested.
 - Which number is printed where, the summary's words and its dropping of trailing zeros, the phases'
   names, the columns' widths, and the replacing of control characters in a floor's name.
 - That the table has no other rows, and that the report is finished without a crash.
 
 The tests of the report follow the printed phases with their own arithmetic, and check the limits,
-the landing, the summary's figures and each row. They use floating point on generated trips. On the
-most extreme ones, test/follow.py uses exact fractions, and checks the first 200 rows.
+the landing, the summary's figures and each row. They use floating point on generated trips with
+neither optional line. test/follow.py uses exact fractions, and checks the first 200 rows, on the most
+extreme trips, on random drives, and within a micrometer of where the second line changes. Its model
+of the ideal trip is test/ideal.py.

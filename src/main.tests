@@ -2,6 +2,7 @@
 import server/scenarios { CommandResult, run_command, start_command, write_file }
 
 const tower: [u8] = embed "../examples/tower.txt"
+const drive: [u8] = embed "../examples/drive.txt"
 
 fn with_tool(scene: fn()) {
   scenarios.run(main, autostart: false, () => {
@@ -466,6 +467,19 @@ test "a leveling distance that's exactly enough leaves no room for phase 8" with
       18.629400     30.000000     0.000000             0.000000    end
 
       """
+  })
+}
+
+test "braking and leveling add 1.7 s to the tower's 3.5 m trip" with scenarios {
+  with_tool(() => {
+    write_file("drive", drive)
+    expect printed("tower B1 G").lines()[0].ends_with("3.5 m up in 4.626226 s")
+    expect printed("drive B1 G").starts_with("""
+      From floor B1 (-3.5 m) to floor G (0 m): 3.5 m up in 6.311992 s
+      The trip is too short for cruising speed, but reaches full acceleration.
+      Peak speed 1.42851 m/s, peak acceleration 1 m/s², peak braking 0.8 m/s²
+      Braking starts 1.908274 m from the floor.
+      """)
   })
 }
 
