@@ -1,7 +1,11 @@
 # Notes
 
 ## Open questions
-None.
+- What should a `--level-time` do that's shorter than the file's leveling distance takes? Phase 8
+  could only be that short if the car entered that distance above leveling speed, which rule 8
+  forbids. So rule 8 is kept: the trip is the same as without the option, and phase 8 is longer than
+  was asked. With `leveling 0.2 0.28` and a jerk of 1.25, that's any time under 1 s. If the time
+  should replace the distance, rule 8 has to change.
 
 ## Rules that must always hold
 1. The car never slows harder than my braking limit, speeds up harder than my acceleration limit, or
@@ -11,13 +15,16 @@ None.
 3. The car never moves away from the floor that I asked for, and never passes it.
 4. No trip within my limits is quicker, by more than 4 microseconds. If my file has `braking` or
    `leveling`, the trip is at most a millisecond slower than the ideal one of its form, and is exactly
-   that trip if the ideal durations are all whole microseconds.
+   that trip if the ideal durations are all whole microseconds. With `--level-time`, the ideal trip
+   is the quickest that levels for that long and keeps rule 8.
 5. I'm told when a trip is too short for cruising speed, for full acceleration or to run above
    leveling speed, and the phases that it has no room for are dropped.
 6. The table shows the same trip as the phases do.
 7. A mistake in my file is reported, and never guessed at.
 8. Within the leveling distance of the floor that it's going to, the car is never faster than
-   leveling speed, at any instant.
+   leveling speed, at any instant. That holds with `--level-time` too.
+9. Phase 8 is never more than a millisecond shorter than my `--level-time`, unless I'm told that the
+   trip is too short to run above leveling speed, or that the car doesn't move.
 
 ## Other rules
 - The same limits apply up and down.
@@ -36,7 +43,9 @@ None.
 - A trip that's barely above leveling speed may brake a few microseconds early, and so have a phase 8
   that short where the ideal trip has none.
 - A mistake in a single line is reported first, then a missing limit, then a leveling speed that's
-  too high, and then a leveling distance that's too short.
+  too high, and then a leveling distance that's too short. After those comes a `--level-time` with no
+  `leveling` line, and then an unknown floor.
+- The leveling distance has to be enough to stop in, even if `--level-time` asks for more.
 - A carriage return with no line feed counts as a space, so a comment runs on past it.
 - A floor's name is matched exactly, including its case, and may be given only once.
 - A number with more than six decimal places is refused, and not rounded. Zeros at its end don't
