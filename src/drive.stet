@@ -20,6 +20,13 @@ pub data Limits {
   leveling: Leveling?,
 } where leveling is not some(slow) or not at_least(slow.speed, speed)
 
+// Lengthens the distance, if that's needed to level for `time` and then stop. It's never shortened,
+// since the car may not be any faster within it.
+pub fn Leveling.lasting(self, time: Positive, braking: Positive, jerk: Positive) -> Leveling {
+  needed = @speed.mul(time).add(reach.stopping_distance(@speed, braking, jerk))
+  Leveling { ..self, distance: larger(@distance, needed) }
+}
+
 // The limits on a trip up, with lengths in units of 1 / `scale`.
 pub spec fn Limits.bounds(self, scale: Int) -> Bounds {
   Bounds.heading(

@@ -18,9 +18,11 @@ pub const places = 6
 pub type Meters = Decimal(6)
 pub type Rate = Decimal(6)
 pub type Limit = Rate where it > 0
+pub type Seconds = Decimal(6) where it > 0, "has to be above 0"
 
-// The speed limit for the last `distance` meters of a trip.
-pub data Leveling { speed: Limit, distance: Meters } where distance > 0
+// The speed limit for the last `distance` meters of a trip. With a `time`, the car slows to it soon
+// enough to hold it for that long, if the trip has room.
+pub data Leveling { speed: Limit, distance: Meters, time: Seconds? = none } where distance > 0
 
 // In m/s, m/s² and m/s³.
 pub data Limits {
@@ -285,12 +287,18 @@ fn Limits.in_units(self) -> timing.Limits {
 fn Limits.for_drive(self) -> drive.Limits {
   timing.Limits { speed, acceleration, jerk } = @in_units()
   braking = in_units((@braking else @acceleration).units, acceleration_unit)
-  leveling = @leveling.map(slow => drive.Leveling {
-    speed: in_units(slow.speed.units, speed_unit),
-    distance: in_units(slow.distance.units, position_unit),
-  })
-
+  leveling = if @leveling is some(slow) { some(slow.for_drive(braking, jerk)) } else { none }
   drive.Limits { speed, acceleration, braking, jerk, leveling }
+}
+
+fn Leveling.for_drive(self, braking: Positive, jerk: Positive) -> drive.Leveling {
+  leveling = drive.Leveling {
+    speed: in_units(@speed.units, speed_unit),
+    distance: in_units(@distance.units, position_unit),
+  }
+
+  time = @time else return leveling
+  leveling.lasting(Integer.from_int(time.units), braking, jerk)
 }
 
 fn distance_between(origin: Meters, destination: Meters) -> Positive {

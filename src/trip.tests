@@ -24,6 +24,60 @@ test "a trip to the same height has no phases" {
   expect trip.reading(trip.end()) == resting_at(-3.5)
 }
 
+// Stopping from this speed takes 0.08 m, so the distance alone levels for 1 s.
+fn leveled_for(time: Seconds?) -> Limits {
+  Limits { ..usual, leveling: Leveling { speed: 0.2, distance: 0.28, time } }
+}
+
+fn Trip.level_microseconds(self) -> Integer {
+  phase = @phases.first_where(phase => phase.stage is :level) else return zero
+  phase.duration
+}
+
+test "a trip levels for the time that's set, at leveling speed" {
+  time: Seconds = each(1, 1.000001, 2, 140)
+  trip = plan(0, 30, leveled_for(time))
+  level = trip.phases.first_where(phase => phase.stage is :level) else panic("expected phase 8")
+  expect level.duration == whole(time.units)
+  expect trip.reading(level.start).speed == whole(200_000)
+}
+
+test "a trip that's barely above leveling speed brakes early, and so levels a little longer" {
+  expect plan(0, 30, leveled_for(149.199)).level_microseconds() == whole(149_199_001)
+}
+
+test "a time that's shorter than the leveling distance takes changes nothing" {
+  time: Seconds = each(0.000001, 0.5, 0.999999)
+  destination: Meters = each(0.2, 0.36, 0.360001, 30)
+  timed = plan(0, destination, leveled_for(time))
+  untimed = plan(0, destination, leveled_for(none))
+  expect timed.verdict == untimed.verdict and timed.phases == untimed.phases
+}
+
+// Getting up to leveling speed takes 0.08 m too.
+test "a trip with no room to level for that long stays at leveling speed" {
+  expect plan(0, 0.560001, leveled_for(2)).verdict == :runs(:very_short)
+
+  tight = plan(0, 0.56, leveled_for(2))
+  expect tight.verdict == :only_levels and tight.level_microseconds() == whole(2_000_000)
+
+  longest = plan(0, 30, leveled_for(Seconds.units(Int.max_value())))
+  expect longest.verdict == :only_levels and longest.level_microseconds() == whole(149_200_000)
+}
+
+test "any trip that runs above leveling speed levels for long enough" (
+  origin: Meters,
+  destination: Meters,
+  limits: Limits,
+) {
+  trip = plan(origin, destination, limits)
+  if limits.leveling is some(leveling)
+      and leveling.time is some(time)
+      and trip.verdict is some(:runs(_)) {
+    expect at_least(trip.level_microseconds(), whole(time.units - 1000))
+  }
+}
+
 fn expect_safe_arrival(origin: Meters, destination: Meters, limits: Limits) {
   trip = plan(origin, destination, limits)
   expect trip.reading(trip.end()) == resting_at(destination)
