@@ -6,7 +6,8 @@ prints the trip's phases, and a table of its motion over time.
 
 ## Running it
 Build it with `stet build`, which writes tmp/main. It takes `FILE FROM TO`, and `--step SECONDS` sets
-the time between the table's rows, which is 0.1 by default.
+the time between the table's rows, which is 0.1 by default. `--level-time SECONDS` sets how long the
+car levels, as described below.
 
 ```
 $ tmp/main examples/tower.txt G Roof --step 5
@@ -47,8 +48,9 @@ is often just under its limit, such as 0.999999 for 1. The phases are printed ex
 planned, so the jerks have as many decimal places as that takes, and six at least. The peaks and the
 table are rounded to six places.
 
-It exits with 1 for a mistake in the file or an unknown floor, and with 2 for a wrong command line, a
-file that can't be read or isn't UTF-8, or a report that can't be written.
+It exits with 1 for a mistake in the file, an unknown floor or `--level-time` with no `leveling` line,
+and with 2 for a wrong command line, a file that can't be read or isn't UTF-8, or a report that can't
+be written.
 
 ## The file
 ```
@@ -85,6 +87,26 @@ short to run above leveling speed says so, and drops phases 4 to 7.
 
 Speeding up, braking and stopping each have their own jerk. Unless the ideal durations are whole
 microseconds, those often take about 20 decimal places, so that the car ends exactly at rest.
+
+## Leveling for a set time
+`--level-time SECONDS` makes phase 8 last that long, at the file's leveling speed. Braking starts
+wherever it has to for that, and on a short trip the top speed gives way. The time has to be above 0,
+with at most six decimal places, and the file needs a `leveling` line.
+```
+$ tmp/main examples/drive.txt B1 G --level-time 2
+From floor B1 (-3.5 m) to floor G (0 m): 3.5 m up in 7.049806 s
+The trip is too short for cruising speed, but reaches full acceleration.
+Peak speed 1.408497 m/s, peak acceleration 0.999999 m/s², peak braking 0.8 m/s²
+Braking starts 1.944669 m from the floor.
+```
+
+The file's leveling distance is still a limit, so the option can lengthen phase 8, and can't shorten
+it. This file's 0.15 m takes 1.217157 s, and any shorter time gives the same trip as no option does.
+To have the time decide, put a shorter distance in the file.
+
+If the car can't get above leveling speed and back, and still level for that long, the report says
+that the trip is too short to run above leveling speed. Then phase 8 may be shorter, or dropped.
+Otherwise it's right to within a millisecond, and exact if the ideal durations are whole microseconds.
 
 ## What's proved, and what's tested
 The program uses exact integers, and no floating point. The proofs cover all heights and limits.

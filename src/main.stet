@@ -1,11 +1,11 @@
-// ride FILE FROM TO [--step SECONDS]
+// ride FILE FROM TO [--step SECONDS] [--level-time SECONDS]
 import big
 import cli
 import io
 import system
 import ./building { Building }
 import ./report
-import ./trip { Meters }
+import ./trip { Leveling, Limits, Meters, Seconds }
 
 // Works out an elevator's quickest trip between two floors, within limits on speed, acceleration
 // and jerk.
@@ -13,18 +13,30 @@ data Options {
   // has the lines `speed N`, `acceleration N`, `jerk N` and `floor NAME HEIGHT`,
   // and may have `braking N` and `leveling SPEED DISTANCE`
   file: cli.File,
-  origin: Text,       // the floor to leave
-  destination: Text,  // the floor to stop at
-  step: Step = 0.1,   // the time between the table's rows
+  origin: Text,         // the floor to leave
+  destination: Text,    // the floor to stop at
+  step: Seconds = 0.1,  // the time between the table's rows
+  // how long to hold leveling speed before stopping, or longer if the
+  // leveling distance takes longer; needs a `leveling` line
+  level_time: Seconds?,
 }
 
 Options is cli.Cli {
-  file as "FILE", origin as "FROM", destination as "TO", step as "--step SECONDS"
+  file as "FILE",
+  origin as "FROM",
+  destination as "TO",
+  step as "--step SECONDS",
+  level_time as "--level-time SECONDS"
 }
 
-type Step = Decimal(6) where it > 0, "has to be above 0"
-
+type NoLeveling {}
 type UnknownFloor { name: Text }
+
+fn limits_of(site: Building, level_time: Seconds?) -> Limits {
+  time = level_time else return site.limits
+  leveling = site.limits.leveling else fail NoLeveling {}
+  Limits { ..site.limits, leveling: Leveling { ..leveling, time } }
+}
 
 fn height_of(site: Building, name: Str) -> Meters {
   site.floors.get(name) else fail UnknownFloor { name }
@@ -32,9 +44,10 @@ fn height_of(site: Building, name: Str) -> Meters {
 
 fn run(options: Options) {
   site = building.parse(io.read_text(options.file.path()))
+  limits = limits_of(site, options.level_time)
   origin = height_of(site, options.origin)
   destination = height_of(site, options.destination)
-  ride = trip.plan(origin, destination, site.limits)
+  ride = trip.plan(origin, destination, limits)
   step = big.Integer.from_int(options.step.units)
   io.with_stdout(add => report.write(ride, options.origin, options.destination, step, add))
 }
@@ -49,6 +62,7 @@ fn main() -> u8 {
   run(options) catch failure {
     return match failure {
       building.FileError(e) => complain(1, "{file}: {e.message()}")
+      NoLeveling(_) => complain(1, "{file}: --level-time needs a leveling line")
       UnknownFloor(floor) => complain(1, "{file} has no floor {floor.name}")
       io.Error(e) => complain(2, "{e.unquoted()}")
     }
