@@ -65,9 +65,10 @@ def expected_rows(origin, phases, step):
     yield start, car, "end"
 
 
-def read_report(step):
+def read_report(step, level_time):
     """Returns the summary, the phases and the table's first rows, each as lines of words."""
     command = [os.environ["PROGRAM"], "site", "A", "B", "--step", step]
+    command += ["--level-time", level_time] if level_time else []
     with subprocess.Popen(command, stdout=subprocess.PIPE, encoding="utf-8") as program:
         summary, phases, table = [
             [line.split() for line in itertools.takewhile(str.strip, lines)]
@@ -98,6 +99,10 @@ def check_against_ideal(summary, phases, distance, limits):
     assert all(durations[number] > 0 for number in printed if number != "8")
     assert all(durations[ramp] < Fraction("0.000005") for ramp in {"5", "7", "9", "11"} - set(printed))
 
+    if limits.level_time and "too short to run above" not in verdict:
+        assert printed.get("8", 0) >= Fraction(limits.level_time) - Fraction("0.001")
+        assert abs(printed.get("8", 0) - durations["8"]) <= Fraction("0.001")
+
     is_whole = all((t * 1_000_000).denominator == 1 for t in durations.values())
     if is_whole:
         assert printed == {number: t for number, t in durations.items() if t}
@@ -109,7 +114,7 @@ def check(origin, destination, limits, step=LARGEST):
     """Returns whether the ideal trip was one that can be printed exactly."""
     print(limits, origin, destination, step)
     write_site(limits, [("A", origin), ("B", destination)])
-    summary, rows, table = read_report(step)
+    summary, rows, table = read_report(step, limits.level_time)
     phases = [(row[0], Fraction(row[-2]), Fraction(row[-1])) for row in rows]
     is_whole = check_against_ideal(summary, phases, abs(Decimal(destination) - Decimal(origin)), limits)
 
@@ -180,6 +185,8 @@ for numbers in itertools.product(EXTREMES, repeat=4):
         if Decimal(limits.level_distance or 0) <= Decimal(LARGEST):
             for trip in EXTREME_TRIPS:
                 check(*trip, limits)
+                for level_time in EXTREMES * bool(limits.level_speed):
+                    check(*trip, limits._replace(level_time=level_time))
 
 # Ordinary drives, on trips of any length, and on those within a hair of where the verdict changes.
 rng = random.Random(1)
@@ -189,17 +196,27 @@ def any_number(low, high):
     return str(round(Decimal(low * (high / low) ** rng.random()), rng.choice([3, 6])))
 
 
+def check_any_lengths(limits):
+    lengths = [Decimal(any_number(0.001, 500)) for _ in range(3)]
+    for threshold in ideal.thresholds(limits):
+        lengths += [ideal.micrometers_up(threshold) + n * Decimal(SMALLEST) for n in [-1, 0, 20]]
+    for length in filter(lambda length: length > 0, lengths):
+        check(*rng.sample(["-3.5", str(length - Decimal("3.5"))], 2), limits, "1")
+
+
 for _ in range(60):
     limits = Limits(*(any_number(0.1, 20) for _ in range(4)))
     if rng.random() < 0.8:
         limits = limits._replace(braking=rng.choice([limits.braking, None]))
         speed = any_number(0.001, float(limits.speed) - 0.001)
         limits = leveled(limits, speed, rng.choice(["0", any_number(0.001, 300)]))
-    lengths = [Decimal(any_number(0.001, 500)) for _ in range(3)]
-    for threshold in ideal.thresholds(limits):
-        lengths += [ideal.micrometers_up(threshold) + n * Decimal(SMALLEST) for n in [-1, 0, 20]]
-    for length in filter(lambda length: length > 0, lengths):
-        check(*rng.sample(["-3.5", str(length - Decimal("3.5"))], 2), limits, "1")
+    check_any_lengths(limits)
+
+# The same with a level time, which may be more or less than the leveling distance takes.
+for _ in range(30):
+    limits = Limits(*(any_number(0.1, 20) for _ in range(4)), level_time=any_number(0.001, 30))
+    speed = any_number(0.001, float(limits.speed) - 0.001)
+    check_any_lengths(leveled(limits, speed, rng.choice(["0", any_number(0.001, 3)])))
 
 # Round numbers, which often have an ideal trip in whole microseconds.
 whole_trips = 0
@@ -210,6 +227,13 @@ for speed, braking, slow in itertools.product(["1", "2.5"], ["0.4", "1", "2"], [
             if length > 0:
                 whole_trips += check("0", str(ideal.micrometers_up(length)), limits)
 assert whole_trips >= 60, whole_trips
+
+whole_trips = 0
+for braking, slow, level_time in itertools.product(["0.4", "1"], ["0.2", "0.8"], ["0.1", "2", "2.000005"]):
+    limits = leveled(Limits("2.5", "1", "1.25", braking, level_time=level_time), slow, "0.2")
+    for length in [Decimal(30)] + ideal.thresholds(limits):
+        whole_trips += check("0", str(ideal.micrometers_up(length)), limits)
+assert whole_trips >= 20, whole_trips
 
 # A large file, and a table of 153,001 rows.
 write_site(Limits(2.5, 1, 1.25), [(floor, floor * 3) for floor in range(100_000)])

@@ -5,9 +5,9 @@ from decimal import ROUND_CEILING, Decimal, getcontext
 getcontext().prec = 120
 ZERO = Decimal(0)
 
-# Each field is a number as the file has it, and the last three may be None.
-Limits = namedtuple("Limits", "speed acceleration jerk braking level_speed level_distance")
-Limits.__new__.__defaults__ = (None, None, None)
+# Each field is a number as the file or the command line has it, and the last four may be None.
+Limits = namedtuple("Limits", "speed acceleration jerk braking level_speed level_distance level_time")
+Limits.__new__.__defaults__ = (None, None, None, None)
 
 
 def settled(number):
@@ -42,8 +42,12 @@ def quickest_run(distance, speed, base, acceleration, braking, jerk):
 
 
 def numbers(limits):
-    speed, acceleration, jerk, braking, slow, last = (Decimal(n or 0) for n in limits)
-    return speed, acceleration, jerk, braking or acceleration, slow, last
+    """The last is how far from the floor leveling starts, which the level time may only lengthen."""
+    speed, acceleration, jerk, braking, slow, last, time = (Decimal(n or 0) for n in limits)
+    braking = braking or acceleration
+    if time:
+        last = max(last, slow * (time + sum(change(slow, braking, jerk)) / 2))
+    return speed, acceleration, jerk, braking, slow, last
 
 
 def micrometers_up(meters):
