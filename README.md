@@ -117,7 +117,9 @@ Proved of the trip:
   acceleration limit, and slowing down to the braking limit. The car never moves away from its
   destination, and is always between the two floors.
 - At every instant when it's the leveling distance from the floor or nearer, the car is no faster
-  than leveling speed.
+  than leveling speed. That's the file's distance, whatever the level time.
+- Phase 8 is never more than a millisecond shorter than the level time, unless the trip is said to be
+  too short to run above leveling speed, or doesn't move.
 - The phases start at rest at the first floor, and join with no jump in position, speed or
   acceleration. They end with exactly no speed or acceleration, at the floor or less than 0.0001 mm
   short of it.
@@ -138,7 +140,8 @@ Proved only if the file has neither `braking` nor `leveling`:
 With either line, these are only tested, against a plain model of the ideal trip: that the trip is
 within a millisecond of it (in fact 10 microseconds, in the planner's tests), that it's exactly that
 trip if its durations are whole microseconds, the report's second line, and which other phases are
-dropped.
+dropped. So with a level time, it's only tested that a trip which is said to be too short really is,
+and that phase 8 is at leveling speed and at most a millisecond longer than it has to be.
 
 Proved of the report's numbers:
 - The distance is that between the floors, and the time is the sum of the phases' durations.
@@ -156,9 +159,9 @@ Proved of the report's numbers:
 
 The proofs start once the heights and limits have been read, and stop before the report is put
 together. So these are only tested:
-- Reading the file and the command line, and the messages about mistakes. The least leveling
-  distance is proved to be the textbook stopping distance, rounded up to a micrometer, but refusing
-  a shorter one is only tested.
+- Reading the file and the command line, passing the level time to the planner, and the messages
+  about mistakes. The least leveling distance is proved to be the textbook stopping distance, rounded
+  up to a micrometer, but refusing a shorter one is only tested.
 - Which number is printed where, the summary's words and its dropping of trailing zeros, the phases'
   names, the columns' widths, and the replacing of control characters in a floor's name.
 - That the table has no other rows, and that the report is finished without a crash.

@@ -2,7 +2,7 @@
 // are the caller's, as in the timing module.
 //
 // Such a trip's top speed has no simple formula, so it's found by a search.
-part proofs/drive_jerks
+part proofs/drive_jerks, proofs/drive_level_time
 
 import big { Integer }
 import ./exact { Cubic, Natural, Positive, at_least, divide, larger, smaller, zero }
@@ -20,11 +20,31 @@ pub data Limits {
   leveling: Leveling?,
 } where leveling is not some(slow) or not at_least(slow.speed, speed)
 
+// Says that the distance is enough to level for this time, and then stop within the limits b and j.
+pub spec fn Leveling.has_room_for(self, time: Int, b: Int, j: Int) -> Bool {
+  left = @distance.value() - @speed.value() * time
+  left >= 0 and reach.can_stop(left, @speed.value(), b, j)
+}
+
+// Says that the car can get up to leveling speed before the leveling distance, on a trip of d. That
+// takes as far as it would to stop, with the same limits.
+pub spec fn Leveling.leaves_room_to_speed_up(self, d: Int, limits: Limits) -> Bool {
+  room = d - @distance.value()
+  room > 0
+    and reach.can_stop(room, @speed.value(), limits.acceleration.value(), limits.jerk.value())
+}
+
 // Lengthens the distance, if that's needed to level for `time` and then stop. It's never shortened,
 // since the car may not be any faster within it.
 pub fn Leveling.lasting(self, time: Positive, braking: Positive, jerk: Positive) -> Leveling {
-  needed = @speed.mul(time).add(reach.stopping_distance(@speed, braking, jerk))
-  Leveling { ..self, distance: larger(@distance, needed) }
+  claim result.speed.value() == @speed.value(), result.distance.value() >= @distance.value()
+  claim result.has_room_for(time.value(), braking.value(), jerk.value())
+
+  stopping = reach.stopping_distance(@speed, braking, jerk)
+  distance = larger(@distance, @speed.mul(time).add(stopping))
+  spec left = distance.value() - @speed.value() * time.value()
+  proof more_room_is_enough(stopping.value(), left, @speed.value(), braking.value(), jerk.value())
+  Leveling { ..self, distance }
 }
 
 // The limits on a trip up, with lengths in units of 1 / `scale`.
@@ -50,9 +70,17 @@ pub spec fn can_gain(change: Change, gain: Int, a: Int, j: Int) -> Bool {
     and if gain > 0 { change.ramp.value() > 0 } else { change.rise() == 0 }
 }
 
+// Says that it lasts at most 2 ticks more than the ideal change, which takes gain/a + a/j if
+// there's a hold, and 2√(gain/j) if not.
+spec fn is_prompt(change: Change, gain: Int, a: Int, j: Int) -> Bool {
+  t = change.ticks() - 2
+  t <= 0 or if gain * j >= a * a { t * a * j <= gain * j + a * a } else { t * t * j <= 4 * gain }
+}
+
 // Each time is the ideal one, rounded up to a whole tick.
 fn quickest_change(gain: Natural, acceleration: Positive, jerk: Positive) -> Change {
   claim can_gain(result, gain.value(), acceleration.value(), jerk.value())
+  claim is_prompt(result, gain.value(), acceleration.value(), jerk.value())
 
   if gain.is_zero() { return no_change }
 
@@ -80,6 +108,12 @@ spec fn Run.fits(self, limits: Limits) -> Bool {
     and (@gain.value() > 0 or @times.cruise.value() == 0)
 }
 
+spec fn Run.changes_promptly(self, limits: Limits) -> Bool {
+  top = @base.value() + @gain.value()
+  is_prompt(@times.speed_up, top, limits.acceleration.value(), limits.jerk.value())
+    and is_prompt(@times.brake, @gain.value(), limits.braking.value(), limits.jerk.value())
+}
+
 // Says that the run fits the limits, and ends as soon as it has braked to `base`.
 spec fn Run.ends_at(self, base: Int, limits: Limits) -> Bool {
   @fits(limits) and @base.value() == base and @times.level.value() == 0 and @times.stop.rise() == 0
@@ -93,7 +127,7 @@ spec fn Run.length_x2(self) -> Int {
 // its limit, and then a tick of cruising.
 fn Run.at(effort: Natural, base: Natural, limits: Limits) -> Run {
   require not at_least(base, limits.speed)
-  claim result.ends_at(base.value(), limits)
+  claim result.ends_at(base.value(), limits), result.changes_promptly(limits)
   claim result.gain.value() == min(effort.value(), limits.speed.value() - base.value())
   claim result.gain.value() + result.times.cruise.value() == effort.value()
 
@@ -127,6 +161,7 @@ fn search(distance: Positive, base: Natural, limits: Limits) -> Bracket {
   claim result.short.ends_at(base.value(), limits), result.long.ends_at(base.value(), limits)
   claim result.short.gain.value() == 0 or result.short.length_x2() < 2 * distance.value()
   claim result.long.gain.value() > 0, result.long.length_x2() >= 2 * distance.value()
+  claim result.long.changes_promptly(limits)
 
   var low = zero, high = limits.speed.add(distance)
   var short = Run.at(low, base, limits), long = Run.at(high, base, limits)
@@ -174,6 +209,14 @@ pub spec fn Timing.levels(self, d: Int, leveling: Leveling) -> Bool {
     and (gain.value() == 0 or approach_x2 <= 2 * (d - leveling.distance.value()))
 }
 
+// Says that leveling and a prompt stop cover the leveling distance, or would with one more tick.
+pub spec fn Timing.levels_throughout(self, leveling: Leveling, limits: Limits) -> Bool {
+  Schedule { level, stop, .. } = @run.times
+  speed = leveling.speed.value()
+  is_prompt(stop, speed, limits.braking.value(), limits.jerk.value())
+    and speed * (2 * (level.value() + 1) + stop.ticks()) >= 2 * leveling.distance.value()
+}
+
 pub spec fn Timing.has_its_ramps(self) -> Bool {
   @run.times.speed_up.ramp.value() > 0
     and (@fast_x2.value() > 0) == (@run.times.brake.ramp.value() > 0)
@@ -186,11 +229,15 @@ fn only_leveling(distance: Positive, limits: Limits, leveling: Leveling) -> Timi
   require not at_least(leveling.speed, limits.speed)
   claim result.fits(distance.value(), limits), result.levels(distance.value(), leveling)
   claim result.run.times.only_levels()
+  claim if leveling.leaves_room_to_speed_up(distance.value(), limits) {
+    result.levels_throughout(leveling, limits)
+  }
 
   slow = Limits { ..limits, speed: leveling.speed, leveling: none }
   Run { gain, times, .. } = search(distance, zero, slow).long
   Schedule { speed_up, cruise, brake, .. } = times
   leveled = Schedule { speed_up, cruise: zero, brake: no_change, level: cruise, stop: brake }
+  proof slow_trip_levels_throughout(leveled, gain.value(), distance.value(), leveling, limits)
   run = Run { base: gain, gain: zero, times: leveled }
   Timing { run, fast_x2: zero, level_x2: distance.mul_int(2) }
 }
@@ -202,6 +249,7 @@ fn Run.finished(self, left_x2: Integer, limits: Limits) -> Run {
   claim result.times.speed_up == @times.speed_up, result.times.cruise == @times.cruise
   claim result.times.brake == @times.brake
   claim can_gain(result.times.stop, @base.value(), limits.braking.value(), limits.jerk.value())
+  claim is_prompt(result.times.stop, @base.value(), limits.braking.value(), limits.jerk.value())
   claim @base.value() * (2 * result.times.level.value() + result.times.stop.ticks())
     >= left_x2.value()
 
@@ -213,7 +261,9 @@ fn Run.finished(self, left_x2: Integer, limits: Limits) -> Run {
 // With its times rounded up, the car would go too far, so one part of its speed is eased.
 fn with_leveling(distance: Positive, limits: Limits, leveling: Leveling) -> Timing {
   require not at_least(leveling.speed, limits.speed), not at_least(leveling.distance, distance)
+  proved require leveling.leaves_room_to_speed_up(distance.value(), limits)
   claim result.fits(distance.value(), limits), result.levels(distance.value(), leveling)
+  claim result.levels_throughout(leveling, limits)
 
   Bracket { short, long } = search(distance.sub(leveling.distance), leveling.speed, limits)
   distance_x2 = distance.mul_int(2)
@@ -244,7 +294,11 @@ pub fn quickest(distance: Positive, limits: Limits) -> Timing {
   claim result.fits(distance.value(), limits)
   claim if limits.leveling is some(leveling) {
     result.levels(distance.value(), leveling)
-      and (reach.runs_above(leveling, distance, limits) or result.run.times.only_levels())
+      and if reach.runs_above(leveling, distance, limits) {
+        result.levels_throughout(leveling, limits)
+      } else {
+        result.run.times.only_levels()
+      }
   } else {
     result.run.times.never_levels()
   }
@@ -368,7 +422,21 @@ pub proof fn jerks_are_safe(timing: Timing, jerks: Jerks, d: Int, limits: Limits
   eased_course_arrives(timing, jerks, d, limits, scale)
 }
 
-// They also keep it to leveling speed near the floor.
+// A trip that levels throughout a distance with room for this time levels for about that long.
+pub proof fn levels_for_the_time(timing: Timing, leveling: Leveling, limits: Limits, time: Int) {
+  spec b = limits.braking.value()
+  spec j = limits.jerk.value()
+
+  require timing.levels_throughout(leveling, limits), leveling.has_room_for(time, b, j)
+
+  claim timing.run.times.level.value() >= time - 2
+
+  speed = leveling.speed.value()
+  prompt_change_fits(timing.run.times.stop, leveling.distance.value() - speed * time, speed, b, j)
+  exact.cancel(time - 2, timing.run.times.level.value(), speed)
+}
+
+// The jerks also keep the car to leveling speed near the floor.
 pub proof fn jerks_level_in_time(
   timing: Timing,
   jerks: Jerks,

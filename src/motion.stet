@@ -389,6 +389,10 @@ pub fn lay_out(position: Integer, times: Schedule, jerks: Jerks) -> List<Phase> 
   spec course = Course.of(position.value(), times, jerks)
   claim leads(result, resting_at(position.value()), course.end())
   claim every phase in result { course.has(phase) }
+  claim every phase in result {
+    phase.duration.value() == phase.stage.duration(times).value()
+  }
+
   claim total_time(result) == course.time_after(11)
   claim are_in_order(result)
   claim every stage: Stage {
@@ -400,6 +404,10 @@ pub fn lay_out(position: Integer, times: Schedule, jerks: Jerks) -> List<Phase> 
     invariant start.state() == course.state_after(index)
     invariant leads(phases, resting_at(position.value()), start.state())
     invariant every phase in phases { course.has(phase) }
+    invariant every phase in phases {
+      phase.duration.value() == phase.stage.duration(times).value()
+    }
+
     invariant total_time(phases) == course.time_after(index)
     invariant every other: Stage {
       has_stage(phases, other) == (Int(other) < index and other.duration(times).value() > 0)

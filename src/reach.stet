@@ -53,11 +53,17 @@ fn roots_fit(x: Integer, y: Integer, total: Integer) -> Bool {
 // Says whether the car can get above leveling speed and back before the leveling distance, which it
 // can if it has any room to spare once it's up to that speed.
 pub fn runs_above(leveling: Leveling, distance: Integer, limits: Limits) -> Bool {
-  claim if result { distance.value() > leveling.distance.value() }
+  claim if result { leveling.leaves_room_to_speed_up(distance.value(), limits) }
 
   Limits { acceleration, jerk, .. } = limits
   if at_least(leveling.distance, distance) { return false }
   room = distance.sub(leveling.distance).mul(acceleration).mul(squared(jerk)).mul_int(2)
+  proof squares_tell_if_it_stops(
+    distance.value() - leveling.distance.value(),
+    leveling.speed.value(),
+    acceleration.value(),
+    jerk.value(),
+  )
   not at_least(change_squared(zero, leveling.speed.mul(jerk), acceleration), squared(room))
 }
 
@@ -112,7 +118,7 @@ pub fn stopping_distance(speed: Positive, braking: Positive, jerk: Positive) -> 
   scaled = Cubic { squared: squared(factor) }
   needed: Positive = change_squared(zero, speed.mul(jerk), braking)
   least = scaled.solve(needed)
-  proof squares_tell_if_it_stops(scaled, least.value(), v, b, j)
-  proof squares_tell_if_it_stops(scaled, least.value() - 1, v, b, j)
+  proof cubic_tells_if_it_stops(scaled, least.value(), v, b, j)
+  proof cubic_tells_if_it_stops(scaled, least.value() - 1, v, b, j)
   least
 }

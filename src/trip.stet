@@ -36,6 +36,8 @@ pub data Limits {
 // Says that slowing down simply mirrors speeding up, since nothing else was asked for.
 pub fn Limits.are_mirrored(self) -> Bool { @braking is none and @leveling is none }
 
+spec fn Limits.level_time(self) -> Seconds? { (try @leveling).time }
+
 // Returns the fewest whole micrometers in which the car can stop from this speed.
 pub fn Limits.stopping_distance(self, speed: Limit) -> Integer {
   spec braking = (@braking else @acceleration).units
@@ -74,6 +76,12 @@ pub type Trip {
       leveling.zone(@origin, @destination, @scale.value())
         .allows_phase(phase.start.state(), phase.end())
     }
+  }
+
+  // Phase 8 is at most a millisecond short of a time that's set, unless the trip is said to be too
+  // short to run above leveling speed, or doesn't move.
+  claim if @limits.level_time() is some(time) and @verdict is some(:runs(_)) {
+    levels_for(@phases, time.units - 1000)
   }
 
   claim is_power_of_ten(@scale.value())
@@ -142,6 +150,11 @@ pub spec fn have_their_stages(phases: [Phase], verdict: Verdict, limits: Limits)
     } else {
       has_stage(phases, :stop_on) and has_stage(phases, :stop_off)
     }
+}
+
+// Says that phase 8 lasts at least this many microseconds. If it's dropped, it lasts none.
+spec fn levels_for(phases: [Phase], least: Int) -> Bool {
+  least <= 0 or any phase in phases { phase.stage is :level and phase.duration.value() >= least }
 }
 
 spec fn has_none_of(phases: [Phase], first: Stage, last: Stage) -> Bool {
@@ -292,6 +305,11 @@ fn Limits.for_drive(self) -> drive.Limits {
 }
 
 fn Leveling.for_drive(self, braking: Positive, jerk: Positive) -> drive.Leveling {
+  claim @is_kept_by(result)
+  claim if @time is some(time) {
+    result.has_room_for(time.units, braking.value(), jerk.value())
+  }
+
   leveling = drive.Leveling {
     speed: in_units(@speed.units, speed_unit),
     distance: in_units(@distance.units, position_unit),
@@ -363,28 +381,25 @@ fn drive_scale(grain: Natural, least_part: Positive) -> Positive {
 
 fn drive_profile(distance: Positive, limits: Limits) -> Profile {
   claim result.is_safe(distance.value(), limits), result.has_its_times(limits)
+  claim if limits.level_time() is some(time) and result.verdict is :runs(_) {
+    result.times.level.value() >= time.units - 2
+  }
 
   drive_limits = limits.for_drive()
   quickest = drive.quickest(distance, drive_limits)
   scale = drive_scale(quickest.grain_x2(), quickest.least_part_x2())
   jerks = quickest.jerks(scale)
-  prove drive_limits.bounds(scale.value()) == limits.upward_bounds(scale.value())
-  proof drive.jerks_are_safe(quickest, jerks, distance.value(), drive_limits, scale.value())
-  prove Course.of(0, quickest.run.times, jerks).fits(limits.upward_bounds(scale.value()))
-  proof if limits.leveling is some(leveling) and drive_limits.leveling is some(slow) {
-    drive.jerks_level_in_time(quickest, jerks, distance.value(), drive_limits, slow, scale.value())
-    prove slow.zone(distance.value(), scale.value())
-      == leveling.upward_zone(distance.value(), scale.value())
-    prove Course.of(0, quickest.run.times, jerks)
-      .obeys(leveling.upward_zone(distance.value(), scale.value()))
+  verdict = reach.verdict(distance, drive_limits)
+  proof if limits.level_time() is some(time) and drive_limits.leveling is some(slow) {
+    if verdict is :runs(_) {
+      drive.levels_for_the_time(quickest, slow, drive_limits, time.units)
+    }
   }
 
-  Profile {
-    verdict: reach.verdict(distance, drive_limits),
-    times: quickest.run.times,
-    jerks,
-    scale,
-  }
+  spec timed = quickest
+  profile = Profile { verdict, times: quickest.run.times, jerks, scale }
+  proof drive_profile_is_safe(profile, timed, distance.value(), drive_limits, limits)
+  profile
 }
 
 pub fn plan(origin: Meters, destination: Meters, limits: Limits) -> Trip {

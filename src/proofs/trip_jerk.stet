@@ -40,6 +40,49 @@ spec fn Leveling.upward_zone(self, d: Int, scale: Int) -> Zone {
   }
 }
 
+// A level time may have lengthened the drive's leveling distance, which then includes the file's.
+spec fn Leveling.is_kept_by(self, longer: drive.Leveling) -> Bool {
+  longer.speed.value() == @speed.units * speed_unit
+    and longer.distance.value() >= @distance.units * position_unit
+}
+
+proof fn longer_zone_covers(
+  course: Course,
+  longer: drive.Leveling,
+  leveling: Leveling,
+  d: Int,
+  scale: Int,
+) {
+  require scale > 0, course.obeys(longer.zone(d, scale)), leveling.is_kept_by(longer)
+  claim course.obeys(leveling.upward_zone(d, scale))
+}
+
+proof fn drive_profile_is_safe(
+  profile: Profile,
+  quickest: drive.Timing,
+  d: Int,
+  drive_limits: drive.Limits,
+  limits: Limits,
+) {
+  spec scale = profile.scale.value()
+
+  require is_power_of_ten(scale), quickest.grain() <= scale * landing_tolerance
+  require profile.times == quickest.run.times
+  require quickest.fits(d, drive_limits), quickest.is_covered_by(profile.jerks, scale)
+  require drive_limits.bounds(scale) == limits.upward_bounds(scale)
+  require if limits.leveling is some(leveling) {
+    drive_limits.leveling is some(slow) and leveling.is_kept_by(slow) and quickest.levels(d, slow)
+  }
+
+  claim profile.is_safe(d, limits)
+
+  drive.jerks_are_safe(quickest, profile.jerks, d, drive_limits, scale)
+  if limits.leveling is some(leveling) and drive_limits.leveling is some(slow) {
+    drive.jerks_level_in_time(quickest, profile.jerks, d, drive_limits, slow, scale)
+    longer_zone_covers(Course.of(0, profile.times, profile.jerks), slow, leveling, d, scale)
+  }
+}
+
 proof fn mirrored_course_is_safe(
   course: Course,
   limits: Limits,
