@@ -433,7 +433,6 @@ pub proof fn levels_for_the_time(timing: Timing, leveling: Leveling, limits: Lim
 
   speed = leveling.speed.value()
   prompt_change_fits(timing.run.times.stop, leveling.distance.value() - speed * time, speed, b, j)
-  exact.cancel(time - 2, timing.run.times.level.value(), speed)
 }
 
 // The jerks also keep the car to leveling speed near the floor.

@@ -4,8 +4,6 @@ part of drive
 proof fn more_room_is_enough(less: Int, more: Int, v: Int, b: Int, j: Int) {
   require 0 <= less <= more, b > 0, j > 0, reach.can_stop(less, v, b, j)
   claim reach.can_stop(more, v, b, j)
-
-  exact.squares_keep_order(less, more)
 }
 
 // A greater change of speed takes longer.
@@ -13,11 +11,9 @@ proof fn prompt_for_more_speed(change: Change, less: Int, more: Int, a: Int, j: 
   require 0 <= less <= more, a > 0, j > 0, is_prompt(change, less, a, j)
   claim is_prompt(change, more, a, j)
 
+  // A change with no hold takes at most 2a/j, and one with a hold takes at least that.
   t = change.ticks() - 2
-  if t > 0 and less * j < a * a {
-    prove (t * j) * (t * j) <= (2 * a) * (2 * a)
-    exact.squares_keep_order(t * j, 2 * a)
-  }
+  if t > 0 and less * j < a * a { exact.squares_keep_order(t * j, 2 * a) }
 }
 
 // Without its last 2 ticks, a prompt change between rest and v covers no more than the ideal one.
@@ -28,11 +24,8 @@ proof fn prompt_change_fits(change: Change, d: Int, v: Int, a: Int, j: Int) {
   t = change.ticks() - 2
   if t > 0 and v * j >= a * a {
     mul_monotonic(t * a * j, v * j + a * a, v)
-    exact.cancel(v * t, 2 * d, a * j)
   } else if t > 0 {
-    mul_monotonic(t * t * j, 4 * v, v * v)
     exact.cancel((v * t) * (v * t), (2 * d) * (2 * d), j)
-    exact.squares_keep_order(v * t, 2 * d)
   }
 }
 
@@ -58,9 +51,10 @@ proof fn slow_trip_levels_throughout(
     v * (2 * (times.level.value() + 1) + times.stop.ticks()) >= 2 * leveling.distance.value()
   }
 
+  // The trip would cover at least as much at full leveling speed, and its changes are still prompt.
+  mul_monotonic(top, v, span_x2)
   prompt_for_more_speed(times.speed_up, top, v, a, j)
   prompt_for_more_speed(times.stop, top, v, b, j)
-  mul_monotonic(top, v, span_x2)
   if leveling.leaves_room_to_speed_up(d, limits) {
     prompt_change_fits(times.speed_up, d - leveling.distance.value(), v, a, j)
   }
