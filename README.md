@@ -109,39 +109,32 @@ that the trip is too short to run above leveling speed. Then phase 8 may be shor
 Otherwise it's right to within a millisecond, and exact if the ideal durations are whole microseconds.
 
 ## What's proved, and what's tested
-The program uses exact integers, and no floating point. The proofs cover all heights and limits.
+The program uses exact integers, and no floating point. The proofs cover all heights and limits. They
+start once the file and the command line have been read, and stop before the report is put together.
 
-Proved of the trip:
+Proved of every trip:
 - The planner always finds one, given enough memory and stack.
 - No limit is exceeded at any instant, even between two microseconds. Speeding up is held to the
-  acceleration limit, and slowing down to the braking limit. The car never moves away from its
-  destination, and is always between the two floors.
-- At every instant when it's the leveling distance from the floor or nearer, the car is no faster
-  than leveling speed. That's the file's distance, whatever the level time.
-- Phase 8 is never more than a millisecond shorter than the level time, unless the trip is said to be
-  too short to run above leveling speed, or doesn't move.
+  acceleration limit, and slowing down to the braking limit.
+- The car never moves away from its destination, and is always between the two floors.
 - The phases start at rest at the first floor, and join with no jump in position, speed or
   acceleration. They end with exactly no speed or acceleration, at the floor or less than 0.0001 mm
   short of it.
+- Within the file's leveling distance of the floor, the car is never faster than leveling speed,
+  whatever the level time.
+- Phase 8 is never more than a millisecond shorter than the level time, unless the trip is said to be
+  too short to run above leveling speed, or doesn't move. That such a trip really is too short is only
+  tested.
 - The phases are in order, with none twice. A trip that moves has phases 1 and 3. With leveling it
   has 9 and 11, and without, it has 5 and 7 and none from 8 to 11. If it's said to be too short to
   run above leveling speed, it has none from 4 to 7.
 
-Proved only if the file has neither `braking` nor `leveling`:
-- No trip that covers the distance within the limits, and is made of these seven phases with braking
-  that mirrors speeding up, is more than 4 microseconds quicker. That no other kind of trip does
-  better is a standard result, which isn't proved here.
-- It's classed as reaching cruising speed exactly when some trip of that kind can, and the same goes
-  for full acceleration. That's judged before the durations are rounded up. How near the rounded
-  trip comes to those limits is only tested, with limits from 0.01 to 30, where it's within 0.1%.
-  A car that speeds up in a few microseconds can fall well short.
+Proved if the file has neither `braking` nor `leveling`:
+- The trip is within 4 microseconds of the quickest seven-phase trip whose braking mirrors its
+  speeding up. That no other kind of trip does better is a standard result, which isn't proved here.
+- It's said to reach cruising speed exactly when some trip of that kind can, and the same goes for
+  full acceleration.
 - It has no cruise if it can't reach cruising speed, and no hold if it can't reach full acceleration.
-
-With either line, these are only tested, against a plain model of the ideal trip: that the trip is
-within a millisecond of it (in fact 10 microseconds, in the planner's tests), that it's exactly that
-trip if its durations are whole microseconds, the report's second line, and which other phases are
-dropped. So with a level time, it's only tested that a trip which is said to be too short really is,
-and that phase 8 is at leveling speed and at most a millisecond longer than it has to be.
 
 Proved of the report's numbers:
 - The distance is that between the floors, and the time is the sum of the phases' durations.
@@ -154,20 +147,30 @@ Proved of the report's numbers:
 - Each row has the phase that's under way, and where that has taken the car, to the nearest
   millionth. No row is past a limit or outside the two floors, and the last is at rest at the
   floor's exact height.
-- The jerks are given the fewest decimal places, six at least, that make them all exact, and a
-  number that's written with a fixed count of places has exactly the right digits.
+- The jerks are given the fewest decimal places, six at least, that make them all exact.
+- The numbers in both tables are written with the right digits.
 
-The proofs start once the heights and limits have been read, and stop before the report is put
-together. So these are only tested:
+Only tested, if the file has `braking` or `leveling`:
+- The trip is within a millisecond of the quickest one, and is exactly that trip if its durations are
+  whole microseconds.
+- The report's second line is right, and the phases that are dropped are those with no room.
+- Phase 8 is at leveling speed, and at most a millisecond longer than the level time or the leveling
+  distance calls for.
+- A leveling distance that's too short is refused. The least distance, which the message gives, is
+  proved to be the textbook stopping distance, rounded up to a micrometer.
+
+Only tested, for any file:
 - Reading the file and the command line, passing the level time to the planner, and the messages
-  about mistakes. The least leveling distance is proved to be the textbook stopping distance, rounded
-  up to a micrometer, but refusing a shorter one is only tested.
+  about mistakes.
 - Which number is printed where, the summary's words and its dropping of trailing zeros, the phases'
   names, the columns' widths, and the replacing of control characters in a floor's name.
 - That the table has no other rows, and that the report is finished without a crash.
+- How near the car comes to a limit that it's said to reach, since that's judged before the durations
+  are rounded up. It's within 0.1% in the tests, which have limits from 0.01 to 30 and neither optional
+  line. A car that speeds up in a few microseconds can fall well short.
 
 The tests of the report follow the printed phases with their own arithmetic, and check the limits,
-the landing, the summary's figures and each row. They use floating point on generated trips with
-neither optional line. test/follow.py uses exact fractions, and checks the first 200 rows, on the most
-extreme trips, on random drives, and within a micrometer of where the second line changes. Its model
-of the ideal trip is test/ideal.py.
+the landing, the summary's figures and each row. Those in src/main.tests use floating point, on
+generated trips with neither optional line. test/follow.py uses exact fractions, on the most extreme
+trips, on random drives, and within a micrometer of where the second line changes. It checks each
+table's first 200 rows, and compares the trip with a plain model of the ideal one, in test/ideal.py.
