@@ -103,7 +103,26 @@ fn Draft.limit(self, quantity: Quantity) -> Limit {
   @limits.get(quantity) else fail FileError.missing_limit(quantity)
 }
 
+// The claim has its own list of the line breaks, so that a slip in the code's can't hide in it.
+spec fn may_show_as_new_line(c: Char) -> Bool { Int(c) is 11 | 12 | 13 | 0x85 | 0x2028 | 0x2029 }
+spec fn is_text(c: Char) -> Bool { c != ' ' and c != '\t' and not may_show_as_new_line(c) }
+
+spec fn has_text_after_a_break(chars: [Char]) -> Bool {
+  any at, c in chars {
+    is_text(c) and any earlier in 0..at { may_show_as_new_line(chars[earlier]) }
+  }
+}
+
+// Says that an editor could show some of the line's comment on a line of its own.
+spec fn hides_text(line: Str) -> Bool {
+  line.cut('#').1 is some(comment) and has_text_after_a_break(comment.chars.remaining())
+}
+
 pub fn parse(text: Str) -> Building {
+  claim if succeeds {
+    every line in text.lines() { not hides_text(line) }
+  }
+
   var draft = Draft {}
   for index, line in text.lines() {
     draft.add_line(index + 1, line) catch mistake { fail FileError.bad_line(index + 1, mistake) }

@@ -175,3 +175,33 @@ test complaint_about {
   "leveling 1 0"               => "line 1: the leveling speed and distance have to be above 0"
   "floor G 0\nfloor G 1"       => "line 2: floor G is given twice"
 }
+
+table Piece           | text: Str           | breaks_line: Bool {
+  space               | " "                 | false
+  tab                 | "\t"                | false
+  no_break_space      | "\u{a0}"            | false
+  hash                | "#"                 | false
+  word                | "Å…"                | false  // Its bytes are like U+0085's and U+2028's.
+  braking             | "braking 0.5"       | false
+  leveling            | "leveling 0.2 0.28" | false
+  floor               | "floor G 0"         | false
+  carriage_return     | "\r"                | true
+  vertical_tab        | "\u{b}"             | true
+  form_feed           | "\u{c}"             | true
+  next_line           | "\u{85}"            | true
+  line_separator      | "\u{2028}"          | true
+  paragraph_separator | "\u{2029}"          | true
+}
+
+test "a comment is refused exactly when an editor could show some of it on a later line" (
+  comment: List<Piece>,
+) {
+  line = "floor Roof 30 #" + comment.map(piece => piece.text).join("")
+  text = limit_lines + line + each("", "\n", "\r\n")
+  shown = comment.map(piece => if piece.breaks_line { "\n" } else { piece.text }).join("")
+  if shown.cut('\n').1 is some(later_lines) and not later_lines.is_blank() {
+    expect complaint_about(text) == "line 4: a comment runs on past a line break"
+  } else {
+    expect parse(text) == parse("{limit_lines}floor Roof 30")
+  }
+}
