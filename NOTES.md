@@ -25,6 +25,8 @@
    leveling speed, at any instant. That holds with `--level-time` too.
 9. Phase 8 is never more than a millisecond shorter than my `--level-time`, unless I'm told that the
    trip is too short to run above leveling speed, or that the car doesn't move.
+10. A limit that stands after a line break of any kind is never silently taken as part of the comment
+    before it.
 
 ## Other rules
 - The same limits apply up and down.
@@ -46,7 +48,9 @@
   too high, and then a leveling distance that's too short. After those comes a `--level-time` with no
   `leveling` line, and then an unknown floor.
 - The leveling distance has to be enough to stop in, even if `--level-time` asks for more.
-- A carriage return with no line feed counts as a space, so a comment runs on past it.
+- A comment that runs on past a line break is reported before any other mistake in its line.
+- Outside a comment, a form feed or a carriage return with no line feed counts as a space. A vertical
+  tab, U+0085, U+2028 or U+2029 is part of a word.
 - A floor's name is matched exactly, including its case, and may be given only once.
 - A number with more than six decimal places is refused, and not rounded. Zeros at its end don't
   count as places, and it may have a plus sign or an exponent, as in 25e-1.

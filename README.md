@@ -65,6 +65,11 @@ floor G 0
 Lines may come in any order. Each limit is given at most once, and is above 0. A number has at most
 six decimal places, and may be as large as about 9 trillion.
 
+A comment runs from `#` to the end of its line, and only a line feed or CR LF ends a line. An editor
+may also break a line at a lone carriage return, a vertical tab, a form feed, U+0085, U+2028 or
+U+2029. So if a comment has one of those six, only spaces, tabs and more of the six may follow it on
+that line. Anything else is refused, as "a comment runs on past a line break".
+
 ## Braking and leveling
 `braking` limits slowing down, and `acceleration` then limits only speeding up. `leveling` is the
 speed limit for the last part of every trip. Its speed has to be below `speed`, and its distance has
@@ -109,8 +114,13 @@ that the trip is too short to run above leveling speed. Then phase 8 may be shor
 Otherwise it's right to within a millisecond, and exact if the ideal durations are whole microseconds.
 
 ## What's proved, and what's tested
-The program uses exact integers, and no floating point. The proofs cover all heights and limits. They
-start once the file and the command line have been read, and stop before the report is put together.
+The program uses exact integers, and no floating point. The proofs cover all heights and limits. Apart
+from the first below, they start once the file and the command line have been read, and they stop
+before the report is put together.
+
+Proved of the file:
+- It's never accepted if a comment runs on past a line break. That other comments are accepted, and
+  which mistake is reported, are only tested.
 
 Proved of every trip:
 - The planner always finds one, given enough memory and stack.
@@ -160,8 +170,8 @@ Only tested, if the file has `braking` or `leveling`:
   proved to be the textbook stopping distance, rounded up to a micrometer.
 
 Only tested, for any file:
-- Reading the file and the command line, passing the level time to the planner, and the messages
-  about mistakes.
+- The rest of reading the file, reading the command line, passing the level time to the planner, and
+  the messages about mistakes.
 - Which number is printed where, the summary's words and its dropping of trailing zeros, the phases'
   names, the columns' widths, and the replacing of control characters in a floor's name.
 - That the table has no other rows, and that the report is finished without a crash.

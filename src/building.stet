@@ -9,6 +9,7 @@ pub data Building { limits: Limits, floors: Map<Text, Meters> }
 pub type Quantity = speed | acceleration | jerk | braking
 
 pub type Mistake =
+  | comment_runs_on
   | unknown_line
   | bad_number(Text)
   | not_positive(Quantity)
@@ -35,6 +36,7 @@ pub fn FileError.message(self) -> Text {
 
 fn Mistake.message(self) -> Text {
   match self {
+    :comment_runs_on => "a comment runs on past a line break"
     :unknown_line => "expected {line_formats}"
     :bad_number(word) => "`{word}` isn't {number_format}"
     :not_positive(quantity) => "the {quantity} limit has to be above 0"
@@ -57,8 +59,35 @@ type Draft {
   floors: Map<Text, Meters> = Map(),
 }
 
+// Only a line feed ends a line here, but an editor may also start a new one at any of these.
+fn is_line_break(c: Char) -> Bool {
+  c is '\r' | '\u{b}' | '\u{c}' | '\u{85}' | '\u{2028}' | '\u{2029}'
+}
+
+fn runs_on(comment: Str) -> Bool {
+  claim result == has_text_after_a_break(comment.chars.remaining())
+
+  spec var seen: [Char] = []
+  var is_past_a_break = false
+  for c in comment.chars {
+    invariant seen + _rest.chars.remaining() == comment.chars.remaining()
+    invariant is_past_a_break == seen.any(may_show_as_new_line)
+    invariant not has_text_after_a_break(seen)
+
+    spec seen = seen + [c]
+    if is_line_break(c) {
+      is_past_a_break = true
+    } else if is_past_a_break and c != ' ' and c != '\t' {
+      return true
+    }
+  }
+
+  false
+}
+
 fn Draft.add_line(edit self, line_number: Int, line: Str) {
-  (content, _) = line.cut('#')
+  (content, comment) = line.cut('#')
+  if comment is some(text) and runs_on(text) { fail Mistake.comment_runs_on }
   match content.words().list() {
     [] => {}
     ["floor", name, height] => {

@@ -176,6 +176,23 @@ test complaint_about {
   "floor G 0\nfloor G 1"       => "line 2: floor G is given twice"
 }
 
+test "a comment that runs on is its line's first mistake, but an earlier line's comes before it" {
+  content = each("sped 2", "jerk 1", "braking 0", "floor G tall", "leveling 0 1", "leveling 9 9")
+  expect parse("{limit_lines}{content} # a\r# b\njunk") fails :bad_line(4, :comment_runs_on)
+  expect parse("junk\n{content} # a\r# b") fails :bad_line(1, :unknown_line)
+}
+
+test "outside a comment, a line break is a space or part of a word" {
+  for space in ["\r", "\u{c}"] {
+    expect parse("{limit_lines}braking{space}0.5{space}# gentle").limits.braking == 0.5
+  }
+
+  for other in ["\u{b}", "\u{85}", "\u{2028}", "\u{2029}"] {
+    expect parse("{limit_lines}braking{other}0.5") fails :bad_line(4, :unknown_line)
+    expect parse("{limit_lines}floor A{other}B 3 # lobby").floors.has("A{other}B")
+  }
+}
+
 table Piece           | text: Str           | breaks_line: Bool {
   space               | " "                 | false
   tab                 | "\t"                | false
@@ -199,7 +216,8 @@ test "a comment is refused exactly when an editor could show some of it on a lat
   line = "floor Roof 30 #" + comment.map(piece => piece.text).join("")
   text = limit_lines + line + each("", "\n", "\r\n")
   shown = comment.map(piece => if piece.breaks_line { "\n" } else { piece.text }).join("")
-  if shown.cut('\n').1 is some(later_lines) and not later_lines.is_blank() {
+  if shown.cut('\n').1 is some(later_lines)
+      and later_lines.chars.any(c => c is not ' ' | '\t' | '\n') {
     expect complaint_about(text) == "line 4: a comment runs on past a line break"
   } else {
     expect parse(text) == parse("{limit_lines}floor Roof 30")
