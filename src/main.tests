@@ -805,6 +805,155 @@ test "a short level time can't let the car into the leveling distance any faster
   })
 }
 
+test "the summary says so if the leveling distance makes phase 8 longer than was asked"
+    with scenarios {
+  with_tool(() => {
+    write_site("leveling 0.2 0.28", "0", "30")
+    expect printed("site A B --level-time 0.5 --step 10") == """
+      From floor A (0 m) to floor B (30 m): 30 m up in 16.764 s
+      The car reaches full acceleration and cruising speed.
+      Peak speed 2.5 m/s, peak acceleration 1 m/s², peak braking 1 m/s²
+      Braking starts 4.465 m from the floor.
+      Phase 8 lasts 1 s, not the 0.5 s asked for, to keep the leveling distance.
+
+      Phase                     Duration (s)  Jerk (m/s³)
+      1 ramp acceleration up        0.800000     1.250000
+      2 hold acceleration           1.700000     0.000000
+      3 ramp acceleration down      0.800000    -1.250000
+      4 cruise                      8.564000     0.000000
+      5 ramp braking up             0.800000    -1.250000
+      6 hold braking                1.500000     0.000000
+      7 ramp braking down           0.800000     1.250000
+      8 level                       1.000000     0.000000
+      9 ramp stopping up            0.400000    -1.250000
+      11 ramp stopping down         0.400000     1.250000
+
+       Time (s)  Position (m)  Speed (m/s)  Acceleration (m/s²)  Phase
+       0.000000      0.000000     0.000000             0.000000      1
+       0.800000      0.106667     0.400000             1.000000      2
+       2.500000      2.231667     2.100000             1.000000      3
+       3.300000      4.125000     2.500000             0.000000      4
+      10.000000     20.875000     2.500000             0.000000      4
+      11.864000     25.535000     2.500000             0.000000      5
+      12.664000     27.428333     2.100000            -1.000000      6
+      14.164000     29.453333     0.600000            -1.000000      7
+      14.964000     29.720000     0.200000             0.000000      8
+      15.964000     29.920000     0.200000             0.000000      9
+      16.364000     29.986667     0.100000            -0.500000     11
+      16.764000     30.000000     0.000000             0.000000    end
+
+      """
+  })
+}
+
+test "a phase 8 that's just a millisecond too long isn't mentioned" with scenarios {
+  with_tool(() => {
+    write_site("leveling 0.2 0.28", "0", "30")
+    expect printed("site A B --level-time 0.999 --step 100") == """
+      From floor A (0 m) to floor B (30 m): 30 m up in 16.764 s
+      The car reaches full acceleration and cruising speed.
+      Peak speed 2.5 m/s, peak acceleration 1 m/s², peak braking 1 m/s²
+      Braking starts 4.465 m from the floor.
+
+      Phase                     Duration (s)  Jerk (m/s³)
+      1 ramp acceleration up        0.800000     1.250000
+      2 hold acceleration           1.700000     0.000000
+      3 ramp acceleration down      0.800000    -1.250000
+      4 cruise                      8.564000     0.000000
+      5 ramp braking up             0.800000    -1.250000
+      6 hold braking                1.500000     0.000000
+      7 ramp braking down           0.800000     1.250000
+      8 level                       1.000000     0.000000
+      9 ramp stopping up            0.400000    -1.250000
+      11 ramp stopping down         0.400000     1.250000
+
+       Time (s)  Position (m)  Speed (m/s)  Acceleration (m/s²)  Phase
+       0.000000      0.000000     0.000000             0.000000      1
+       0.800000      0.106667     0.400000             1.000000      2
+       2.500000      2.231667     2.100000             1.000000      3
+       3.300000      4.125000     2.500000             0.000000      4
+      11.864000     25.535000     2.500000             0.000000      5
+      12.664000     27.428333     2.100000            -1.000000      6
+      14.164000     29.453333     0.600000            -1.000000      7
+      14.964000     29.720000     0.200000             0.000000      8
+      15.964000     29.920000     0.200000             0.000000      9
+      16.364000     29.986667     0.100000            -0.500000     11
+      16.764000     30.000000     0.000000             0.000000    end
+
+      """
+  })
+}
+
+test "a phase 8 that's a microsecond longer than that is" with scenarios {
+  with_tool(() => {
+    write_site("braking 0.8\nleveling 0.2 0.28", "30", "0")
+    expect printed("site A B --level-time 0.998999 --step 100") == """
+      From floor A (30 m) to floor B (0 m): 30 m down in 16.9549 s
+      The car reaches full acceleration and cruising speed.
+      Peak speed 2.5 m/s, peak acceleration 1 m/s², peak braking 0.8 m/s²
+      Braking starts 5.02525 m from the floor.
+      Phase 8 lasts 1 s, not the 0.998999 s asked for, to keep the leveling distance.
+
+      Phase                     Duration (s)  Jerk (m/s³)
+      1 ramp acceleration up        0.800000    -1.250000
+      2 hold acceleration           1.700000     0.000000
+      3 ramp acceleration down      0.800000     1.250000
+      4 cruise                      8.339900     0.000000
+      5 ramp braking up             0.640000     1.250000
+      6 hold braking                2.235000     0.000000
+      7 ramp braking down           0.640000    -1.250000
+      8 level                       1.000000     0.000000
+      9 ramp stopping up            0.400000     1.250000
+      11 ramp stopping down         0.400000    -1.250000
+
+       Time (s)  Position (m)  Speed (m/s)  Acceleration (m/s²)  Phase
+       0.000000     30.000000     0.000000             0.000000      1
+       0.800000     29.893333    -0.400000            -1.000000      2
+       2.500000     27.768333    -2.100000            -1.000000      3
+       3.300000     25.875000    -2.500000             0.000000      4
+      11.639900      5.025250    -2.500000             0.000000      5
+      12.279900      3.479863    -2.244000             0.800000      6
+      14.514900      0.462613    -0.456000             0.800000      7
+      15.154900      0.280000    -0.200000             0.000000      8
+      16.154900      0.080000    -0.200000             0.000000      9
+      16.554900      0.013333    -0.100000             0.500000     11
+      16.954900      0.000000     0.000000             0.000000    end
+
+      """
+  })
+}
+
+test "so is a long phase 8 on a trip that's too short to run above leveling speed" with scenarios {
+  with_tool(() => {
+    write_site("leveling 0.2 0.28", "0.3", "0")
+    expect printed("site A B --level-time 0.250 --step 1") == """
+      From floor A (0.3 m) to floor B (0 m): 0.3 m down in 2.3 s
+      The trip is too short to run above leveling speed.
+      Peak speed 0.2 m/s, peak acceleration 0.5 m/s², peak braking 0.5 m/s²
+      Braking starts 0.08 m from the floor.
+      Phase 8 lasts 0.7 s, not the 0.25 s asked for, to keep the leveling distance.
+
+      Phase                     Duration (s)  Jerk (m/s³)
+      1 ramp acceleration up        0.400000    -1.250000
+      3 ramp acceleration down      0.400000     1.250000
+      8 level                       0.700000     0.000000
+      9 ramp stopping up            0.400000     1.250000
+      11 ramp stopping down         0.400000    -1.250000
+
+      Time (s)  Position (m)  Speed (m/s)  Acceleration (m/s²)  Phase
+      0.000000      0.300000     0.000000             0.000000      1
+      0.400000      0.286667    -0.100000            -0.500000      3
+      0.800000      0.220000    -0.200000             0.000000      8
+      1.000000      0.180000    -0.200000             0.000000      8
+      1.500000      0.080000    -0.200000             0.000000      9
+      1.900000      0.013333    -0.100000             0.500000     11
+      2.000000      0.005625    -0.056250             0.375000     11
+      2.300000      0.000000     0.000000             0.000000    end
+
+      """
+  })
+}
+
 test "a level time needs a leveling line, whichever trip is asked for" with scenarios {
   with_tool(() => {
     write_site(each("braking 0.8", ""), "0", "30")
