@@ -86,6 +86,15 @@ def check_leveling(states, destination, limits):
         assert left >= last or abs(start[1]) <= slow
 
 
+def overrun_lines(phases, level_time):
+    """Returns the lines that the summary should have after its fourth."""
+    level = sum(t for number, t, _ in phases if number == "8")
+    if not level_time or level - Fraction(level_time) <= Fraction("0.001"):
+        return []
+    lasts, asked = (Decimal(level.numerator) / level.denominator).normalize(), Decimal(level_time).normalize()
+    return [f"Phase 8 lasts {lasts:f} s, not the {asked:f} s asked for, to keep the leveling distance."]
+
+
 def check_against_ideal(summary, phases, distance, limits):
     verdict, durations = ideal.trip(distance, limits)
     assert " ".join(summary[1]) == verdict
@@ -153,6 +162,7 @@ def check(origin, destination, limits, step=LARGEST):
         assert is_rounded(summary[2][10], -min(accelerations))
         start = next(car for row, car in zip(rows, states) if row[0] in ["5", "9"])
         assert is_rounded(summary[3][2], abs(destination - start[0]))
+        assert [" ".join(line) for line in summary[4:]] == overrun_lines(phases, limits.level_time)
     else:
         assert len(summary) == 3 and len(summary[2]) == 8
 
@@ -217,6 +227,18 @@ for _ in range(30):
     limits = Limits(*(any_number(0.1, 20) for _ in range(4)), level_time=any_number(0.001, 30))
     speed = any_number(0.001, float(limits.speed) - 0.001)
     check_any_lengths(leveled(limits, speed, rng.choice(["0", any_number(0.001, 3)])))
+
+# Level times within a microsecond of where the summary starts to say that phase 8 is longer, on a
+# trip that's too short to run above leveling speed, and on one that isn't.
+for _ in range(20):
+    limits = Limits(*(any_number(0.1, 20) for _ in range(4)))
+    limits = leveled(limits, any_number(0.001, float(limits.speed) - 0.001), any_number(0.1, 3))
+    for spare in ["-0.01", any_number(0.01, 100)]:
+        length = ideal.micrometers_up(ideal.thresholds(limits)[0]) + Decimal(spare)
+        write_site(limits, [("A", 0), ("B", length)])
+        level = next(Decimal(row[-2]) for row in read_report(LARGEST, None)[1] if row[0] == "8")
+        for less in ["0.000999", "0.001", "0.001001"]:
+            check(*rng.sample(["0", str(length)], 2), limits._replace(level_time=str(level - Decimal(less))))
 
 # Round numbers, which often have an ideal trip in whole microseconds.
 whole_trips = 0
