@@ -1,11 +1,7 @@
 # Notes
 
 ## Open questions
-- What should a `--level-time` do that's shorter than the file's leveling distance takes? Phase 8
-  could only be that short if the car entered that distance above leveling speed, which rule 8
-  forbids. So rule 8 is kept: the trip is the same as without the option, and phase 8 is longer than
-  was asked. With `leveling 0.2 0.28` and a jerk of 1.25, that's any time under 1 s. If the time
-  should replace the distance, rule 8 has to change.
+None.
 
 ## Rules that must always hold
 1. The car never slows harder than my braking limit, speeds up harder than my acceleration limit, or
@@ -27,6 +23,8 @@
    trip is too short to run above leveling speed, or that the car doesn't move.
 10. A limit that stands after a line break of any kind is never silently taken as part of the comment
     before it.
+11. Whenever phase 8 is more than a millisecond longer than my `--level-time`, the summary says so,
+    with both times right.
 
 ## Other rules
 - The same limits apply up and down.

@@ -107,7 +107,11 @@ Braking starts 1.944669 m from the floor.
 
 The file's leveling distance is still a limit, so the option can lengthen phase 8, and can't shorten
 it. This file's 0.15 m takes 1.217157 s, and any shorter time gives the same trip as no option does.
-To have the time decide, put a shorter distance in the file.
+To have the time decide, put a shorter distance in the file. Whenever phase 8 is more than a
+millisecond longer than the time, the summary has a fifth line, as with `--level-time 0.5`:
+```
+Phase 8 lasts 1.217157 s, not the 0.5 s asked for, to keep the leveling distance.
+```
 
 If the car can't get above leveling speed and back, and still level for that long, the report says
 that the trip is too short to run above leveling speed. Then phase 8 may be shorter, or dropped.
@@ -152,6 +156,9 @@ Proved of the report's numbers:
   millionth, and are never above the limits.
 - Where braking starts is the distance left at the start of phase 5, or of phase 9 if there's no 5,
   to the nearest micrometer.
+- There are times for the summary's fifth line exactly when phase 8 is more than a millisecond longer
+  than the level time, and they're phase 8's duration and the level time. Printing that line is only
+  tested.
 - The table's rows are in order of time. There's one for each multiple of the step during the trip,
   for the start of each phase and for the arrival, unless writing the output fails.
 - Each row has the phase that's under way, and where that has taken the car, to the nearest

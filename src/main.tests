@@ -800,8 +800,11 @@ test "the example drive levels for 2 s if it's asked to, and never for less than
 
 test "a short level time can't let the car into the leveling distance any faster" with scenarios {
   with_tool(() => {
-    write_site("leveling 0.2 0.28", "0", each("0.3", "30"))
-    expect printed("site A B --level-time 0.5") == printed("site A B")
+    (height, lasts) = each(("0.3", "0.7"), ("30", "1"))
+    write_site("leveling 0.2 0.28", "0", height)
+    notice = "Phase 8 lasts {lasts} s, not the 0.5 s asked for, to keep the leveling distance."
+    expect printed("site A B --level-time 0.5")
+      == printed("site A B").replace("from the floor.\n", "from the floor.\n{notice}\n")
   })
 }
 

@@ -8,7 +8,7 @@ import ./peaks
 import ./reach { Verdict }
 import ./samples
 import ./timing { Shape }
-import ./trip { Reading, Trip }
+import ./trip { Overrun, Reading, Trip }
 
 table shape_text(shape: Shape) -> Str {
   :full           => "The car reaches full acceleration and cruising speed."
@@ -61,6 +61,13 @@ fn figures(ride: Trip) -> Text {
     """
 }
 
+// A further line, if phase 8 is longer than was asked.
+fn overrun_line(ride: Trip) -> Text {
+  Overrun { duration, asked } = ride.level_overrun() else return ""
+  "\nPhase 8 lasts {brief(duration)} s, not the {brief(asked)} s asked for, "
+    + "to keep the leveling distance."
+}
+
 // Says what kind of trip it is, and lists its phases.
 fn summary(ride: Trip, origin_name: Str, destination_name: Str) -> Text {
   route = "From {floor_text(origin_name, ride.origin)} "
@@ -71,7 +78,7 @@ fn summary(ride: Trip, origin_name: Str, destination_name: Str) -> Text {
   """
     {route}: {brief(ride.distance())} m {direction} in {brief(ride.duration())} s
     {verdict_text(verdict)}
-    {figures(ride)}
+    {figures(ride)}{overrun_line(ride)}
 
     {phase_table(ride)}
     """

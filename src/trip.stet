@@ -629,6 +629,25 @@ pub fn Trip.braking_distance(self) -> Integer? {
   divide(left_x6, micrometer_x6, :half_up)
 }
 
+// How long phase 8 lasts, and the level time that was asked for, in microseconds.
+pub data Overrun { duration: Integer, asked: Integer }
+
+// Returns both times if phase 8 is more than a millisecond longer than the level time.
+pub fn Trip.level_overrun(self) -> Overrun? {
+  claim (result is not none)
+    == (@limits.level_time() is some(time) and levels_for(@phases, time.units + 1001))
+  claim if result is some(overrun) and @limits.level_time() is some(time) {
+    overrun.asked.value() == time.units and any phase in @phases {
+      phase.stage is :level and phase.duration.value() == overrun.duration.value()
+    }
+  }
+
+  asked = Integer.from_int((try @limits.leveling?.time).units)
+  level = try @phases.first_where(phase => phase.stage is :level)
+  if at_least(asked.add_int(1000), level.duration) { return none }
+  Overrun { duration: level.duration, asked }
+}
+
 // In microseconds.
 pub fn Trip.duration(self) -> Integer {
   claim result.value() == motion.total_time(@phases)
