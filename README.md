@@ -48,6 +48,10 @@ is often just under its limit, such as 0.999999 for 1. The phases are printed ex
 planned, so the jerks have as many decimal places as that takes, and six at least. The peaks and the
 table are rounded to six places.
 
+**Don't round the jerks,** or the car can miss the floor. With `speed 10`, `acceleration 1`,
+`jerk 0.7` and a 400 m trip, the printed jerk is 0.69999972. Keyed in as 0.7, it takes the car 0.16 mm
+past the floor.
+
 It exits with 1 for a mistake in the file, an unknown floor or `--level-time` with no `leveling` line,
 and with 2 for a wrong command line, a file that can't be read or isn't UTF-8, or a report that can't
 be written.

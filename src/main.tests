@@ -1152,3 +1152,17 @@ test "so do those of every shape of trip, up and down" with scenarios {
     }
   })
 }
+
+test "a 400 m trip lands with its printed jerks, and passes the floor if they're rounded"
+    with scenarios {
+  with_tool(() => {
+    write_file("site", "speed 10\nacceleration 1\njerk 0.7\nfloor A 0\nfloor B 400\n")
+    output = printed("site A B --step 100")
+    phases = output.lines()[5..12].map(printed_phase)
+    expect phases[0].jerk == 0.69999972
+    expect is_near(follow(phases, 0.0, 60.0), Car { position: 400.0 })
+
+    rounded = phases.map(phase => PrintedPhase { ..phase, jerk: number(phase.jerk.to_fixed(6)) })
+    expect is_near(follow(rounded, 0.0, 60.0), Car { position: 400.00016 })
+  })
+}
