@@ -67,7 +67,9 @@ floor B1 -3.5     # a one-word name, and a height in meters
 floor G 0
 ```
 Lines may come in any order. Each limit is given at most once, and is above 0. A number has at most
-six decimal places, and may be as large as about 9 trillion.
+six decimal places, and may be as large as about 9 trillion. It may have an exponent of at most three
+digits, counting any leading zeros, so `1e001` is 10 and `1e0001` is refused. The times that `--step`
+and `--level-time` take have the same limits as the file's numbers, and have to be above 0.
 
 A comment runs from `#` to the end of its line, and only a line feed or CR LF ends a line. An editor
 may also break a line at a lone carriage return, a vertical tab, a form feed, U+0085, U+2028 or
@@ -100,7 +102,7 @@ microseconds, those often take about 20 decimal places, so that the car ends exa
 ## Leveling for a set time
 `--level-time SECONDS` makes phase 8 last that long, at the file's leveling speed. Braking starts
 wherever it has to for that, and on a short trip the top speed gives way. The time has to be above 0,
-with at most six decimal places, and the file needs a `leveling` line.
+with the same limits as the file's numbers, and the file needs a `leveling` line.
 ```
 $ tmp/main examples/drive.txt B1 G --level-time 2
 From floor B1 (-3.5 m) to floor G (0 m): 3.5 m up in 7.049806 s

@@ -982,6 +982,21 @@ test "a level time is read as a step is, and a bad one is a wrong command line" 
   })
 }
 
+test "an exponent has at most three digits, in the file and in both options" with scenarios {
+  with_tool(() => {
+    write_site("leveling 0.2 0.28", "0", "1e001")
+    expect printed("site A B").starts_with("From floor A (0 m) to floor B (10 m)")
+    for option in ["--step", "--level-time"] {
+      expect printed("site A B {option} 1e001") == printed("site A B {option} 10")
+      expect run_command("site A B {option} 1e0001").exit_code == 2
+    }
+
+    write_site("leveling 0.2 0.28", "0", "1e0001")
+    refusal = run_command("site A B")
+    expect refusal.exit_code == 1 and refusal.stderr.contains("line 6: `1e0001` isn't a number")
+  })
+}
+
 // The rest of this file does what the engineer would: it follows the printed phases, in floating
 // point and with none of the program's code.
 data Car { position: F64, speed: F64 = 0.0, acceleration: F64 = 0.0 }
