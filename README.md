@@ -7,7 +7,7 @@ prints the trip's phases, and a table of its motion over time.
 ## Running it
 Build it with `stet build`, which writes tmp/main. It takes `FILE FROM TO`, and `--step SECONDS` sets
 the time between the table's rows, which is 0.1 by default. `--level-time SECONDS` sets how long the
-car levels, as described below.
+car levels, as described below. An option that's given twice takes its last value.
 
 ```
 $ tmp/main examples/tower.txt G Roof --step 5
@@ -66,10 +66,11 @@ leveling 0.1 0.15 # optional: 0.1 m/s for the last 0.15 m
 floor B1 -3.5     # a one-word name, and a height in meters
 floor G 0
 ```
-Lines may come in any order. Each limit is given at most once, and is above 0. A number has at most
-six decimal places, and may be as large as about 9 trillion. It may have an exponent of at most three
-digits, counting any leading zeros, so `1e001` is 10 and `1e0001` is refused. The times that `--step`
-and `--level-time` take have the same limits as the file's numbers, and have to be above 0.
+Lines may come in any order. Each limit is given at most once, and is above 0. A number may be as
+large as about 9 trillion. One with more than six decimal places is refused, and not rounded. It may
+have an exponent of at most three digits, counting any leading zeros, so `1e001` is 10 and `1e0001` is
+refused. The times that `--step` and `--level-time` take have the same limits as the file's numbers,
+and have to be above 0.
 
 A comment runs from `#` to the end of its line, and only a line feed or CR LF ends a line. An editor
 may also break a line at a lone carriage return, a vertical tab, a form feed, U+0085, U+2028 or
@@ -79,7 +80,7 @@ that line. Anything else is refused, as "a comment runs on past a line break".
 ## Braking and leveling
 `braking` limits slowing down, and `acceleration` then limits only speeding up. `leveling` is the
 speed limit for the last part of every trip. Its speed has to be below `speed`, and its distance has
-to be enough to stop in. If it isn't, the message gives the least that would do.
+to be enough to stop in, whatever the options. If it isn't, the message gives the least that would do.
 
 With either line, the summary also gives the peak braking, and where phase 5 starts, or phase 9 if
 there's no 5:
