@@ -1,20 +1,33 @@
 // These tests run the real main on a simulated machine.
 import server/scenarios { CommandResult, run_command, start_command, write_file }
 
-const tower: [u8] = embed "../examples/tower.txt"
+pub const tower: [u8] = embed "../examples/tower.txt"
 const drive: [u8] = embed "../examples/drive.txt"
 
-fn with_tool(scene: fn()) {
+pub fn with_tool(scene: fn()) {
   scenarios.run(main, autostart: false, () => {
     write_file("tower", tower)
     scene()
   })
 }
 
-fn printed(arguments: Str) -> Text {
+pub fn printed(arguments: Str) -> Text {
   outcome = run_command(arguments)
   expect outcome.exit_code == 0 and outcome.stderr == ""
   outcome.stdout
+}
+
+// A file with the tower's limits, these further lines, and floors A and B.
+pub fn write_site(lines: Str, origin: Str, destination: Str) {
+  floors = "floor A {origin}\nfloor B {destination}\n"
+  write_file("site", "speed 2.5\nacceleration 1\njerk 1.25\n{lines}\n{floors}")
+}
+
+// The second line of the output, and the numbers of the phases.
+fn verdict_and_phases(arguments: Str) -> (Text, Text) {
+  output = printed(arguments)
+  rows = output.split_text("\n\n").list()[1].lines()
+  (output.lines()[1], rows[1..].map(row => row.cut(' ').0).join(""))
 }
 
 test "a long trip has all seven phases" with scenarios {
@@ -115,19 +128,6 @@ test "a floor's name can't send control characters to the terminal" with scenari
   })
 }
 
-test "a floor's name is matched exactly, and two floors may share a height" with scenarios {
-  with_tool(() => {
-    write_file("site", "speed 1\nacceleration 1\njerk 1\nfloor a 0\nfloor A 3\nfloor Rear 3")
-    expect printed("site a A").starts_with("From floor a (0 m) to floor A (3 m): 3 m up")
-    expect printed("site A Rear")
-      .starts_with("From floor A (3 m) to floor Rear (3 m): the car doesn't move.\n")
-
-    name = each("rear", "REAR", "Rea")
-    refusal = CommandResult { exit_code: 1, stderr: "ride: site has no floor {name}\n" }
-    expect run_command("site {name} A") == refusal and run_command("site A {name}") == refusal
-  })
-}
-
 test "the summary gives the trip's own distance and peaks, up or down" with scenarios {
   with_tool(() => {
     expect printed("tower B1 1").starts_with("""
@@ -141,13 +141,6 @@ test "the summary gives the trip's own distance and peaks, up or down" with scen
       Peak speed 0.482744 m/s, peak acceleration 0.776807 m/s²
       """)
   })
-}
-
-// The second line of the output, and the numbers of the phases.
-fn verdict_and_phases(arguments: Str) -> (Text, Text) {
-  output = printed(arguments)
-  rows = output.split_text("\n\n").list()[1].lines()
-  (output.lines()[1], rows[1..].map(row => row.cut(' ').0).join(""))
 }
 
 test "a shorter trip says what it can't reach, and drops those phases" with scenarios {
@@ -204,111 +197,12 @@ test "a trip to the same floor isn't an error" with scenarios {
   })
 }
 
-test "each mistake has a message and an exit code" with scenarios {
-  with_tool(() => {
-    write_file("typo", "speed 2.5\njerk 0\n")
-    expect run_command("typo G 1") == CommandResult {
-      exit_code: 1,
-      stderr: "ride: typo: line 2: the jerk limit has to be above 0\n",
-    }
-
-    expect run_command("tower G 13")
-      == CommandResult { exit_code: 1, stderr: "ride: tower has no floor 13\n" }
-    expect run_command("lost G 1")
-      == CommandResult { exit_code: 2, stderr: "ride: lost: no such file or folder\n" }
-    expect run_command("tower G").exit_code == 2
-    expect run_command("tower G 1 --step 0")
-      == CommandResult { exit_code: 2, stderr: "ride: --step: has to be above 0 (see --help)\n" }
-    expect printed("--help").contains("usage")
-  })
-}
-
-test "a file that isn't UTF-8 is refused, even if the bad byte is in a comment" with scenarios {
-  with_tool(() => {
-    write_file("latin", concat([tower, "# m/s", [0xb2]]))
-    expect run_command("latin G 1")
-      == CommandResult { exit_code: 2, stderr: "ride: latin: it isn't UTF-8 text\n" }
-  })
-}
-
-test "a limit that follows a line break in a comment is refused, whichever trip is asked for"
-    with scenarios {
-  with_tool(() => {
-    line_break = each("\r", "\u{b}", "\u{c}", "\u{85}", "\u{2028}", "\u{2029}")
-    write_site("# gentle{line_break}{each("braking 0.5", "leveling 0.2 0.28")}", "0", "30")
-    for floors in ["A B", "A A", "A C"] { expect run_command("site {floors}") == run_on_refusal(4) }
-  })
-}
-
-fn run_on_refusal(line: Int) -> CommandResult {
-  CommandResult {
-    exit_code: 1,
-    stderr: "ride: site: line {line}: a comment runs on past a line break\n",
-  }
-}
-
-test "a comment can't run on after a limit either, and only line feeds count lines" with scenarios {
-  with_tool(() => {
-    write_file(
-      "site",
-      "speed 2.5\nacceleration 1\njerk 1.25 # smooth\u{2028}leveling 0.2 0.28\nfloor A 0\nfloor B 30\n",
-    )
-    expect run_command("site A A") == run_on_refusal(3)
-
-    write_file("site", "speed 2.5\racceleration 1 # m/s2\rjerk 1.25\rfloor A 0\rfloor B 30\r")
-    expect run_command("site A B") == run_on_refusal(1)
-  })
-}
-
-test "a comment may end in line breaks, and a carriage return outside one is a space"
-    with scenarios {
-  with_tool(() => {
-    write_file(
-      "site",
-      "# site\r\r\nspeed 2.5 # m/s\r\nacceleration 1\r\njerk 1.25\r\n# gentle\u{c} \t\u{2028}\r\n"
-        + "braking\r0.5\r\nfloor A 0\r\nfloor B 30 # top\r",
-    )
-    expect printed("site A B --step 100") == """
-      From floor A (0 m) to floor B (30 m): 30 m up in 16.35 s
-      The car reaches full acceleration and cruising speed.
-      Peak speed 2.5 m/s, peak acceleration 1 m/s², peak braking 0.5 m/s²
-      Braking starts 6.75 m from the floor.
-
-      Phase                     Duration (s)  Jerk (m/s³)
-      1 ramp acceleration up        0.800000     1.250000
-      2 hold acceleration           1.700000     0.000000
-      3 ramp acceleration down      0.800000    -1.250000
-      4 cruise                      7.650000     0.000000
-      5 ramp braking up             0.400000    -1.250000
-      6 hold braking                4.600000     0.000000
-      7 ramp braking down           0.400000     1.250000
-
-       Time (s)  Position (m)  Speed (m/s)  Acceleration (m/s²)  Phase
-       0.000000      0.000000     0.000000             0.000000      1
-       0.800000      0.106667     0.400000             1.000000      2
-       2.500000      2.231667     2.100000             1.000000      3
-       3.300000      4.125000     2.500000             0.000000      4
-      10.950000     23.250000     2.500000             0.000000      5
-      11.350000     24.236667     2.400000            -0.500000      6
-      15.950000     29.986667     0.100000            -0.500000      7
-      16.350000     30.000000     0.000000             0.000000    end
-
-      """
-  })
-}
-
 test "a reader that goes away ends the tool with 141" with scenarios {
   with_tool(() => {
     process = start_command("tower G Roof")
     process.close_output()
     expect process.wait_for_exit(1m) == 141
   })
-}
-
-// A file with the tower's limits, these further lines, and floors A and B.
-fn write_site(lines: Str, origin: Str, destination: Str) {
-  floors = "floor A {origin}\nfloor B {destination}\n"
-  write_file("site", "speed 2.5\nacceleration 1\njerk 1.25\n{lines}\n{floors}")
 }
 
 test "braking may be harder than speeding up, and the summary says where it starts" with scenarios {
@@ -559,24 +453,6 @@ test "a trip that only just reaches leveling speed in time can't run above it" w
     write_site("leveling 0.2 0.28", "0", "0.360001")
     expect verdict_and_phases("site A B")
       == ("The trip is too short for cruising speed, or even full acceleration.", "13578911")
-  })
-}
-
-test "a mistake in leveling is reported, even for a trip that doesn't move" with scenarios {
-  with_tool(() => {
-    arguments = each("site A B", "site A A")
-    write_site("braking 0.4\nleveling 0.2 0.081999", "0", "30")
-    expect run_command(arguments) == CommandResult {
-      exit_code: 1,
-      stderr: "ride: site: line 5: the leveling distance has to be at least 0.082 m, "
-        + "to stop from leveling speed\n",
-    }
-
-    write_site("leveling 2.5 10", "0", "30")
-    expect run_command(arguments) == CommandResult {
-      exit_code: 1,
-      stderr: "ride: site: line 4: the leveling speed has to be below the speed limit\n",
-    }
   })
 }
 
@@ -957,14 +833,6 @@ test "so is a long phase 8 on a trip that's too short to run above leveling spee
   })
 }
 
-test "a level time needs a leveling line, whichever trip is asked for" with scenarios {
-  with_tool(() => {
-    write_site(each("braking 0.8", ""), "0", "30")
-    expect run_command("site {each("A B", "A A", "A C")} --level-time 2")
-      == CommandResult { exit_code: 1, stderr: "ride: site: --level-time needs a leveling line\n" }
-  })
-}
-
 test "a level time is read as a step is, and a bad one is a wrong command line" with scenarios {
   with_tool(() => {
     write_site("leveling 0.2 0.28", "0", "30")
@@ -979,21 +847,6 @@ test "a level time is read as a step is, and a bad one is a wrong command line" 
     expect run_command("site A B --level-time {word}")
       == CommandResult { exit_code: 2, stderr: step_message.replace("--step", "--level-time") }
     expect printed("--help").contains("--level-time SECONDS")
-  })
-}
-
-test "an exponent has at most three digits, in the file and in both options" with scenarios {
-  with_tool(() => {
-    write_site("leveling 0.2 0.28", "0", "1e001")
-    expect printed("site A B").starts_with("From floor A (0 m) to floor B (10 m)")
-    for option in ["--step", "--level-time"] {
-      expect printed("site A B {option} 1e001") == printed("site A B {option} 10")
-      expect run_command("site A B {option} 1e0001").exit_code == 2
-    }
-
-    write_site("leveling 0.2 0.28", "0", "1e0001")
-    refusal = run_command("site A B")
-    expect refusal.exit_code == 1 and refusal.stderr.contains("line 6: `1e0001` isn't a number")
   })
 }
 
