@@ -24,177 +24,10 @@ pub fn write_site(lines: Str, origin: Str, destination: Str) {
 }
 
 // The second line of the output, and the numbers of the phases.
-fn verdict_and_phases(arguments: Str) -> (Text, Text) {
+pub fn verdict_and_phases(arguments: Str) -> (Text, Text) {
   output = printed(arguments)
   rows = output.split_text("\n\n").list()[1].lines()
   (output.lines()[1], rows[1..].map(row => row.cut(' ').0).join(""))
-}
-
-test "a long trip has all seven phases" with scenarios {
-  with_tool(() => {
-    expect printed("tower G Roof").starts_with("""
-      From floor G (0 m) to floor Roof (30 m): 30 m up in 15.3 s
-      The car reaches full acceleration and cruising speed.
-      Peak speed 2.5 m/s, peak acceleration 1 m/s²
-
-      Phase                     Duration (s)  Jerk (m/s³)
-      1 ramp acceleration up        0.800000     1.250000
-      2 hold acceleration           1.700000     0.000000
-      3 ramp acceleration down      0.800000    -1.250000
-      4 cruise                      8.700000     0.000000
-      5 ramp braking up             0.800000    -1.250000
-      6 hold braking                1.700000     0.000000
-      7 ramp braking down           0.800000     1.250000
-      """)
-  })
-}
-
-test "the table has a row for each step, each change of phase and the arrival" with scenarios {
-  with_tool(() => {
-    expect printed("tower Roof G --step 5").ends_with("""
-      7 ramp braking down           0.800000    -1.250000
-
-       Time (s)  Position (m)  Speed (m/s)  Acceleration (m/s²)  Phase
-       0.000000     30.000000     0.000000             0.000000      1
-       0.800000     29.893333    -0.400000            -1.000000      2
-       2.500000     27.768333    -2.100000            -1.000000      3
-       3.300000     25.875000    -2.500000             0.000000      4
-       5.000000     21.625000    -2.500000             0.000000      4
-      10.000000      9.125000    -2.500000             0.000000      4
-      12.000000      4.125000    -2.500000             0.000000      5
-      12.800000      2.231667    -2.100000             1.000000      6
-      14.500000      0.106667    -0.400000             1.000000      7
-      15.000000      0.005625    -0.056250             0.375000      7
-      15.300000      0.000000     0.000000             0.000000    end
-
-      """)
-  })
-}
-
-test "the rows are a tenth of a second apart by default" with scenarios {
-  with_tool(() => {
-    expect printed("tower G Roof") == printed("tower G Roof --step 0.1")
-  })
-}
-
-// Every column is right-aligned, so these are the same in each line of a table that lines up.
-fn cell_ends(line: Str) -> List<Int> {
-  chars = "{line} ".char_list()
-  var ends = List<Int>()
-  for at in 1..chars.size - 1 {
-    if chars[at] != ' '
-        and chars[at + 1] == ' '
-        and (at + 2 == chars.size or chars[at + 2] == ' ') {
-      ends.push(at)
-    }
-  }
-
-  ends
-}
-
-test "the columns line up, even if their numbers are wider than the headings" with scenarios {
-  with_tool(() => {
-    write_file(
-      "shaft",
-      "speed 9000000000000\nacceleration 2000000000000\njerk 9000000000000\n"
-        + "floor G 0\nfloor Deep -9000000000000\nfloor High 9000000000000",
-    )
-    write_file("crawl", "speed 0.001\nacceleration 1\njerk 1\nfloor G 0\nfloor 1 1000")
-    arguments = each(
-      "shaft G Deep",
-      "shaft Deep G",
-      "shaft G High",
-      "shaft High G",
-      "shaft Deep Deep",
-      "crawl G 1 --step 100000",
-    )
-    output = printed(arguments)
-    lines = (output.split_text("\n\n").last() else panic("expected a table")).lines()
-    expect lines.size > 1 and cell_ends(lines[0]).size == 5
-    for line in lines { expect cell_ends(line) == cell_ends(lines[0]) }
-  })
-}
-
-test "a floor's name can't send control characters to the terminal" with scenarios {
-  with_tool(() => {
-    floors = "floor A\u{1b}c 0\nfloor B\u{7}\u{202e} 3"
-    write_file("site", "speed 1\nacceleration 1\njerk 1\n{floors}")
-    expect printed("site A\u{1b}c B\u{7}\u{202e}")
-      .starts_with("From floor A\u{fffd}c (0 m) to floor B\u{fffd}\u{fffd} (3 m): ")
-    expect run_command("site A\u{1b}c C\u{1b}c").stderr == "ride: site has no floor C\\x1bc\n"
-
-    write_file("twice", "{floors}\n{floors}")
-    expect run_command("twice G 1").stderr == "ride: twice: line 3: floor A\\x1bc is given twice\n"
-  })
-}
-
-test "the summary gives the trip's own distance and peaks, up or down" with scenarios {
-  with_tool(() => {
-    expect printed("tower B1 1").starts_with("""
-      From floor B1 (-3.5 m) to floor 1 (4.5 m): 8 m up in 6.513144 s
-      The trip is too short for cruising speed, but reaches full acceleration.
-      Peak speed 2.456571 m/s, peak acceleration 1 m/s²
-      """)
-    expect printed("tower Dock G").starts_with("""
-      From floor Dock (0.6 m) to floor G (0 m): 0.6 m down in 2.485788 s
-      The trip is too short for cruising speed, or even full acceleration.
-      Peak speed 0.482744 m/s, peak acceleration 0.776807 m/s²
-      """)
-  })
-}
-
-test "a shorter trip says what it can't reach, and drops those phases" with scenarios {
-  with_tool(() => {
-    expect verdict_and_phases("tower G B1")
-      == ("The trip is too short for cruising speed, but reaches full acceleration.", "123567")
-    expect verdict_and_phases("tower G Dock")
-      == ("The trip is too short for cruising speed, or even full acceleration.", "1357")
-  })
-}
-
-// With these limits, full acceleration takes exactly 1.28 m, and cruising speed 8.25 m.
-test "a trip that only just reaches a limit is said to, and one a micrometer shorter isn't"
-    with scenarios {
-  with_tool(() => {
-    write_file(
-      "edges",
-      "speed 2.5\nacceleration 1\njerk 1.25\nfloor G 0\n"
-        + "floor A 1.279999\nfloor B 1.28\nfloor C 8.249999\nfloor D 8.25",
-    )
-    expect verdict_and_phases("edges G A")
-      == ("The trip is too short for cruising speed, or even full acceleration.", "1357")
-    expect verdict_and_phases("edges G B")
-      == ("The trip is too short for cruising speed, but reaches full acceleration.", "1357")
-    expect verdict_and_phases("edges G C")
-      == ("The trip is too short for cruising speed, but reaches full acceleration.", "123567")
-    expect verdict_and_phases("edges G D")
-      == ("The car reaches full acceleration and cruising speed.", "123567")
-  })
-}
-
-test "a low speed limit isn't blamed on the trip's length" with scenarios {
-  with_tool(() => {
-    write_file("slow", "speed 0.25\nacceleration 1\njerk 1\nfloor -1 -3\nfloor 0 0\nfloor S 0.1")
-    expect verdict_and_phases("slow -1 0")
-      == ("The car reaches cruising speed, which is too low to allow full acceleration.", "13457")
-    expect verdict_and_phases("slow 0 S")
-      == (
-        "The trip is too short for cruising speed, which is too low to allow full acceleration.",
-        "1357",
-      )
-  })
-}
-
-test "a trip to the same floor isn't an error" with scenarios {
-  with_tool(() => {
-    expect printed("tower 2 2") == """
-      From floor 2 (8 m) to floor 2 (8 m): the car doesn't move.
-
-      Time (s)  Position (m)  Speed (m/s)  Acceleration (m/s²)  Phase
-      0.000000      8.000000     0.000000             0.000000    end
-
-      """
-  })
 }
 
 test "a reader that goes away ends the tool with 141" with scenarios {
@@ -230,38 +63,6 @@ test "braking may be harder than speeding up, and the summary says where it star
       3.800000      4.140000     0.900000            -1.500000      7
       4.000000      4.291667     0.625000            -1.250000      7
       5.000000      4.500000     0.000000             0.000000    end
-
-      """
-  })
-}
-
-test "a file with neither new line has no braking figures" with scenarios {
-  with_tool(() => {
-    write_site("", "0", "11.5")
-    expect printed("site A B --step 5") == """
-      From floor A (0 m) to floor B (11.5 m): 11.5 m up in 7.9 s
-      The car reaches full acceleration and cruising speed.
-      Peak speed 2.5 m/s, peak acceleration 1 m/s²
-
-      Phase                     Duration (s)  Jerk (m/s³)
-      1 ramp acceleration up        0.800000     1.250000
-      2 hold acceleration           1.700000     0.000000
-      3 ramp acceleration down      0.800000    -1.250000
-      4 cruise                      1.300000     0.000000
-      5 ramp braking up             0.800000    -1.250000
-      6 hold braking                1.700000     0.000000
-      7 ramp braking down           0.800000     1.250000
-
-      Time (s)  Position (m)  Speed (m/s)  Acceleration (m/s²)  Phase
-      0.000000      0.000000     0.000000             0.000000      1
-      0.800000      0.106667     0.400000             1.000000      2
-      2.500000      2.231667     2.100000             1.000000      3
-      3.300000      4.125000     2.500000             0.000000      4
-      4.600000      7.375000     2.500000             0.000000      5
-      5.000000      8.361667     2.400000            -0.500000      5
-      5.400000      9.268333     2.100000            -1.000000      6
-      7.100000     11.393333     0.400000            -1.000000      7
-      7.900000     11.500000     0.000000             0.000000    end
 
       """
   })
