@@ -55,3 +55,32 @@ test "a level time is read as a step is, and a bad one is a wrong command line" 
     expect printed("--help").contains("--level-time SECONDS")
   })
 }
+
+test "an option that's given twice takes its last value" with scenarios {
+  with_tool(() => {
+    write_site("", "0.16", "0")
+    expect printed("site A B --step 0.1 --step 1") == """
+      From floor A (0.16 m) to floor B (0 m): 0.16 m down in 1.6 s
+      The trip is too short for cruising speed, or even full acceleration.
+      Peak speed 0.2 m/s, peak acceleration 0.5 m/s²
+
+      Phase                     Duration (s)  Jerk (m/s³)
+      1 ramp acceleration up        0.400000    -1.250000
+      3 ramp acceleration down      0.400000     1.250000
+      5 ramp braking up             0.400000     1.250000
+      7 ramp braking down           0.400000    -1.250000
+
+      Time (s)  Position (m)  Speed (m/s)  Acceleration (m/s²)  Phase
+      0.000000      0.160000     0.000000             0.000000      1
+      0.400000      0.146667    -0.100000            -0.500000      3
+      0.800000      0.080000    -0.200000             0.000000      5
+      1.000000      0.041667    -0.175000             0.250000      5
+      1.200000      0.013333    -0.100000             0.500000      7
+      1.600000      0.000000     0.000000             0.000000    end
+
+      """
+
+    write_site("leveling 0.2 0.28", "0", "30")
+    expect printed("site A B --level-time 5 --level-time 2") == printed("site A B --level-time 2")
+  })
+}

@@ -381,3 +381,42 @@ test "the summary mentions a long phase 8 on a trip that's too short to run abov
       """
   })
 }
+
+test "the summary rounds none of a long phase 8, on a trip down whose jerks take 20 places"
+    with scenarios {
+  with_tool(() => {
+    write_site("braking 0.8\nleveling 0.1 0.15", "0", "-3.5")
+    expect printed("site A B --level-time 0.5 --step 5") == """
+      From floor A (0 m) to floor B (-3.5 m): 3.5 m down in 6.311992 s
+      The trip is too short for cruising speed, but reaches full acceleration.
+      Peak speed 1.42851 m/s, peak acceleration 1 m/s², peak braking 0.8 m/s²
+      Braking starts 1.908274 m from the floor.
+      Phase 8 lasts 1.217157 s, not the 0.5 s asked for, to keep the leveling distance.
+
+      Phase                     Duration (s)              Jerk (m/s³)
+      1 ramp acceleration up        0.800000  -1.24999942410505721196
+      2 hold acceleration           0.628511   0.00000000000000000000
+      3 ramp acceleration down      0.800000   1.24999942410505721196
+      5 ramp braking up             0.640000   1.24999994562273600000
+      6 hold braking                1.020638   0.00000000000000000000
+      7 ramp braking down           0.640000  -1.24999994562273600000
+      8 level                       1.217157   0.00000000000000000000
+      9 ramp stopping up            0.282843   1.24999745429955200000
+      11 ramp stopping down         0.282843  -1.24999745429955200000
+
+      Time (s)  Position (m)  Speed (m/s)  Acceleration (m/s²)  Phase
+      0.000000      0.000000     0.000000             0.000000      1
+      0.800000     -0.106667    -0.400000            -1.000000      2
+      1.428511     -0.555584    -1.028511            -1.000000      3
+      2.228511     -1.591726    -1.428510             0.000000      5
+      2.868511     -2.451359    -1.172510             0.800000      6
+      3.889149     -3.231387    -0.356000             0.800000      7
+      4.529149     -3.350000    -0.100000             0.000000      8
+      5.000000     -3.397085    -0.100000             0.000000      8
+      5.746306     -3.471716    -0.100000             0.000000      9
+      6.029149     -3.495286    -0.050000             0.353553     11
+      6.311992     -3.500000     0.000000             0.000000    end
+
+      """
+  })
+}

@@ -109,3 +109,93 @@ test "a low speed limit isn't blamed on the trip's length" with scenarios {
       )
   })
 }
+
+test "a trip with a low speed limit cruises, and has no hold" with scenarios {
+  with_tool(() => {
+    write_file("site", "speed 0.2\nacceleration 1\njerk 1.25\nfloor A -3\nfloor B 0\n")
+    expect printed("site A B --step 5") == """
+      From floor A (-3 m) to floor B (0 m): 3 m up in 15.8 s
+      The car reaches cruising speed, which is too low to allow full acceleration.
+      Peak speed 0.2 m/s, peak acceleration 0.5 m/s²
+
+      Phase                     Duration (s)  Jerk (m/s³)
+      1 ramp acceleration up        0.400000     1.250000
+      3 ramp acceleration down      0.400000    -1.250000
+      4 cruise                     14.200000     0.000000
+      5 ramp braking up             0.400000    -1.250000
+      7 ramp braking down           0.400000     1.250000
+
+       Time (s)  Position (m)  Speed (m/s)  Acceleration (m/s²)  Phase
+       0.000000     -3.000000     0.000000             0.000000      1
+       0.400000     -2.986667     0.100000             0.500000      3
+       0.800000     -2.920000     0.200000             0.000000      4
+       5.000000     -2.080000     0.200000             0.000000      4
+      10.000000     -1.080000     0.200000             0.000000      4
+      15.000000     -0.080000     0.200000             0.000000      5
+      15.400000     -0.013333     0.100000            -0.500000      7
+      15.800000      0.000000     0.000000             0.000000    end
+
+      """
+  })
+}
+
+test "a short trip with a low speed limit has only its four ramps" with scenarios {
+  with_tool(() => {
+    write_file("site", "speed 0.2\nacceleration 1\njerk 1.25\nfloor A 0\nfloor B 0.02\n")
+    expect printed("site A B") == """
+      From floor A (0 m) to floor B (0.02 m): 0.02 m up in 0.8 s
+      The trip is too short for cruising speed, which is too low to allow full acceleration.
+      Peak speed 0.05 m/s, peak acceleration 0.25 m/s²
+
+      Phase                     Duration (s)  Jerk (m/s³)
+      1 ramp acceleration up        0.200000     1.250000
+      3 ramp acceleration down      0.200000    -1.250000
+      5 ramp braking up             0.200000    -1.250000
+      7 ramp braking down           0.200000     1.250000
+
+      Time (s)  Position (m)  Speed (m/s)  Acceleration (m/s²)  Phase
+      0.000000      0.000000     0.000000             0.000000      1
+      0.100000      0.000208     0.006250             0.125000      1
+      0.200000      0.001667     0.025000             0.250000      3
+      0.300000      0.005208     0.043750             0.125000      3
+      0.400000      0.010000     0.050000             0.000000      5
+      0.500000      0.014792     0.043750            -0.125000      5
+      0.600000      0.018333     0.025000            -0.250000      7
+      0.700000      0.019792     0.006250            -0.125000      7
+      0.800000      0.020000     0.000000             0.000000    end
+
+      """
+  })
+}
+
+test "the jerks are printed with as many places as it takes to be exact" with scenarios {
+  with_tool(() => {
+    write_file("site", "speed 10\nacceleration 1\njerk 0.7\nfloor A 0\nfloor B 400\n")
+    expect printed("site A B --step 20") == """
+      From floor A (0 m) to floor B (400 m): 400 m up in 51.428572 s
+      The car reaches full acceleration and cruising speed.
+      Peak speed 10 m/s, peak acceleration 1 m/s²
+
+      Phase                     Duration (s)  Jerk (m/s³)
+      1 ramp acceleration up        1.428572   0.69999972
+      2 hold acceleration           8.571428   0.00000000
+      3 ramp acceleration down      1.428572  -0.69999972
+      4 cruise                     28.571428   0.00000000
+      5 ramp braking up             1.428572  -0.69999972
+      6 hold braking                8.571428   0.00000000
+      7 ramp braking down           1.428572   0.69999972
+
+       Time (s)  Position (m)  Speed (m/s)  Acceleration (m/s²)  Phase
+       0.000000      0.000000     0.000000             0.000000      1
+       1.428572      0.340136     0.714286             1.000000      2
+      10.000000     43.197276     9.285714             1.000000      3
+      11.428572     57.142860    10.000000             0.000000      4
+      20.000000    142.857140    10.000000             0.000000      4
+      40.000000    342.857140    10.000000             0.000000      5
+      41.428572    356.802724     9.285714            -1.000000      6
+      50.000000    399.659864     0.714286            -1.000000      7
+      51.428572    400.000000     0.000000             0.000000    end
+
+      """
+  })
+}

@@ -54,3 +54,19 @@ test "a level time needs a leveling line, whichever trip is asked for" with scen
       == CommandResult { exit_code: 1, stderr: "ride: site: --level-time needs a leveling line\n" }
   })
 }
+
+test "a floor's name in the wrong case is an unknown floor" with scenarios {
+  with_tool(() => {
+    write_site("", "0", "30")
+    expect run_command("site A b")
+      == CommandResult { exit_code: 1, stderr: "ride: site has no floor b\n" }
+  })
+}
+
+test "a missing limit is reported before a leveling speed that's too high" with scenarios {
+  with_tool(() => {
+    write_file("site", "leveling 3 10\nspeed 2.5\nacceleration 1\nfloor A 0\nfloor B 30\n")
+    expect run_command("site A B")
+      == CommandResult { exit_code: 1, stderr: "ride: site: the jerk limit is missing\n" }
+  })
+}
