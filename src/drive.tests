@@ -1,6 +1,4 @@
-fn whole(n: Int) -> Integer { Integer.from_int(n) }
-
-fn ticks(time: Integer) -> Int { time.to_int() else panic("a test's times are small") }
+import ./helpers { Amount, ticks, whole }
 
 fn limits_of(speed: Int, acceleration: Int, braking: Int, jerk: Int) -> Limits {
   Limits {
@@ -135,8 +133,6 @@ fn Limits.leveled_with_spare(self, speed: Int, spare: Int) -> Limits {
   @leveled(speed, (speed * ticks(stop.duration())).ceil_div(2) + spare)
 }
 
-type Amount = Int where 1 <= it <= 1000
-
 // The factors make a phase last hundreds of ticks, so that a wrong formula can't pass for rounding.
 test "a trip is within 10 ticks of the ideal, and reaches the same limits" (
   distance: Amount,
@@ -154,7 +150,7 @@ test "a trip is within 10 ticks of the ideal, and reaches the same limits" (
   expect_ideal(distance * 1_000_000_000, leveled)
 }
 
-test "so is a trip whose phases are only a few ticks long, or less than one" {
+test "a trip is within 10 ticks of the ideal even if its phases last a few ticks, or under one" {
   for distance in [1, 2, 7, 16, 54, 55, 400] {
     for speed in [1, 4, 9, 50] {
       for (acceleration, braking) in [(1, 1), (1, 3), (2, 20), (3, 2), (20, 1)] {

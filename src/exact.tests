@@ -1,4 +1,4 @@
-fn whole(n: Int) -> Integer { Integer.from_int(n) }
+import ./helpers { whole }
 
 test "a root is exact if it's whole, and is otherwise rounded up" {
   cube = Cubic { cubed: whole(1) }

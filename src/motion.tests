@@ -1,4 +1,4 @@
-fn whole(n: Int) -> Integer { Integer.from_int(n) }
+import ./helpers { whole }
 
 fn motion(position: Int, speed: Int, acceleration: Int) -> Motion {
   Motion {

@@ -3,7 +3,6 @@
 // Time is in whole ticks, and distance may be in any unit, as long as the limits use the same ones.
 part proofs/timing_fits, proofs/timing_quickest, proofs/timing_reach
 
-import big { Integer }
 import ./exact {
   Cubic, Natural, Positive, at_least, divide, scaling_keeps_order, squares_keep_order, zero,
 }

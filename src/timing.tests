@@ -1,12 +1,12 @@
+import ./helpers { Amount, ticks, whole }
+
 fn solve(distance: Int, speed: Int, acceleration: Int, jerk: Int) -> Timing {
-  quickest(Integer.from_int(distance), Limits {
-    speed: Integer.from_int(speed),
-    acceleration: Integer.from_int(acceleration),
-    jerk: Integer.from_int(jerk),
+  quickest(whole(distance), Limits {
+    speed: whole(speed),
+    acceleration: whole(acceleration),
+    jerk: whole(jerk),
   })
 }
-
-fn ticks(time: Integer) -> Int { time.to_int() else panic("a test's times are small") }
 
 // The shape, and then the ramp, the hold and the cruise.
 fn outline(distance: Int, speed: Int, acceleration: Int, jerk: Int) -> (Shape, Int, Int, Int) {
@@ -68,8 +68,6 @@ fn expect_ideal(distance: Int, speed: Int, acceleration: Int, jerk: Int) {
   expect shape.reaches_acceleration == (ideal.top_acceleration >= F64(acceleration) * almost)
 }
 
-type Amount = Int where 1 <= it <= 1000
-
 // The factors make a phase last hundreds of ticks, so that a wrong formula can't pass for rounding.
 test "a trip is within 4 ticks of the ideal, and reaches the same limits" (
   distance: Amount,
@@ -80,7 +78,7 @@ test "a trip is within 4 ticks of the ideal, and reaches the same limits" (
   expect_ideal(distance * 1_000_000_000, speed * 1_000_000, acceleration * 1000, jerk)
 }
 
-test "so is a trip whose phases are only a few ticks long, or less than one" {
+test "a trip is within 4 ticks of the ideal even if its phases last a few ticks, or under one" {
   for distance in [1, 2, 7, 16, 54, 55, 400] {
     for speed in [1, 4, 9, 50] {
       for acceleration in [1, 2, 3, 20] {

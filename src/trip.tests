@@ -1,6 +1,6 @@
-const usual = Limits { speed: 2.5, acceleration: 1, jerk: 1.25 }
+import ./helpers { whole }
 
-fn whole(n: Int) -> Integer { Integer.from_int(n) }
+const usual = Limits { speed: 2.5, acceleration: 1, jerk: 1.25 }
 
 fn resting_at(height: Meters) -> Reading {
   Reading { position: whole(height.units), speed: whole(0), acceleration: whole(0) }
@@ -99,7 +99,7 @@ test "any trip arrives, within its limits" (origin: Meters, destination: Meters,
   expect_safe_arrival(origin, destination, limits)
 }
 
-test "so do trips with the largest and smallest numbers" {
+test "trips with the largest and smallest numbers arrive, within their limits" {
   top = Int.max_value()
   extremes = [Rate.units(1), Rate.units(top)]
   braking: Limit? = each(none, extremes[0], extremes[1])
