@@ -1,8 +1,9 @@
 // Reads the file of limits and floor heights.
 import big { Integer }
 import ./exact { at_least }
+import ./limits { Leveling, Limits }
 import ./numbers
-import ./trip { Leveling, Limit, Limits, Meters, Rate }
+import ./units { Limit, Meters, Rate }
 
 pub data Building { limits: Limits, floors: Map<Text, Meters> }
 

@@ -4,8 +4,10 @@ import cli
 import io
 import system
 import ./building { Building }
+import ./limits { Leveling, Limits }
 import ./report
-import ./trip { Leveling, Limits, Meters, Seconds }
+import ./trip
+import ./units { Meters, Seconds }
 
 // Works out an elevator's quickest trip between two floors, within limits on speed, acceleration
 // and jerk.

@@ -2,7 +2,7 @@
 part proofs/numbers_digits
 
 import big { Integer }
-import ./trip { places }
+import ./units { places }
 
 // Writes `units` / 10^`decimals` exactly.
 pub fn fixed(units: Integer, decimals: Size = places) -> Text {

@@ -5,6 +5,6 @@ test "a number is written with all of its places" {
   expect brief(Integer.from_int(30_000_000)) == "30"
 }
 
-test "a number is written as a Decimal would be" (number: trip.Meters) {
+test "a number is written as a Decimal would be" (number: units.Meters) {
   expect fixed(Integer.from_int(number.units)) == number.text()
 }

@@ -9,6 +9,7 @@ import ./reach { Verdict }
 import ./samples
 import ./timing { Shape }
 import ./trip { Overrun, Reading, Trip }
+import ./units { Meters }
 
 table shape_text(shape: Shape) -> Str {
   :full           => "The car reaches full acceleration and cruising speed."
@@ -25,7 +26,7 @@ fn verdict_text(verdict: Verdict) -> Str {
   }
 }
 
-fn floor_text(name: Str, height: trip.Meters) -> Text {
+fn floor_text(name: Str, height: Meters) -> Text {
   "floor {printf.replace_control_chars(name)} ({height.text().without_trailing_zeros()} m)"
 }
 

@@ -1,6 +1,8 @@
+import ./limits { Limits }
+
 // The times, in milliseconds, of a trip whose four ramps take a second each.
 fn sample_times(step_ms: Int) -> List<Int> {
-  ride = trip.plan(0, 2, trip.Limits { speed: 5, acceleration: 5, jerk: 1 })
+  ride = trip.plan(0, 2, Limits { speed: 5, acceleration: 5, jerk: 1 })
   var times = List<Int>()
   for_each(ride, Integer.from_int(step_ms * 1000), sample => {
     times.push((sample.time.to_int() else panic("the trip is short")) / 1000)

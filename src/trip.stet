@@ -1,60 +1,18 @@
 // Plans a trip between two heights, in meters and seconds.
-//
-// Inside a trip, time is in microseconds. Length is in units of 10⁻²⁴ m / `scale`, which makes
-// every limit a whole number: with a scale of 1, a jerk of 0.000001 m/s³ is one unit per
-// microsecond³.
 part proofs/trip_jerk, proofs/trip_scale, proofs/trip_reading, proofs/trip_shape
 
 import big { Integer }
 import ./drive
 import ./exact { Natural, Positive, at_least, cancel, divide, smaller, zero }
+import ./limits { Leveling, Limits }
 import ./motion { Bounds, Course, Leg, Motion, Phase, Stage, State, Zone, has_stage }
 import ./reach { Verdict }
 import ./schedule { Jerks, Schedule }
 import ./timing { Shape, Times }
-
-pub const places = 6
-
-pub type Meters = Decimal(6)
-pub type Rate = Decimal(6)
-pub type Limit = Rate where it > 0
-pub type Seconds = Decimal(6) where it > 0, "has to be above 0"
-
-// The speed limit for the last `distance` meters of a trip. With a `time`, the car slows to it soon
-// enough to hold it for that long, if the trip has room.
-pub data Leveling { speed: Limit, distance: Meters, time: Seconds? = none } where distance > 0
-
-// In m/s, m/s² and m/s³.
-pub data Limits {
-  speed: Limit,
-  acceleration: Limit,
-  jerk: Limit,
-  braking: Limit? = none,
-  leveling: Leveling? = none,
-} where leveling is not some(slow) or slow.speed < speed
-
-// Says that slowing down simply mirrors speeding up, since nothing else was asked for.
-pub fn Limits.are_mirrored(self) -> Bool { @braking is none and @leveling is none }
-
-spec fn Limits.level_time(self) -> Seconds? { (try @leveling).time }
-
-// Returns the fewest whole micrometers in which the car can stop from this speed.
-pub fn Limits.stopping_distance(self, speed: Limit) -> Integer {
-  spec braking = (@braking else @acceleration).units
-  claim reach.can_stop(result.value(), speed.units, braking, @jerk.units)
-  claim not reach.can_stop(result.value() - 1, speed.units, braking, @jerk.units)
-
-  reach.stopping_distance(
-    Integer.from_int(speed.units),
-    Integer.from_int((@braking else @acceleration).units),
-    Integer.from_int(@jerk.units),
-  )
+import ./units {
+  Meters, acceleration_unit, distance_between, in_units, is_power_of_ten, micrometer,
+  micrometers_between, million, places, position_unit, signed, speed_unit,
 }
-
-// A millionth of a meter, of a m/s and of a m/s², in the units of a trip whose scale is 1.
-const position_unit = 1_000_000_000_000_000_000
-const speed_unit = 1_000_000_000_000
-const acceleration_unit = 1_000_000
 
 // A trip ends less than 0.0001 mm short, so its last position rounds to the floor's exact height.
 const landing_tolerance = position_unit / 10
@@ -99,15 +57,6 @@ pub type Trip {
     @origin == @destination and @phases.size == 0
   }
 
-// The claims work the units out afresh, so that a slip in the constants above can't hide in them.
-const million = 1_000_000
-
-pub spec fn micrometer(scale: Int) -> Int { million * million * million * scale }
-
-spec fn is_power_of_ten(n: Int) -> Bool {
-  if n < 10 { n == 1 } else { n % 10 == 0 and is_power_of_ten(n / 10) }
-}
-
 pub spec fn Trip.first_state(self) -> State {
   motion.resting_at(@origin.units * micrometer(@scale.value()))
 }
@@ -122,10 +71,6 @@ pub spec fn is_arrival(state: State, origin: Meters, destination: Meters, unit: 
   below_x6 = 6 * destination.units * unit - state.position_x6
   short_x6 = if destination >= origin { below_x6 } else { -below_x6 }
   state.speed_x2 == 0 and state.acceleration == 0 and 0 <= 10 * short_x6 < 6 * unit
-}
-
-pub spec fn micrometers_between(origin: Meters, destination: Meters) -> Int {
-  max(destination.units - origin.units, origin.units - destination.units)
 }
 
 // The thresholds hold in any consistent units. These are micrometers and seconds.
@@ -180,17 +125,6 @@ pub spec fn suit(phases: [Phase], shape: Shape) -> Bool {
     and (shape.reaches_speed or not has_stage(phases, :cruise))
 }
 
-// The engineer's limits. The speed may not point away from the destination.
-pub spec fn Limits.bounds(self, origin: Meters, destination: Meters, scale: Int) -> Bounds {
-  Bounds.heading(
-    destination > origin,
-    if destination == origin { 0 } else { @speed.units * million * million * scale },
-    @acceleration.units * million * scale,
-    (@braking else @acceleration).units * million * scale,
-    @jerk.units * scale,
-  )
-}
-
 pub fn Trip.is_up(self) -> Bool { @destination > @origin }
 
 pub spec fn Trip.bounds(self) -> Bounds { @limits.bounds(@origin, @destination, @scale.value()) }
@@ -202,14 +136,6 @@ pub proof fn limits_hold_at_every_instant(ride: Trip, index: Size, elapsed: Int,
   claim ride.phases[index].is_within_at(ride.bounds(), elapsed, parts)
 
   motion.ends_bound_every_instant(ride.phases[index], ride.bounds(), elapsed, parts)
-}
-
-spec fn Leveling.zone(self, origin: Meters, destination: Meters, scale: Int) -> Zone {
-  Zone {
-    is_up: destination > origin,
-    edge: (destination.units - signed(@distance.units, origin, destination)) * micrometer(scale),
-    speed: @speed.units * million * million * scale,
-  }
 }
 
 // Within the leveling distance of the floor, or exactly that far from it, the car is never faster
@@ -287,42 +213,39 @@ fn scale_for(leverage: Natural, tolerance: Positive) -> Positive {
   scale
 }
 
-fn in_units(millionths: Int, unit: Int) -> Integer { Integer.from_int(millionths).mul_int(unit) }
-
-fn Limits.in_units(self) -> timing.Limits {
+fn mirrored_limits_of(limits: Limits) -> timing.Limits {
   timing.Limits {
-    speed: in_units(@speed.units, speed_unit),
-    acceleration: in_units(@acceleration.units, acceleration_unit),
-    jerk: in_units(@jerk.units, 1),
+    speed: in_units(limits.speed.units, speed_unit),
+    acceleration: in_units(limits.acceleration.units, acceleration_unit),
+    jerk: in_units(limits.jerk.units, 1),
   }
 }
 
-fn Limits.for_drive(self) -> drive.Limits {
-  timing.Limits { speed, acceleration, jerk } = @in_units()
-  braking = in_units((@braking else @acceleration).units, acceleration_unit)
-  leveling = if @leveling is some(slow) { some(slow.for_drive(braking, jerk)) } else { none }
+fn drive_limits_of(limits: Limits) -> drive.Limits {
+  timing.Limits { speed, acceleration, jerk } = mirrored_limits_of(limits)
+  braking = in_units((limits.braking else limits.acceleration).units, acceleration_unit)
+  leveling = if limits.leveling is some(slow) {
+    some(drive_leveling_of(slow, braking, jerk))
+  } else {
+    none
+  }
+
   drive.Limits { speed, acceleration, braking, jerk, leveling }
 }
 
-fn Leveling.for_drive(self, braking: Positive, jerk: Positive) -> drive.Leveling {
-  claim @is_kept_by(result)
-  claim if @time is some(time) {
+fn drive_leveling_of(leveling: Leveling, braking: Positive, jerk: Positive) -> drive.Leveling {
+  claim is_kept_by(leveling, result)
+  claim if leveling.time is some(time) {
     result.has_room_for(time.units, braking.value(), jerk.value())
   }
 
-  leveling = drive.Leveling {
-    speed: in_units(@speed.units, speed_unit),
-    distance: in_units(@distance.units, position_unit),
+  given = drive.Leveling {
+    speed: in_units(leveling.speed.units, speed_unit),
+    distance: in_units(leveling.distance.units, position_unit),
   }
 
-  time = @time else return leveling
-  leveling.lasting(Integer.from_int(time.units), braking, jerk)
-}
-
-fn distance_between(origin: Meters, destination: Meters) -> Positive {
-  require origin != destination
-
-  in_units(destination.units, position_unit).sub(in_units(origin.units, position_unit)).abs()
+  time = leveling.time else return given
+  given.lasting(Integer.from_int(time.units), braking, jerk)
 }
 
 // A trip as it would be if it went up. The jerks are in units of 1 / `scale`.
@@ -333,18 +256,18 @@ spec fn Profile.is_safe(self, d: Int, limits: Limits) -> Bool {
   course = Course.of(0, @times, @jerks)
   scale = @scale.value()
   is_power_of_ten(scale)
-    and course.fits(limits.upward_bounds(scale))
+    and course.fits(upward_bounds(limits, scale))
     and course.end_speed() == 0
     and 0 <= 2 * d * scale - course.travel_x2() < 2 * scale * landing_tolerance
-    and if limits.leveling is some(leveling) { course.obeys(leveling.upward_zone(d, scale)) }
+    and if limits.leveling is some(leveling) { course.obeys(upward_zone(leveling, d, scale)) }
 }
 
 fn mirrored_profile(distance: Positive, limits: Limits) -> Profile {
   require limits.are_mirrored()
   claim result.is_safe(distance.value(), limits), result.has_its_times(limits)
-  claim result.mirrors(timing.quickest(distance, limits.in_units()))
+  claim result.mirrors(timing.quickest(distance, mirrored_limits_of(limits)))
 
-  times = timing.quickest(distance, limits.in_units())
+  times = timing.quickest(distance, mirrored_limits_of(limits))
 
   // The jerk is rounded down, so the car can't exceed a limit or pass the floor.
   leverage = times.leverage()
@@ -385,7 +308,7 @@ fn drive_profile(distance: Positive, limits: Limits) -> Profile {
     result.times.level.value() >= time.units - 2
   }
 
-  drive_limits = limits.for_drive()
+  drive_limits = drive_limits_of(limits)
   quickest = drive.quickest(distance, drive_limits)
   scale = drive_scale(quickest.grain_x2(), quickest.least_part_x2())
   jerks = quickest.jerks(scale)
@@ -406,7 +329,9 @@ pub fn plan(origin: Meters, destination: Meters, limits: Limits) -> Trip {
   claim result.origin == origin, result.destination == destination, result.limits == limits
   claim if origin != destination and limits.are_mirrored() {
     motion.total_time(result.phases)
-      == timing.quickest(distance_between(origin, destination), limits.in_units()).times().total()
+      == timing.quickest(distance_between(origin, destination), mirrored_limits_of(limits))
+        .times()
+        .total()
   }
 
   // The exception is for the library's multiplication and division, which are recursive.
@@ -446,7 +371,7 @@ pub fn plan(origin: Meters, destination: Meters, limits: Limits) -> Trip {
   }
 
   proof if limits.are_mirrored() {
-    quickest = timing.quickest(distance, limits.in_units())
+    quickest = timing.quickest(distance, mirrored_limits_of(limits))
     shape_holds_in_seconds(quickest.shape, origin, destination, limits, million)
     phases_suit_shape(phases, course, quickest)
   }
@@ -472,7 +397,12 @@ pub proof fn no_rival_is_quicker(
 
   claim (motion.total_time(plan(origin, destination, limits).phases) - 4) * parts <= rival.total()
 
-  timing.no_rival_is_quicker(distance_between(origin, destination), limits.in_units(), rival, parts)
+  timing.no_rival_is_quicker(
+    distance_between(origin, destination),
+    mirrored_limits_of(limits),
+    rival,
+    parts,
+  )
 }
 
 // In millionths of a meter, of a m/s and of a m/s². Up is positive.

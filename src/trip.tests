@@ -1,4 +1,5 @@
 import ./helpers { whole }
+import ./units { Limit, Rate, Seconds }
 
 const usual = Limits { speed: 2.5, acceleration: 1, jerk: 1.25 }
 

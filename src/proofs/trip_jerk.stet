@@ -2,10 +2,6 @@
 // j is that jerk, without its sign. d is the distance, before it's multiplied by the scale.
 part of trip
 
-spec fn signed(size: Int, origin: Meters, destination: Meters) -> Int {
-  if destination > origin { size } else { -size }
-}
-
 proof fn jerk_keeps_limits(limits: Limits, times: Times, scale: Int, d: Int, j: Int) {
   spec v = limits.speed.units * speed_unit
   spec a = limits.acceleration.units * acceleration_unit
@@ -22,28 +18,28 @@ proof fn jerk_keeps_limits(limits: Limits, times: Times, scale: Int, d: Int, j: 
   cancel(j, limits.jerk.units * scale, ramp * rise * span)
 }
 
-spec fn Limits.upward_bounds(self, scale: Int) -> Bounds {
+spec fn upward_bounds(limits: Limits, scale: Int) -> Bounds {
   Bounds.heading(
     true,
-    @speed.units * speed_unit * scale,
-    @acceleration.units * acceleration_unit * scale,
-    (@braking else @acceleration).units * acceleration_unit * scale,
-    @jerk.units * scale,
+    limits.speed.units * speed_unit * scale,
+    limits.acceleration.units * acceleration_unit * scale,
+    (limits.braking else limits.acceleration).units * acceleration_unit * scale,
+    limits.jerk.units * scale,
   )
 }
 
-spec fn Leveling.upward_zone(self, d: Int, scale: Int) -> Zone {
+spec fn upward_zone(leveling: Leveling, d: Int, scale: Int) -> Zone {
   Zone {
     is_up: true,
-    edge: (d - @distance.units * position_unit) * scale,
-    speed: @speed.units * speed_unit * scale,
+    edge: (d - leveling.distance.units * position_unit) * scale,
+    speed: leveling.speed.units * speed_unit * scale,
   }
 }
 
 // A level time may have lengthened the drive's leveling distance, which then includes the file's.
-spec fn Leveling.is_kept_by(self, longer: drive.Leveling) -> Bool {
-  longer.speed.value() == @speed.units * speed_unit
-    and longer.distance.value() >= @distance.units * position_unit
+spec fn is_kept_by(leveling: Leveling, longer: drive.Leveling) -> Bool {
+  longer.speed.value() == leveling.speed.units * speed_unit
+    and longer.distance.value() >= leveling.distance.units * position_unit
 }
 
 proof fn longer_zone_covers(
@@ -53,8 +49,8 @@ proof fn longer_zone_covers(
   d: Int,
   scale: Int,
 ) {
-  require scale > 0, course.obeys(longer.zone(d, scale)), leveling.is_kept_by(longer)
-  claim course.obeys(leveling.upward_zone(d, scale))
+  require scale > 0, course.obeys(longer.zone(d, scale)), is_kept_by(leveling, longer)
+  claim course.obeys(upward_zone(leveling, d, scale))
 }
 
 proof fn drive_profile_is_safe(
@@ -69,9 +65,9 @@ proof fn drive_profile_is_safe(
   require is_power_of_ten(scale), quickest.grain() <= scale * landing_tolerance
   require profile.times == quickest.run.times
   require quickest.fits(d, drive_limits), quickest.is_covered_by(profile.jerks, scale)
-  require drive_limits.bounds(scale) == limits.upward_bounds(scale)
+  require drive_limits.bounds(scale) == upward_bounds(limits, scale)
   require if limits.leveling is some(leveling) {
-    drive_limits.leveling is some(slow) and leveling.is_kept_by(slow) and quickest.levels(d, slow)
+    drive_limits.leveling is some(slow) and is_kept_by(leveling, slow) and quickest.levels(d, slow)
   }
 
   claim profile.is_safe(d, limits)
@@ -106,7 +102,7 @@ proof fn mirrored_course_is_safe(
   require course.brake == Leg { jerk: -j, ramp: times.ramp, rise: times.rise, steady: 0 }
   require course.stop == Leg { jerk: 0, ramp: 0, rise: 0, steady: 0 }
 
-  claim course.fits(limits.upward_bounds(scale)), course.end_speed() == 0
+  claim course.fits(upward_bounds(limits, scale)), course.end_speed() == 0
   claim course.travel_x2() == 2 * j * (times.ramp * times.rise * times.span)
 
   jerk_keeps_limits(limits, times, scale, d, j)
