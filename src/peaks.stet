@@ -4,7 +4,8 @@ part proofs/peaks_bounds
 import big { Integer }
 import ./exact { larger, zero }
 import ./motion { Bounds, Phase, State }
-import ./trip { Reading, Trip, is_nearest }
+import ./readings { Reading, is_nearest }
+import ./trip { Trip }
 
 // In millionths of a m/s and of a m/s². `acceleration` is that of speeding up.
 pub data Peaks { speed: Integer, acceleration: Integer, braking: Integer }
@@ -70,8 +71,8 @@ pub fn of(ride: Trip) -> Peaks {
       <= peaks.braking.value()
       <= (ride.limits.braking else ride.limits.acceleration).units
 
-    reading = ride.reading(phase.start)
-    proof trip.readings_keep_limits(ride, index, 0, reading)
+    reading = readings.of(ride, phase.start)
+    proof readings.readings_keep_limits(ride, index, 0, reading)
     gaining = reading.acceleration.mul_int(if ride.is_up() { 1 } else { -1 })
     peaks = Peaks {
       speed: larger(peaks.speed, reading.speed.abs()),

@@ -6,9 +6,10 @@ import ./motion { Stage }
 import ./numbers { brief, fixed }
 import ./peaks
 import ./reach { Verdict }
+import ./readings { Reading }
 import ./samples
 import ./timing { Shape }
-import ./trip { Overrun, Reading, Trip }
+import ./trip { Overrun, Trip }
 import ./units { Meters }
 
 table shape_text(shape: Shape) -> Str {

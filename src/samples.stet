@@ -2,7 +2,8 @@
 import big { Integer }
 import ./exact { Positive, at_least, divide, zero }
 import ./motion { Phase, Stage }
-import ./trip { Reading, Trip }
+import ./readings { Reading }
+import ./trip { Trip }
 
 // `time` is in microseconds. `stage` is the one that's starting or under way, and none on arrival.
 pub data Sample { time: Integer, stage: Stage?, reading: Reading }
@@ -18,7 +19,7 @@ spec fn Sample.is_in_phase(self, ride: Trip, index: Int) -> Bool {
   elapsed = @time.value() - start_time(ride, index)
   0 <= elapsed < phase.duration.value()
     and @stage == phase.stage
-    and ride.reads_as(phase.start.state().after(phase.jerk.value(), elapsed), @reading)
+    and readings.reads_as(ride, phase.start.state().after(phase.jerk.value(), elapsed), @reading)
 }
 
 spec fn Sample.is_arrival(self, ride: Trip) -> Bool {
@@ -59,7 +60,7 @@ fn next_multiple(time: Integer, step: Positive) -> Integer {
 // Visits each multiple of `step`, the start of each phase and the arrival, in order. Each sample is
 // worked out from its phase's exact start, so errors can't build up, and nothing is kept.
 pub fn for_each<E>(ride: Trip, step: Positive, visit: fn(Sample) fails E) {
-  claim before show(sample, _) { sample.is_on(ride) and ride.allows(sample.reading) }
+  claim before show(sample, _) { sample.is_on(ride) and readings.allows(ride, sample.reading) }
   claim before show(sample, _) {
     every show(earlier, _) returned _ { earlier.time.value() < sample.time.value() }
   }
@@ -88,9 +89,9 @@ pub fn for_each<E>(ride: Trip, step: Positive, visit: fn(Sample) fails E) {
       invariant has_each_step(step.value(), time.value()), has_each_start(ride, index)
       invariant time.value() == phase_start.value() or was_shown(phase_start.value())
 
-      reading = ride.reading(phase.after(time.sub(phase_start)))
+      reading = readings.of(ride, phase.after(time.sub(phase_start)))
       sample = Sample { time: copy time, stage: phase.stage, reading }
-      proof trip.readings_keep_limits(
+      proof readings.readings_keep_limits(
         ride,
         index,
         time.value() - phase_start.value(),
@@ -103,7 +104,7 @@ pub fn for_each<E>(ride: Trip, step: Positive, visit: fn(Sample) fails E) {
     phase_start = phase_end
   }
 
-  reading = ride.reading(ride.end())
-  proof trip.end_reads_as_the_floor(ride, reading)
+  reading = readings.of(ride, ride.end())
+  proof readings.end_reads_as_the_floor(ride, reading)
   show(Sample { time: phase_start, stage: none, reading }, visit)
 }

@@ -1,5 +1,5 @@
 // Plans a trip between two heights, in meters and seconds.
-part proofs/trip_jerk, proofs/trip_scale, proofs/trip_reading, proofs/trip_shape
+part proofs/trip_jerk, proofs/trip_scale, proofs/trip_shape
 
 import big { Integer }
 import ./drive
@@ -7,6 +7,7 @@ import ./exact { Natural, Positive, at_least, cancel, divide, smaller, zero }
 import ./limits { Leveling, Limits }
 import ./motion { Bounds, Course, Leg, Motion, Phase, Stage, State, Zone, has_stage }
 import ./reach { Verdict }
+import ./readings { is_nearest }
 import ./schedule { Jerks, Schedule }
 import ./timing { Shape, Times }
 import ./units {
@@ -405,81 +406,9 @@ pub proof fn no_rival_is_quicker(
   )
 }
 
-// In millionths of a meter, of a m/s and of a m/s². Up is positive.
-pub data Reading { position: Integer, speed: Integer, acceleration: Integer }
-
-// Says that no whole number is nearer than `rounded` to `exact / unit`.
-pub spec fn is_nearest(rounded: Int, exact: Int, unit: Int) -> Bool {
-  -unit <= 2 * (rounded * unit - exact) <= unit
-}
-
 // A millionth of a m/s and of a m/s², in the trip's own units.
 pub spec fn Trip.speed_millionth(self) -> Int { million * million * @scale.value() }
 pub spec fn Trip.acceleration_millionth(self) -> Int { million * @scale.value() }
-
-// Says that the reading is the state, to the nearest millionth.
-pub spec fn Trip.reads_as(self, state: State, reading: Reading) -> Bool {
-  is_nearest(reading.position.value(), state.position_x6, 6 * micrometer(@scale.value()))
-    and is_nearest(reading.speed.value(), state.speed_x2, 2 * @speed_millionth())
-    and is_nearest(reading.acceleration.value(), state.acceleration, @acceleration_millionth())
-}
-
-// Says that the reading is within the limits, and doesn't show the car moving the wrong way.
-spec fn Trip.allows_motion(self, reading: Reading) -> Bool {
-  speed = reading.speed.value()
-  acceleration = reading.acceleration.value()
-  0 <= (if @destination >= @origin { speed } else { -speed }) <= @limits.speed.units
-    and -(@limits.braking else @limits.acceleration).units
-      <= (if @destination > @origin { acceleration } else { -acceleration })
-      <= @limits.acceleration.units
-}
-
-// Says that it also shows the car between the two floors.
-pub spec fn Trip.allows(self, reading: Reading) -> Bool {
-  low = min(@origin.units, @destination.units)
-  high = max(@origin.units, @destination.units)
-  @allows_motion(reading) and low <= reading.position.value() <= high
-}
-
-pub spec fn Reading.is_at_rest(self, height: Meters) -> Bool {
-  @position.value() == height.units and @speed.value() == 0 and @acceleration.value() == 0
-}
-
-// The reading is taken `elapsed` microseconds into the phase.
-pub proof fn readings_keep_limits(ride: Trip, index: Size, elapsed: Int, reading: Reading) {
-  require index < ride.phases.size, 0 <= elapsed <= ride.phases[index].duration.value()
-  require ride.reads_as(ride.phases[index].state_at(elapsed, 1), reading)
-  claim ride.allows(reading)
-
-  state = ride.phases[index].state_at(elapsed, 1)
-  limits_hold_at_every_instant(ride, index, elapsed, 1)
-  stays_between_the_floors(ride, index, elapsed, 1)
-  rounding_keeps_limits(ride, state, reading)
-  nearest_stays_between(
-    reading.position.value(),
-    state.position_x6,
-    6 * micrometer(ride.scale.value()),
-    min(ride.origin.units, ride.destination.units),
-    max(ride.origin.units, ride.destination.units),
-  )
-}
-
-// The car stops a little short, but that's never enough to show.
-pub proof fn end_reads_as_the_floor(ride: Trip, reading: Reading) {
-  require ride.reads_as(ride.last_state(), reading)
-  claim reading.is_at_rest(ride.destination)
-}
-
-// Rounds to the nearest millionth. A limit is a whole number of those, so this can't round past it.
-pub fn Trip.reading(self, state: Motion) -> Reading {
-  claim @reads_as(state.state(), result)
-
-  Reading {
-    position: divide(state.position_x6, @scale.mul_int(6 * position_unit), :half_up),
-    speed: divide(state.speed_x2, @scale.mul_int(2 * speed_unit), :half_up),
-    acceleration: divide(state.acceleration, @scale.mul_int(acceleration_unit), :half_up),
-  }
-}
 
 // The phases' jerks in m/s³, each as a count of its last decimal place.
 pub data JerkColumn { units: List<Integer>, places: Size }

@@ -3,8 +3,8 @@ import ./units { Limit, Rate, Seconds }
 
 const usual = Limits { speed: 2.5, acceleration: 1, jerk: 1.25 }
 
-fn resting_at(height: Meters) -> Reading {
-  Reading { position: whole(height.units), speed: whole(0), acceleration: whole(0) }
+fn resting_at(height: Meters) -> readings.Reading {
+  readings.Reading { position: whole(height.units), speed: whole(0), acceleration: whole(0) }
 }
 
 test "a trip whose ideal times are whole microseconds uses the limits exactly" {
@@ -14,15 +14,18 @@ test "a trip whose ideal times are whole microseconds uses the limits exactly" {
     == [800, 1700, 800, 8700, 800, 1700, 800].map(ms => whole(ms * 1000))
   expect trip.duration() == whole(15_300_000)
   expect trip.phases[0].jerk == whole(1_250_000).mul(trip.scale)
-  expect trip.reading(trip.phases[3].start)
-    == Reading { position: whole(4_125_000), speed: whole(2_500_000), acceleration: whole(0) }
+  expect readings.of(trip, trip.phases[3].start) == readings.Reading {
+    position: whole(4_125_000),
+    speed: whole(2_500_000),
+    acceleration: whole(0),
+  }
 }
 
 test "a trip to the same height has no phases" {
   trip = plan(-3.5, -3.5, usual)
   expect trip.verdict is none and trip.phases.is_empty()
   expect trip.duration() == whole(0)
-  expect trip.reading(trip.end()) == resting_at(-3.5)
+  expect readings.of(trip, trip.end()) == resting_at(-3.5)
 }
 
 // Stopping from this speed takes 0.08 m, so the distance alone levels for 1 s.
@@ -40,7 +43,7 @@ test "a trip levels for the time that's set, at leveling speed" {
   trip = plan(0, 30, leveled_for(time))
   level = trip.phases.first_where(phase => phase.stage is :level) else panic("expected phase 8")
   expect level.duration == whole(time.units)
-  expect trip.reading(level.start).speed == whole(200_000)
+  expect readings.of(trip, level.start).speed == whole(200_000)
 }
 
 test "a trip that's barely above leveling speed brakes early, and so levels a little longer" {
@@ -81,9 +84,9 @@ test "any trip that runs above leveling speed levels for long enough" (
 
 fn expect_safe_arrival(origin: Meters, destination: Meters, limits: Limits) {
   trip = plan(origin, destination, limits)
-  expect trip.reading(trip.end()) == resting_at(destination)
+  expect readings.of(trip, trip.end()) == resting_at(destination)
   for phase in trip.phases {
-    reading = trip.reading(phase.start)
+    reading = readings.of(trip, phase.start)
     expect at_least(whole(limits.speed.units), reading.speed.abs())
     limit = if reading.acceleration.negative == (destination < origin) {
       limits.acceleration

@@ -2,7 +2,7 @@
 part of peaks
 
 proof fn rounding_stays_in_bounds(peaks: Peaks, ride: Trip, state: State, reading: Reading) {
-  require ride.reads_as(state, reading)
+  require readings.reads_as(ride, state, reading)
   require size(reading.speed.value()) <= peaks.speed.value()
   require forward(state.speed_x2, ride) >= 0
   require -peaks.braking.value()

@@ -1,5 +1,5 @@
 // Why rounding a state can't take it past a bound that's a whole number of millionths.
-part of trip
+part of readings
 
 proof fn nearest_stays_between(rounded: Int, exact: Int, unit: Int, low: Int, high: Int) {
   require unit > 0, is_nearest(rounded, exact, unit), low * unit <= exact <= high * unit
@@ -7,8 +7,8 @@ proof fn nearest_stays_between(rounded: Int, exact: Int, unit: Int, low: Int, hi
 }
 
 proof fn rounding_keeps_limits(ride: Trip, state: State, reading: Reading) {
-  require ride.bounds().contain(state), ride.reads_as(state, reading)
-  claim ride.allows_motion(reading)
+  require ride.bounds().contain(state), reads_as(ride, state, reading)
+  claim allows_motion(ride, reading)
 
   scale = ride.scale.value()
   speed = ride.limits.speed.units
