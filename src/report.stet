@@ -2,6 +2,7 @@
 import printf
 import unicode
 import ./exact { Positive }
+import ./figures { Overrun }
 import ./motion { Stage }
 import ./numbers { brief, fixed }
 import ./peaks
@@ -9,7 +10,7 @@ import ./reach { Verdict }
 import ./readings { Reading }
 import ./samples
 import ./timing { Shape }
-import ./trip { Overrun, Trip }
+import ./trip { Trip }
 import ./units { Meters }
 
 table shape_text(shape: Shape) -> Str {
@@ -36,7 +37,7 @@ fn phase_number(stage: Stage) -> Text { "{Int(stage) + 1}" }
 
 fn phase_table(ride: Trip) -> Text {
   var rows: List<List<Text>> = [["Phase", "Duration (s)", "Jerk (m/s³)"]]
-  jerks = ride.jerk_column()
+  jerks = figures.jerk_column(ride)
   for index, phase in ride.phases {
     rows.push([
       "{phase_number(phase.stage)} {phase.stage.title}",
@@ -49,14 +50,14 @@ fn phase_table(ride: Trip) -> Text {
 }
 
 // The peaks, and for a drive with its own way of braking, where that starts.
-fn figures(ride: Trip) -> Text {
+fn peaks_and_braking(ride: Trip) -> Text {
   top = peaks.of(ride)
   speed = "Peak speed {brief(top.speed)} m/s"
   if ride.limits.are_mirrored() {
     return "{speed}, peak acceleration {brief(top.hardest())} m/s²"
   }
 
-  distance = ride.braking_distance() else panic("a car that moves has to slow down")
+  distance = figures.braking_distance(ride) else panic("a car that moves has to slow down")
   """
     {speed}, peak acceleration {brief(top.acceleration)} m/s², peak braking {brief(top.braking)} m/s²
     Braking starts {brief(distance)} m from the floor.
@@ -65,7 +66,7 @@ fn figures(ride: Trip) -> Text {
 
 // A further line, if phase 8 is longer than was asked.
 fn overrun_line(ride: Trip) -> Text {
-  Overrun { duration, asked } = ride.level_overrun() else return ""
+  Overrun { duration, asked } = figures.level_overrun(ride) else return ""
   "\nPhase 8 lasts {brief(duration)} s, not the {brief(asked)} s asked for, "
     + "to keep the leveling distance."
 }
@@ -80,7 +81,7 @@ fn summary(ride: Trip, origin_name: Str, destination_name: Str) -> Text {
   """
     {route}: {brief(ride.distance())} m {direction} in {brief(ride.duration())} s
     {verdict_text(verdict)}
-    {figures(ride)}{overrun_line(ride)}
+    {peaks_and_braking(ride)}{overrun_line(ride)}
 
     {phase_table(ride)}
     """

@@ -1,5 +1,5 @@
 // Plans a trip between two heights, in meters and seconds.
-part proofs/trip_jerk, proofs/trip_scale, proofs/trip_shape
+part proofs/trip_jerk, proofs/trip_shape
 
 import big { Integer }
 import ./drive
@@ -7,12 +7,11 @@ import ./exact { Natural, Positive, at_least, cancel, divide, smaller, zero }
 import ./limits { Leveling, Limits }
 import ./motion { Bounds, Course, Leg, Motion, Phase, Stage, State, Zone, has_stage }
 import ./reach { Verdict }
-import ./readings { is_nearest }
 import ./schedule { Jerks, Schedule }
 import ./timing { Shape, Times }
 import ./units {
   Meters, acceleration_unit, distance_between, in_units, is_power_of_ten, micrometer,
-  micrometers_between, million, places, position_unit, signed, speed_unit,
+  micrometers_between, million, position_unit, signed, speed_unit,
 }
 
 // A trip ends less than 0.0001 mm short, so its last position rounds to the floor's exact height.
@@ -99,7 +98,7 @@ pub spec fn have_their_stages(phases: [Phase], verdict: Verdict, limits: Limits)
 }
 
 // Says that phase 8 lasts at least this many microseconds. If it's dropped, it lasts none.
-spec fn levels_for(phases: [Phase], least: Int) -> Bool {
+pub spec fn levels_for(phases: [Phase], least: Int) -> Bool {
   least <= 0 or any phase in phases { phase.stage is :level and phase.duration.value() >= least }
 }
 
@@ -410,45 +409,6 @@ pub proof fn no_rival_is_quicker(
 pub spec fn Trip.speed_millionth(self) -> Int { million * million * @scale.value() }
 pub spec fn Trip.acceleration_millionth(self) -> Int { million * @scale.value() }
 
-// The phases' jerks in m/s³, each as a count of its last decimal place.
-pub data JerkColumn { units: List<Integer>, places: Size }
-
-// A jerk of 1 m/s³ is a million times the scale, as in `Limits.bounds`.
-spec fn JerkColumn.is_exact(self, ride: Trip) -> Bool {
-  @units.size == ride.phases.size and every index, phase in ride.phases {
-    @units[index].value() * million * ride.scale.value() == phase.jerk.value() * pow10(@places)
-  }
-}
-
-// Uses the fewest places, six at least, that show every jerk exactly. A jerk is never rounded for
-// printing, so the printed phases are the trip itself.
-pub fn Trip.jerk_column(self) -> JerkColumn {
-  claim result.is_exact(self), result.places >= 6
-  claim result.places == 6 or any units in result.units { units.value() % 10 != 0 }
-
-  proof zeros_give_the_power(@scale.value())
-  var column = JerkColumn {
-    units: @phases.map(phase => phase.jerk),
-    places: places + @scale.decimal().count("0"),
-  }
-
-  while column.places > places and column.units.all(ends_in_zero) {
-    invariant column.is_exact(self), column.places >= 6
-
-    column = JerkColumn { units: column.units.map(tenth), places: column.places - 1 }
-  }
-
-  column
-}
-
-fn tenth(n: Integer) -> Integer { divide(n, Integer.from_int(10), :floor) }
-
-fn ends_in_zero(n: Integer) -> Bool {
-  claim result == (n.value() % 10 == 0)
-
-  n.sub(tenth(n).mul_int(10)).is_zero()
-}
-
 // Where the phases leave the car.
 pub fn Trip.end(self) -> Motion {
   claim result.state() == @last_state()
@@ -462,49 +422,6 @@ pub fn Trip.distance(self) -> Integer {
   claim result.value() == micrometers_between(@origin, @destination)
 
   Integer.from_int(@destination.units).sub_int(@origin.units).abs()
-}
-
-// Says that `distance` is how far the phase starts from the floor, to the nearest micrometer.
-spec fn Trip.is_left_at(self, phase: Phase, distance: Int) -> Bool {
-  unit_x6 = 6 * micrometer(@scale.value())
-  left_x6 = @destination.units * unit_x6 - phase.start.state().position_x6
-  is_nearest(distance, max(left_x6, -left_x6), unit_x6)
-}
-
-// How far the car is from the floor when it starts to slow down, in micrometers.
-pub fn Trip.braking_distance(self) -> Integer? {
-  spec first_stage = if has_stage(@phases, :brake_on) { Stage.brake_on } else { Stage.stop_on }
-  claim (result is none) == (@verdict is none)
-  claim if result is some(distance) {
-    any phase in @phases {
-      phase.stage == first_stage and @is_left_at(phase, distance.value())
-    }
-  }
-
-  stage: Stage = if @phases.any(phase => phase.stage is :brake_on) { :brake_on } else { :stop_on }
-  first = try @phases.first_where(phase => phase.stage == stage)
-  micrometer_x6 = @scale.mul_int(6 * position_unit)
-  left_x6 = micrometer_x6.mul_int(@destination.units).sub(first.start.position_x6).abs()
-  divide(left_x6, micrometer_x6, :half_up)
-}
-
-// How long phase 8 lasts, and the level time that was asked for, in microseconds.
-pub data Overrun { duration: Integer, asked: Integer }
-
-// Returns both times if phase 8 is more than a millisecond longer than the level time.
-pub fn Trip.level_overrun(self) -> Overrun? {
-  claim (result is not none)
-    == (@limits.level_time() is some(time) and levels_for(@phases, time.units + 1001))
-  claim if result is some(overrun) and @limits.level_time() is some(time) {
-    overrun.asked.value() == time.units and any phase in @phases {
-      phase.stage is :level and phase.duration.value() == overrun.duration.value()
-    }
-  }
-
-  asked = Integer.from_int((try @limits.leveling?.time).units)
-  level = try @phases.first_where(phase => phase.stage is :level)
-  if at_least(asked.add_int(1000), level.duration) { return none }
-  Overrun { duration: level.duration, asked }
 }
 
 // In microseconds.

@@ -1,10 +1,11 @@
 import ./helpers { whole }
+import ./readings { Reading }
 import ./units { Limit, Rate, Seconds }
 
 const usual = Limits { speed: 2.5, acceleration: 1, jerk: 1.25 }
 
-fn resting_at(height: Meters) -> readings.Reading {
-  readings.Reading { position: whole(height.units), speed: whole(0), acceleration: whole(0) }
+fn resting_at(height: Meters) -> Reading {
+  Reading { position: whole(height.units), speed: whole(0), acceleration: whole(0) }
 }
 
 test "a trip whose ideal times are whole microseconds uses the limits exactly" {
@@ -14,11 +15,8 @@ test "a trip whose ideal times are whole microseconds uses the limits exactly" {
     == [800, 1700, 800, 8700, 800, 1700, 800].map(ms => whole(ms * 1000))
   expect trip.duration() == whole(15_300_000)
   expect trip.phases[0].jerk == whole(1_250_000).mul(trip.scale)
-  expect readings.of(trip, trip.phases[3].start) == readings.Reading {
-    position: whole(4_125_000),
-    speed: whole(2_500_000),
-    acceleration: whole(0),
-  }
+  expect readings.of(trip, trip.phases[3].start)
+    == Reading { position: whole(4_125_000), speed: whole(2_500_000), acceleration: whole(0) }
 }
 
 test "a trip to the same height has no phases" {

@@ -1,5 +1,5 @@
 // Why counting the scale's zeros gives the number of places that it adds to a jerk.
-part of trip
+part of figures
 
 proof fn zeros_give_the_power(scale: Int) {
   require is_power_of_ten(scale)
