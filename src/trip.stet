@@ -1,21 +1,17 @@
 // Plans a trip between two heights, in meters and seconds.
-part proofs/trip_jerk, proofs/trip_shape
+part proofs/trip_heading, proofs/trip_shape
 
 import big { Integer }
-import ./drive
-import ./exact { Natural, Positive, at_least, cancel, divide, smaller, zero }
+import ./exact { Positive, zero }
 import ./limits { Leveling, Limits }
-import ./motion { Bounds, Course, Leg, Motion, Phase, Stage, State, Zone, has_stage }
+import ./motion { Bounds, Course, Leg, Motion, Phase, Stage, State, has_stage }
+import ./profiles { Profile, drive_profile, mirrored_limits_of, mirrored_profile }
 import ./reach { Verdict }
-import ./schedule { Jerks, Schedule }
 import ./timing { Shape, Times }
 import ./units {
-  Meters, acceleration_unit, distance_between, in_units, is_power_of_ten, micrometer,
-  micrometers_between, million, position_unit, signed, speed_unit,
+  Meters, distance_between, in_units, is_power_of_ten, micrometer, micrometers_between, million,
+  position_unit, signed,
 }
-
-// A trip ends less than 0.0001 mm short, so its last position rounds to the floor's exact height.
-const landing_tolerance = position_unit / 10
 
 pub type Trip {
   pub readonly origin: Meters,
@@ -194,135 +190,6 @@ pub proof fn stays_between_the_floors(ride: Trip, index: Size, elapsed: Int, par
   } else {
     mul_monotonic(6 * ride.destination.units * unit, last.position_x6, cube)
   }
-}
-
-// Returns the least power of ten that makes a unit of jerk fine enough to land the car within the
-// tolerance. `leverage` is how far the car travels for each unit of jerk.
-fn scale_for(leverage: Natural, tolerance: Positive) -> Positive {
-  claim leverage.value() <= result.value() * tolerance.value()
-  claim is_power_of_ten(result.value())
-
-  var scale: Positive = Integer.from_int(1)
-  while not at_least(scale.mul(tolerance), leverage) {
-    decreases leverage.value() - scale.value()
-
-    // allow(slow-guard): this runs a few dozen times at most, on numbers of a few words.
-    scale = scale.mul_int(10)
-  }
-
-  scale
-}
-
-fn mirrored_limits_of(limits: Limits) -> timing.Limits {
-  timing.Limits {
-    speed: in_units(limits.speed.units, speed_unit),
-    acceleration: in_units(limits.acceleration.units, acceleration_unit),
-    jerk: in_units(limits.jerk.units, 1),
-  }
-}
-
-fn drive_limits_of(limits: Limits) -> drive.Limits {
-  timing.Limits { speed, acceleration, jerk } = mirrored_limits_of(limits)
-  braking = in_units((limits.braking else limits.acceleration).units, acceleration_unit)
-  leveling = if limits.leveling is some(slow) {
-    some(drive_leveling_of(slow, braking, jerk))
-  } else {
-    none
-  }
-
-  drive.Limits { speed, acceleration, braking, jerk, leveling }
-}
-
-fn drive_leveling_of(leveling: Leveling, braking: Positive, jerk: Positive) -> drive.Leveling {
-  claim is_kept_by(leveling, result)
-  claim if leveling.time is some(time) {
-    result.has_room_for(time.units, braking.value(), jerk.value())
-  }
-
-  given = drive.Leveling {
-    speed: in_units(leveling.speed.units, speed_unit),
-    distance: in_units(leveling.distance.units, position_unit),
-  }
-
-  time = leveling.time else return given
-  given.lasting(Integer.from_int(time.units), braking, jerk)
-}
-
-// A trip as it would be if it went up. The jerks are in units of 1 / `scale`.
-data Profile { verdict: Verdict, times: Schedule, jerks: Jerks, scale: Positive }
-
-// Says that it keeps to the limits, and ends at rest less than the tolerance short of d.
-spec fn Profile.is_safe(self, d: Int, limits: Limits) -> Bool {
-  course = Course.of(0, @times, @jerks)
-  scale = @scale.value()
-  is_power_of_ten(scale)
-    and course.fits(upward_bounds(limits, scale))
-    and course.end_speed() == 0
-    and 0 <= 2 * d * scale - course.travel_x2() < 2 * scale * landing_tolerance
-    and if limits.leveling is some(leveling) { course.obeys(upward_zone(leveling, d, scale)) }
-}
-
-fn mirrored_profile(distance: Positive, limits: Limits) -> Profile {
-  require limits.are_mirrored()
-  claim result.is_safe(distance.value(), limits), result.has_its_times(limits)
-  claim result.mirrors(timing.quickest(distance, mirrored_limits_of(limits)))
-
-  times = timing.quickest(distance, mirrored_limits_of(limits))
-
-  // The jerk is rounded down, so the car can't exceed a limit or pass the floor.
-  leverage = times.leverage()
-  scale = scale_for(leverage, Integer.from_int(landing_tolerance))
-  jerk = divide(distance.mul(scale), leverage, :floor)
-
-  spec j = jerk.value()
-  spec d = distance.value()
-  prove 0 <= d * scale.value() - j * leverage.value() < leverage.value()
-  prove j >= 0
-
-  jerks = Jerks { speed_up: jerk, brake: jerk, stop: zero }
-  proof mirrored_course_is_safe(
-    Course.of(0, times.schedule(), jerks),
-    limits,
-    times.times(),
-    scale.value(),
-    d,
-    j,
-  )
-  Profile { verdict: :runs(times.shape), times: times.schedule(), jerks, scale }
-}
-
-// The landing tolerance alone would let rounding take away much of a tiny part's jerk, or all of
-// it, so it may take at most a millionth of any part.
-fn drive_scale(grain: Natural, least_part: Positive) -> Positive {
-  claim is_power_of_ten(result.value())
-  claim grain.value() <= result.value() * min(landing_tolerance, least_part.value())
-
-  millionth = divide(least_part, Integer.from_int(million), :ceiling)
-  tolerance = smaller(Integer.from_int(landing_tolerance), millionth)
-  scale_for(grain, tolerance)
-}
-
-fn drive_profile(distance: Positive, limits: Limits) -> Profile {
-  claim result.is_safe(distance.value(), limits), result.has_its_times(limits)
-  claim if limits.level_time() is some(time) and result.verdict is :runs(_) {
-    result.times.level.value() >= time.units - 2
-  }
-
-  drive_limits = drive_limits_of(limits)
-  quickest = drive.quickest(distance, drive_limits)
-  scale = drive_scale(quickest.grain_x2(), quickest.least_part_x2())
-  jerks = quickest.jerks(scale)
-  verdict = reach.verdict(distance, drive_limits)
-  proof if limits.level_time() is some(time) and drive_limits.leveling is some(slow) {
-    if verdict is :runs(_) {
-      drive.levels_for_the_time(quickest, slow, drive_limits, time.units)
-    }
-  }
-
-  spec timed = quickest
-  profile = Profile { verdict, times: quickest.run.times, jerks, scale }
-  proof drive_profile_is_safe(profile, timed, distance.value(), drive_limits, limits)
-  profile
 }
 
 pub fn plan(origin: Meters, destination: Meters, limits: Limits) -> Trip {

@@ -1,3 +1,4 @@
+import ./exact { at_least }
 import ./helpers { whole }
 import ./readings { Reading }
 import ./units { Limit, Rate, Seconds }

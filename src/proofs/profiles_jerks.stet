@@ -1,6 +1,6 @@
 // Why the jerk, once it's rounded down, keeps the car within the limits and lands it at the floor.
 // j is that jerk, without its sign. d is the distance, before it's multiplied by the scale.
-part of trip
+part of profiles
 
 proof fn jerk_keeps_limits(limits: Limits, times: Times, scale: Int, d: Int, j: Int) {
   spec v = limits.speed.units * speed_unit
@@ -16,30 +16,6 @@ proof fn jerk_keeps_limits(limits: Limits, times: Times, scale: Int, d: Int, j: 
   cancel(j * ramp * rise, v * scale, span)
   cancel(j * ramp, a * scale, rise * span)
   cancel(j, limits.jerk.units * scale, ramp * rise * span)
-}
-
-spec fn upward_bounds(limits: Limits, scale: Int) -> Bounds {
-  Bounds.heading(
-    true,
-    limits.speed.units * speed_unit * scale,
-    limits.acceleration.units * acceleration_unit * scale,
-    (limits.braking else limits.acceleration).units * acceleration_unit * scale,
-    limits.jerk.units * scale,
-  )
-}
-
-spec fn upward_zone(leveling: Leveling, d: Int, scale: Int) -> Zone {
-  Zone {
-    is_up: true,
-    edge: (d - leveling.distance.units * position_unit) * scale,
-    speed: leveling.speed.units * speed_unit * scale,
-  }
-}
-
-// A level time may have lengthened the drive's leveling distance, which then includes the file's.
-spec fn is_kept_by(leveling: Leveling, longer: drive.Leveling) -> Bool {
-  longer.speed.value() == leveling.speed.units * speed_unit
-    and longer.distance.value() >= leveling.distance.units * position_unit
 }
 
 proof fn longer_zone_covers(
@@ -106,46 +82,4 @@ proof fn mirrored_course_is_safe(
   claim course.travel_x2() == 2 * j * (times.ramp * times.rise * times.span)
 
   jerk_keeps_limits(limits, times, scale, d, j)
-}
-
-spec fn headed(leg: Leg, origin: Meters, destination: Meters) -> Leg {
-  Leg { ..leg, jerk: signed(leg.jerk, origin, destination) }
-}
-
-// Says that the course is the profile's, from the origin and toward the destination.
-spec fn Profile.leads_from(self, course: Course, origin: Meters, destination: Meters) -> Bool {
-  upward = Course.of(0, @times, @jerks)
-  course.origin == origin.units * micrometer(@scale.value())
-    and course.speed_up == headed(upward.speed_up, origin, destination)
-    and course.brake == headed(upward.brake, origin, destination)
-    and course.stop == headed(upward.stop, origin, destination)
-}
-
-proof fn heading_sets_signs(upward: Course, course: Course, origin: Meters, destination: Meters) {
-  require course.speed_up == headed(upward.speed_up, origin, destination)
-  require course.brake == headed(upward.brake, origin, destination)
-  require course.stop == headed(upward.stop, origin, destination)
-  claim course.top_speed() == signed(upward.top_speed(), origin, destination)
-  claim course.level_speed() == signed(upward.level_speed(), origin, destination)
-  claim course.end_speed() == signed(upward.end_speed(), origin, destination)
-  claim course.approach_x2() == signed(upward.approach_x2(), origin, destination)
-  claim course.travel_x2() == signed(upward.travel_x2(), origin, destination)
-}
-
-proof fn safe_either_way(
-  profile: Profile,
-  course: Course,
-  origin: Meters,
-  destination: Meters,
-  limits: Limits,
-) {
-  require origin != destination, profile.leads_from(course, origin, destination)
-  require profile.is_safe(micrometers_between(origin, destination) * position_unit, limits)
-  claim course.fits(limits.bounds(origin, destination, profile.scale.value()))
-  claim is_arrival(course.end(), origin, destination, micrometer(profile.scale.value()))
-  claim if limits.leveling is some(leveling) {
-    course.obeys(leveling.zone(origin, destination, profile.scale.value()))
-  }
-
-  heading_sets_signs(Course.of(0, profile.times, profile.jerks), course, origin, destination)
 }
