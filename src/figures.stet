@@ -6,7 +6,8 @@ import big { Integer }
 import ./exact { at_least, divide }
 import ./motion { Phase, Stage, has_stage }
 import ./readings { is_nearest }
-import ./trip { Trip, levels_for }
+import ./rules { levels_for }
+import ./trip { Trip }
 import ./units { is_power_of_ten, micrometer, million, places, position_unit }
 
 // The phases' jerks in m/s³, each as a count of its last decimal place.

@@ -1,4 +1,7 @@
-// Plans a trip between two heights, in meters and seconds.
+// Plans a trip between two heights.
+//
+// The claims on `Trip` say what `plan` promises of every trip. The proofs that follow `plan` carry
+// them to every instant, and compare the trip with its rivals.
 part proofs/trip_heading, proofs/trip_shape
 
 import big { Integer }
@@ -7,12 +10,14 @@ import ./limits { Leveling, Limits }
 import ./motion { Bounds, Course, Leg, Motion, Phase, Stage, State, has_stage }
 import ./profiles { Profile, drive_profile, mirrored_limits_of, mirrored_profile }
 import ./reach { Verdict }
+import ./rules { calls_for, have_their_stages, is_arrival, levels_for, suit }
 import ./timing { Shape, Times }
 import ./units {
   Meters, distance_between, in_units, is_power_of_ten, micrometer, micrometers_between, million,
   position_unit, signed,
 }
 
+// Its phases are in the units that the units module describes.
 pub type Trip {
   pub readonly origin: Meters,
   pub readonly destination: Meters,
@@ -53,79 +58,62 @@ pub type Trip {
     @origin == @destination and @phases.size == 0
   }
 
-pub spec fn Trip.first_state(self) -> State {
-  motion.resting_at(@origin.units * micrometer(@scale.value()))
-}
-
-pub spec fn Trip.last_state(self) -> State {
-  if @phases.last() is some(last) { last.end() } else { @first_state() }
-}
-
-// The car is at rest, at the floor or less than a tenth of a micrometer short of it. `unit` is a
-// micrometer.
-pub spec fn is_arrival(state: State, origin: Meters, destination: Meters, unit: Int) -> Bool {
-  below_x6 = 6 * destination.units * unit - state.position_x6
-  short_x6 = if destination >= origin { below_x6 } else { -below_x6 }
-  state.speed_x2 == 0 and state.acceleration == 0 and 0 <= 10 * short_x6 < 6 * unit
-}
-
-// The thresholds hold in any consistent units. These are micrometers and seconds.
-pub spec fn calls_for(shape: Shape, origin: Meters, destination: Meters, limits: Limits) -> Bool {
-  distance = micrometers_between(origin, destination)
-  timing.has_shape(
-    shape, distance, limits.speed.units, limits.acceleration.units, limits.jerk.units,
-  )
-}
-
-// Says that the phases are in order and have the ramps that they need, that there are none from 8
-// to 11 without leveling, and none from 4 to 7 on a trip that's too short to run above leveling
-// speed.
-pub spec fn have_their_stages(phases: [Phase], verdict: Verdict, limits: Limits) -> Bool {
-  motion.are_in_order(phases)
-    and has_stage(phases, :ramp_up)
-    and has_stage(phases, :ramp_down)
-    and has_stage(phases, :brake_on) == has_stage(phases, :brake_off)
-    and (verdict is not :only_levels or has_none_of(phases, :cruise, :brake_off))
-    and if limits.leveling is none {
-      has_stage(phases, :brake_on) and has_none_of(phases, :level, :stop_off)
-    } else {
-      has_stage(phases, :stop_on) and has_stage(phases, :stop_off)
-    }
-}
-
-// Says that phase 8 lasts at least this many microseconds. If it's dropped, it lasts none.
-pub spec fn levels_for(phases: [Phase], least: Int) -> Bool {
-  least <= 0 or any phase in phases { phase.stage is :level and phase.duration.value() >= least }
-}
-
-spec fn has_none_of(phases: [Phase], first: Stage, last: Stage) -> Bool {
-  every stage: Stage {
-    not (Int(first) <= Int(stage) <= Int(last) and has_stage(phases, stage))
+// Returns the quickest trip from rest at one height to rest at the other.
+pub fn plan(origin: Meters, destination: Meters, limits: Limits) -> Trip {
+  claim result.origin == origin, result.destination == destination, result.limits == limits
+  claim if origin != destination and limits.are_mirrored() {
+    motion.total_time(result.phases)
+      == timing.quickest(distance_between(origin, destination), mirrored_limits_of(limits))
+        .times()
+        .total()
   }
+
+  // The exception is for the library's multiplication and division, which are recursive.
+  claim never panics except ["deep recursion"]
+  claim terminates
+
+  if origin == destination {
+    return Trip {
+      origin,
+      destination,
+      limits,
+      verdict: none,
+      phases: [],
+      scale: Integer.from_int(1),
+    }
+  }
+
+  distance = distance_between(origin, destination)
+  profile = if limits.are_mirrored() {
+    mirrored_profile(distance, limits)
+  } else {
+    drive_profile(distance, limits)
+  }
+
+  Profile { verdict, times, jerks, scale } = profile
+  start = in_units(origin.units, position_unit).mul(scale)
+  signed_jerks = if destination > origin { jerks } else { jerks.neg() }
+  phases = motion.lay_out(start, times, signed_jerks)
+
+  spec course = Course.of(start.value(), times, signed_jerks)
+  proof times_give_the_stages(profile, phases, limits)
+  proof safe_either_way(profile, course, origin, destination, limits)
+  proof motion.phases_stay_within(phases, course, limits.bounds(origin, destination, scale.value()))
+  proof if limits.leveling is some(leveling) {
+    zone = leveling.zone(origin, destination, scale.value())
+    motion.phases_obey(phases, course, limits.bounds(origin, destination, scale.value()), zone)
+  }
+
+  proof if limits.are_mirrored() {
+    quickest = timing.quickest(distance, mirrored_limits_of(limits))
+    shape_holds_in_seconds(quickest.shape, origin, destination, limits, million)
+    phases_suit_shape(phases, course, quickest)
+  }
+
+  Trip { origin, destination, limits, verdict, phases, scale }
 }
 
-// Says that there are four ramps, and no cruise or hold at a limit that the shape doesn't reach.
-pub spec fn suit(phases: [Phase], shape: Shape) -> Bool {
-  phases.size > 0
-    and motion.are_in_order(phases)
-    and (every phase in phases {
-      phase.jerk.value() == phases[0].jerk.value() * phase.stage.jerk_sign
-        and Int(phase.stage) < Int(Stage.level)
-    })
-    and has_stage(phases, :ramp_up)
-    and has_stage(phases, :ramp_down)
-    and has_stage(phases, :brake_on)
-    and has_stage(phases, :brake_off)
-    and has_stage(phases, :hold) == has_stage(phases, :brake_hold)
-    and (shape.reaches_acceleration or not has_stage(phases, :hold))
-    and (shape.reaches_speed or not has_stage(phases, :cruise))
-}
-
-pub fn Trip.is_up(self) -> Bool { @destination > @origin }
-
-pub spec fn Trip.bounds(self) -> Bounds { @limits.bounds(@origin, @destination, @scale.value()) }
-
-// The instant is `elapsed / parts` microseconds into the phase.
+// No limit is exceeded at the instant that's `elapsed / parts` microseconds into a phase.
 pub proof fn limits_hold_at_every_instant(ride: Trip, index: Size, elapsed: Int, parts: Int) {
   require index < ride.phases.size, parts > 0
   require 0 <= elapsed <= ride.phases[index].duration.value() * parts
@@ -192,60 +180,6 @@ pub proof fn stays_between_the_floors(ride: Trip, index: Size, elapsed: Int, par
   }
 }
 
-pub fn plan(origin: Meters, destination: Meters, limits: Limits) -> Trip {
-  claim result.origin == origin, result.destination == destination, result.limits == limits
-  claim if origin != destination and limits.are_mirrored() {
-    motion.total_time(result.phases)
-      == timing.quickest(distance_between(origin, destination), mirrored_limits_of(limits))
-        .times()
-        .total()
-  }
-
-  // The exception is for the library's multiplication and division, which are recursive.
-  claim never panics except ["deep recursion"]
-  claim terminates
-
-  if origin == destination {
-    return Trip {
-      origin,
-      destination,
-      limits,
-      verdict: none,
-      phases: [],
-      scale: Integer.from_int(1),
-    }
-  }
-
-  distance = distance_between(origin, destination)
-  profile = if limits.are_mirrored() {
-    mirrored_profile(distance, limits)
-  } else {
-    drive_profile(distance, limits)
-  }
-
-  Profile { verdict, times, jerks, scale } = profile
-  start = in_units(origin.units, position_unit).mul(scale)
-  signed_jerks = if destination > origin { jerks } else { jerks.neg() }
-  phases = motion.lay_out(start, times, signed_jerks)
-
-  spec course = Course.of(start.value(), times, signed_jerks)
-  proof times_give_the_stages(profile, phases, limits)
-  proof safe_either_way(profile, course, origin, destination, limits)
-  proof motion.phases_stay_within(phases, course, limits.bounds(origin, destination, scale.value()))
-  proof if limits.leveling is some(leveling) {
-    zone = leveling.zone(origin, destination, scale.value())
-    motion.phases_obey(phases, course, limits.bounds(origin, destination, scale.value()), zone)
-  }
-
-  proof if limits.are_mirrored() {
-    quickest = timing.quickest(distance, mirrored_limits_of(limits))
-    shape_holds_in_seconds(quickest.shape, origin, destination, limits, million)
-    phases_suit_shape(phases, course, quickest)
-  }
-
-  Trip { origin, destination, limits, verdict, phases, scale }
-}
-
 // No trip that's made of the same seven phases, and that covers the distance within the limits, is
 // more than 4 microseconds quicker. The rival's times are in microseconds / `parts`.
 pub proof fn no_rival_is_quicker(
@@ -272,17 +206,7 @@ pub proof fn no_rival_is_quicker(
   )
 }
 
-// A millionth of a m/s and of a m/s², in the trip's own units.
-pub spec fn Trip.speed_millionth(self) -> Int { million * million * @scale.value() }
-pub spec fn Trip.acceleration_millionth(self) -> Int { million * @scale.value() }
-
-// Where the phases leave the car.
-pub fn Trip.end(self) -> Motion {
-  claim result.state() == @last_state()
-
-  if @phases.last() is some(last) { return last.after(last.duration) }
-  Motion.at_rest(in_units(@origin.units, position_unit).mul(@scale))
-}
+pub fn Trip.is_up(self) -> Bool { @destination > @origin }
 
 // In micrometers.
 pub fn Trip.distance(self) -> Integer {
@@ -299,3 +223,25 @@ pub fn Trip.duration(self) -> Integer {
   for phase in @phases { total = total.add(phase.duration) }
   total
 }
+
+// Where the phases leave the car.
+pub fn Trip.end(self) -> Motion {
+  claim result.state() == @last_state()
+
+  if @phases.last() is some(last) { return last.after(last.duration) }
+  Motion.at_rest(in_units(@origin.units, position_unit).mul(@scale))
+}
+
+pub spec fn Trip.first_state(self) -> State {
+  motion.resting_at(@origin.units * micrometer(@scale.value()))
+}
+
+pub spec fn Trip.last_state(self) -> State {
+  if @phases.last() is some(last) { last.end() } else { @first_state() }
+}
+
+pub spec fn Trip.bounds(self) -> Bounds { @limits.bounds(@origin, @destination, @scale.value()) }
+
+// A millionth of a m/s and of a m/s², in the trip's own units.
+pub spec fn Trip.speed_millionth(self) -> Int { million * million * @scale.value() }
+pub spec fn Trip.acceleration_millionth(self) -> Int { million * @scale.value() }
