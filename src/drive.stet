@@ -1,13 +1,14 @@
-// Times a trip for a drive that has its own braking limit, or that levels into the floor. The units
-// are the caller's, as in the timing module.
+// The drive planner, for a file with `braking` or `leveling`. Such a trip's top speed has no simple
+// formula, so it's found by a search, and each change of speed gets its own jerk. The mirrored
+// planner serves every other file, and its heading says why there are two.
 //
-// Such a trip's top speed has no simple formula, so it's found by a search.
+// Time is in whole ticks, and distance may be in any unit, as long as the limits use the same ones.
 part proofs/drive_jerks, proofs/drive_level_time
 
 import big { Integer }
+import ./drive_reach
 import ./exact { Cubic, Natural, Positive, at_least, divide, larger, smaller, zero }
 import ./motion { Bounds, Course, Zone }
-import ./reach
 import ./schedule { Change, Jerks, Schedule, no_change }
 
 pub data Leveling { speed: Positive, distance: Positive }
@@ -23,7 +24,7 @@ pub data Limits {
 // Says that the distance is enough to level for this time, and then stop within the limits b and j.
 pub spec fn Leveling.has_room_for(self, time: Int, b: Int, j: Int) -> Bool {
   left = @distance.value() - @speed.value() * time
-  left >= 0 and reach.can_stop(left, @speed.value(), b, j)
+  left >= 0 and drive_reach.can_stop(left, @speed.value(), b, j)
 }
 
 // Says that the car can get up to leveling speed before the leveling distance, on a trip of d. That
@@ -31,7 +32,7 @@ pub spec fn Leveling.has_room_for(self, time: Int, b: Int, j: Int) -> Bool {
 pub spec fn Leveling.leaves_room_to_speed_up(self, d: Int, limits: Limits) -> Bool {
   room = d - @distance.value()
   room > 0
-    and reach.can_stop(room, @speed.value(), limits.acceleration.value(), limits.jerk.value())
+    and drive_reach.can_stop(room, @speed.value(), limits.acceleration.value(), limits.jerk.value())
 }
 
 // Lengthens the distance, if that's needed to level for `time` and then stop. It's never shortened,
@@ -40,7 +41,7 @@ pub fn Leveling.lasting(self, time: Positive, braking: Positive, jerk: Positive)
   claim result.speed.value() == @speed.value(), result.distance.value() >= @distance.value()
   claim result.has_room_for(time.value(), braking.value(), jerk.value())
 
-  stopping = reach.stopping_distance(@speed, braking, jerk)
+  stopping = drive_reach.stopping_distance(@speed, braking, jerk)
   distance = larger(@distance, @speed.mul(time).add(stopping))
   spec left = distance.value() - @speed.value() * time.value()
   proof more_room_is_enough(stopping.value(), left, @speed.value(), braking.value(), jerk.value())
@@ -294,7 +295,7 @@ pub fn quickest(distance: Positive, limits: Limits) -> Timing {
   claim result.fits(distance.value(), limits)
   claim if limits.leveling is some(leveling) {
     result.levels(distance.value(), leveling)
-      and if reach.runs_above(leveling, distance, limits) {
+      and if drive_reach.runs_above(leveling, distance, limits) {
         result.levels_throughout(leveling, limits)
       } else {
         result.run.times.only_levels()
@@ -304,7 +305,7 @@ pub fn quickest(distance: Positive, limits: Limits) -> Timing {
   }
 
   if limits.leveling is some(leveling) {
-    if not reach.runs_above(leveling, distance, limits) {
+    if not drive_reach.runs_above(leveling, distance, limits) {
       return only_leveling(distance, limits, leveling)
     }
 

@@ -114,7 +114,7 @@ fn expect_ideal(distance: Int, limits: Limits) {
   expect -0.001 <= F64(times.total()) - ideal.time - leveling_time <= 10.0
 
   almost = 1.0 - 1e-13
-  match reach.verdict(whole(distance), limits) {
+  match drive_reach.verdict(whole(distance), limits) {
     :only_levels => expect only_levels and times.cruise.is_zero() and times.brake == no_change
     :runs(shape) => {
       top_acceleration = (ideal.top_speed * model.jerk).sqrt()

@@ -1,7 +1,7 @@
 // The limits that the file gives, in meters and seconds.
 import big { Integer }
+import ./drive_reach
 import ./motion { Bounds, Zone }
-import ./reach
 import ./units { Limit, Meters, Seconds, micrometer, million, signed }
 
 // The speed limit for the last `distance` meters of a trip. With a `time`, the car slows to it soon
@@ -25,10 +25,10 @@ pub spec fn Limits.level_time(self) -> Seconds? { (try @leveling).time }
 // Returns the fewest whole micrometers in which the car can stop from this speed.
 pub fn Limits.stopping_distance(self, speed: Limit) -> Integer {
   spec braking = (@braking else @acceleration).units
-  claim reach.can_stop(result.value(), speed.units, braking, @jerk.units)
-  claim not reach.can_stop(result.value() - 1, speed.units, braking, @jerk.units)
+  claim drive_reach.can_stop(result.value(), speed.units, braking, @jerk.units)
+  claim not drive_reach.can_stop(result.value() - 1, speed.units, braking, @jerk.units)
 
-  reach.stopping_distance(
+  drive_reach.stopping_distance(
     Integer.from_int(speed.units),
     Integer.from_int((@braking else @acceleration).units),
     Integer.from_int(@jerk.units),

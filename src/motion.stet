@@ -1,5 +1,5 @@
 // How the car moves under constant jerk, and the phases that make up a trip. The units are the
-// caller's, as in the timing module.
+// caller's, as in the planners.
 part proofs/motion_phases, proofs/motion_instants, proofs/motion_progress, proofs/motion_zone
 
 import big { Integer }

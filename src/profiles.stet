@@ -4,13 +4,14 @@ part proofs/profiles_jerks
 
 import big { Integer }
 import ./drive
+import ./drive_reach
 import ./exact { Natural, Positive, at_least, cancel, divide, smaller, zero }
 import ./limits { Leveling, Limits }
+import ./mirrored { Times }
 import ./motion { Bounds, Course, Leg, Zone }
-import ./reach { Verdict }
 import ./schedule { Jerks, Schedule }
-import ./timing { Times }
 import ./units { acceleration_unit, in_units, is_power_of_ten, million, position_unit, speed_unit }
+import ./verdicts { Verdict }
 
 // A trip ends less than 0.0001 mm short, so its last position rounds to the floor's exact height.
 const landing_tolerance = position_unit / 10
@@ -60,7 +61,7 @@ pub spec fn Profile.has_its_times(self, limits: Limits) -> Bool {
 }
 
 // Says that the profile has these times, and brakes with the jerk that it speeds up with.
-pub spec fn Profile.mirrors(self, times: timing.Timing) -> Bool {
+pub spec fn Profile.mirrors(self, times: mirrored.Timing) -> Bool {
   @verdict == :runs(times.shape) and @times == times.schedule() and @jerks.brake == @jerks.speed_up
 }
 
@@ -81,8 +82,8 @@ fn scale_for(leverage: Natural, tolerance: Positive) -> Positive {
   scale
 }
 
-pub fn mirrored_limits_of(limits: Limits) -> timing.Limits {
-  timing.Limits {
+pub fn mirrored_limits_of(limits: Limits) -> mirrored.Limits {
+  mirrored.Limits {
     speed: in_units(limits.speed.units, speed_unit),
     acceleration: in_units(limits.acceleration.units, acceleration_unit),
     jerk: in_units(limits.jerk.units, 1),
@@ -92,9 +93,9 @@ pub fn mirrored_limits_of(limits: Limits) -> timing.Limits {
 pub fn mirrored_profile(distance: Positive, limits: Limits) -> Profile {
   require limits.are_mirrored()
   claim result.is_safe(distance.value(), limits), result.has_its_times(limits)
-  claim result.mirrors(timing.quickest(distance, mirrored_limits_of(limits)))
+  claim result.mirrors(mirrored.quickest(distance, mirrored_limits_of(limits)))
 
-  times = timing.quickest(distance, mirrored_limits_of(limits))
+  times = mirrored.quickest(distance, mirrored_limits_of(limits))
 
   // The jerk is rounded down, so the car can't exceed a limit or pass the floor.
   leverage = times.leverage()
@@ -119,7 +120,7 @@ pub fn mirrored_profile(distance: Positive, limits: Limits) -> Profile {
 }
 
 fn drive_limits_of(limits: Limits) -> drive.Limits {
-  timing.Limits { speed, acceleration, jerk } = mirrored_limits_of(limits)
+  mirrored.Limits { speed, acceleration, jerk } = mirrored_limits_of(limits)
   braking = in_units((limits.braking else limits.acceleration).units, acceleration_unit)
   leveling = if limits.leveling is some(slow) {
     some(drive_leveling_of(slow, braking, jerk))
@@ -172,7 +173,7 @@ pub fn drive_profile(distance: Positive, limits: Limits) -> Profile {
   quickest = drive.quickest(distance, drive_limits)
   scale = drive_scale(quickest.grain_x2(), quickest.least_part_x2())
   jerks = quickest.jerks(scale)
-  verdict = reach.verdict(distance, drive_limits)
+  verdict = drive_reach.verdict(distance, drive_limits)
   proof if limits.level_time() is some(time) and drive_limits.leveling is some(slow) {
     if verdict is :runs(_) {
       drive.levels_for_the_time(quickest, slow, drive_limits, time.units)

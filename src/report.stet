@@ -6,12 +6,11 @@ import ./figures { Overrun }
 import ./motion { Stage }
 import ./numbers { brief, fixed }
 import ./peaks
-import ./reach { Verdict }
 import ./readings { Reading }
 import ./samples
-import ./timing { Shape }
 import ./trip { Trip }
 import ./units { Meters }
+import ./verdicts { Shape, Verdict }
 
 table shape_text(shape: Shape) -> Str {
   :full           => "The car reaches full acceleration and cruising speed."

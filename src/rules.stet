@@ -1,10 +1,10 @@
 // The terms in which the trip module says where a trip ends, and which phases it has. Only claims
 // use them.
 import ./limits { Limits }
+import ./mirrored
 import ./motion { Phase, Stage, State, has_stage }
-import ./reach { Verdict }
-import ./timing { Shape }
 import ./units { Meters, micrometers_between }
+import ./verdicts { Shape, Verdict }
 
 // The car is at rest, at the floor or less than a tenth of a micrometer short of it. `unit` is a
 // micrometer.
@@ -44,7 +44,7 @@ pub spec fn levels_for(phases: [Phase], least: Int) -> Bool {
 // The thresholds hold in any consistent units. These are micrometers and seconds.
 pub spec fn calls_for(shape: Shape, origin: Meters, destination: Meters, limits: Limits) -> Bool {
   distance = micrometers_between(origin, destination)
-  timing.has_shape(
+  mirrored.has_shape(
     shape, distance, limits.speed.units, limits.acceleration.units, limits.jerk.units,
   )
 }

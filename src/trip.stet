@@ -7,15 +7,15 @@ part proofs/trip_heading, proofs/trip_shape
 import big { Integer }
 import ./exact { Positive, zero }
 import ./limits { Leveling, Limits }
+import ./mirrored { Times }
 import ./motion { Bounds, Course, Leg, Motion, Phase, Stage, State, has_stage }
 import ./profiles { Profile, drive_profile, mirrored_limits_of, mirrored_profile }
-import ./reach { Verdict }
 import ./rules { calls_for, have_their_stages, is_arrival, levels_for, suit }
-import ./timing { Shape, Times }
 import ./units {
   Meters, distance_between, in_units, is_power_of_ten, micrometer, micrometers_between, million,
   position_unit, signed,
 }
+import ./verdicts { Shape, Verdict }
 
 // Its phases are in the units that the units module describes.
 pub type Trip {
@@ -63,7 +63,7 @@ pub fn plan(origin: Meters, destination: Meters, limits: Limits) -> Trip {
   claim result.origin == origin, result.destination == destination, result.limits == limits
   claim if origin != destination and limits.are_mirrored() {
     motion.total_time(result.phases)
-      == timing.quickest(distance_between(origin, destination), mirrored_limits_of(limits))
+      == mirrored.quickest(distance_between(origin, destination), mirrored_limits_of(limits))
         .times()
         .total()
   }
@@ -105,7 +105,7 @@ pub fn plan(origin: Meters, destination: Meters, limits: Limits) -> Trip {
   }
 
   proof if limits.are_mirrored() {
-    quickest = timing.quickest(distance, mirrored_limits_of(limits))
+    quickest = mirrored.quickest(distance, mirrored_limits_of(limits))
     shape_holds_in_seconds(quickest.shape, origin, destination, limits, million)
     phases_suit_shape(phases, course, quickest)
   }
@@ -198,7 +198,7 @@ pub proof fn no_rival_is_quicker(
 
   claim (motion.total_time(plan(origin, destination, limits).phases) - 4) * parts <= rival.total()
 
-  timing.no_rival_is_quicker(
+  mirrored.no_rival_is_quicker(
     distance_between(origin, destination),
     mirrored_limits_of(limits),
     rival,

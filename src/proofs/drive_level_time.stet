@@ -2,8 +2,8 @@
 part of drive
 
 proof fn more_room_is_enough(less: Int, more: Int, v: Int, b: Int, j: Int) {
-  require 0 <= less <= more, b > 0, j > 0, reach.can_stop(less, v, b, j)
-  claim reach.can_stop(more, v, b, j)
+  require 0 <= less <= more, b > 0, j > 0, drive_reach.can_stop(less, v, b, j)
+  claim drive_reach.can_stop(more, v, b, j)
 }
 
 // A greater change of speed takes longer.
@@ -18,7 +18,7 @@ proof fn prompt_for_more_speed(change: Change, less: Int, more: Int, a: Int, j: 
 
 // Without its last 2 ticks, a prompt change between rest and v covers no more than the ideal one.
 proof fn prompt_change_fits(change: Change, d: Int, v: Int, a: Int, j: Int) {
-  require d >= 0, v > 0, a > 0, j > 0, is_prompt(change, v, a, j), reach.can_stop(d, v, a, j)
+  require d >= 0, v > 0, a > 0, j > 0, is_prompt(change, v, a, j), drive_reach.can_stop(d, v, a, j)
   claim v * (change.ticks() - 2) <= 2 * d
 
   t = change.ticks() - 2

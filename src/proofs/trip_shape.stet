@@ -15,14 +15,14 @@ proof fn shape_holds_in_seconds(
   spec j = limits.jerk.units
 
   require ticks > 0
-  require timing.has_shape(shape, d * ticks * ticks * ticks, v * ticks * ticks, a * ticks, j)
+  require mirrored.has_shape(shape, d * ticks * ticks * ticks, v * ticks * ticks, a * ticks, j)
 
   claim calls_for(shape, origin, destination, limits)
 
-  timing.finer_ticks_keep_shape(shape, d, v, a, j, ticks)
+  mirrored.finer_ticks_keep_shape(shape, d, v, a, j, ticks)
 }
 
-proof fn phases_suit_shape(phases: [Phase], course: Course, times: timing.Timing) {
+proof fn phases_suit_shape(phases: [Phase], course: Course, times: mirrored.Timing) {
   require every phase in phases { course.has(phase) }, course.brake.jerk == -course.speed_up.jerk
   require motion.are_in_order(phases)
   require every stage: motion.Stage {

@@ -1,5 +1,5 @@
 // Why the shapes' thresholds are exactly where a limit comes within reach.
-part of timing
+part of mirrored
 
 proof fn cruising_takes_room(shape: Shape, d: Int, v: Int, a: Int, j: Int, rival: Times) {
   require has_shape(shape, d, v, a, j), rival.fit(d, v, a, j), d == v * rival.span

@@ -1,6 +1,6 @@
 // Why no trip is much quicker. Taking a tick off each rounded-up time leaves times that are too
 // short, or only just long enough, and whatever fits the limits takes at least as long as those.
-part of timing
+part of mirrored
 
 // Says that none of these times has slack: each either reaches its limit, or is as short as the
 // others allow.

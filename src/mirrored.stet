@@ -1,24 +1,20 @@
-// Works out the shape of the quickest trip, and how long its phases last.
+// The mirrored planner, for a file with neither `braking` nor `leveling`. Slowing down then mirrors
+// speeding up, so formulas give the quickest trip's shape, and how long its phases last.
+//
+// The drive planner could time these trips too, but it rounds them differently, and how quick its
+// trips are is only tested. This one stays because its trips have a single jerk, and are proved to
+// be within 4 ticks of the quickest and to have the right shape.
 //
 // Time is in whole ticks, and distance may be in any unit, as long as the limits use the same ones.
-part proofs/timing_fits, proofs/timing_quickest, proofs/timing_reach
+part proofs/mirrored_fits, proofs/mirrored_quickest, proofs/mirrored_reach
 
 import ./exact {
   Cubic, Natural, Positive, at_least, divide, scaling_keeps_order, squares_keep_order, zero,
 }
 import ./schedule { Change, Schedule, no_change }
+import ./verdicts { Shape }
 
 pub data Limits { speed: Positive, acceleration: Positive, jerk: Positive }
-
-// Which limits a trip reaches. In the `slow` shapes the speed limit is so low that no trip,
-// however long, would reach full acceleration.
-pub table Shape  | reaches_speed: Bool | reaches_acceleration: Bool {
-  full           | true                | true
-  short          | false               | true
-  very_short     | false               | false
-  slow           | true                | false
-  slow_and_short | false               | false
-}
 
 // Says that the distance d and the limits v, a and j call for this shape. `shape_of` explains the
 // thresholds.

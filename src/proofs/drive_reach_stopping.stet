@@ -1,5 +1,5 @@
 // Why comparing the squares tells whether there's room to stop.
-part of reach
+part of drive_reach
 
 proof fn cubic_tells_if_it_stops(scaled: Cubic, d: Int, v: Int, b: Int, j: Int) {
   require d >= 0, v > 0, b > 0, j > 0, scaled.squared.value() == square(2 * b * j * j)

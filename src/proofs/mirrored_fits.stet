@@ -1,6 +1,6 @@
 // Why the rounded-up times stay within the limits. As in the code, d is the distance, and v, a and
 // j are the limits.
-part of timing
+part of mirrored
 
 // Says that a ramp of time t is at least the ideal one.
 spec fn is_enough_ramp(shape: Shape, d: Int, v: Int, a: Int, j: Int, t: Int) -> Bool {

@@ -1,16 +1,14 @@
-// Tells which limits a drive's ideal trip reaches, before its times are rounded.
+// Tells the drive planner which limits its ideal trip reaches, before the times are rounded, and
+// how far it takes to stop.
 //
 // The distances here have square roots in them, so they're compared by their squares, which is
 // exact. Speeds are kept times the jerk limit, so that a²/j is a whole number too.
-part proofs/reach_stopping
+part proofs/drive_reach_stopping
 
 import big { Integer }
 import ./drive { Leveling, Limits }
 import ./exact { Cubic, Positive, at_least, scaling_keeps_order, squares_keep_order, zero }
-import ./timing { Shape }
-
-// A trip that `only_levels` is too short to run above leveling speed.
-pub type Verdict = runs(Shape) | only_levels
+import ./verdicts { Shape, Verdict }
 
 spec fn square(n: Int) -> Int { n * n }
 
