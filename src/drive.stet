@@ -11,25 +11,27 @@ import ./exact { Cubic, Natural, Positive, at_least, divide, larger, smaller, ze
 import ./motion { Bounds, Course, Zone }
 import ./schedule { Change, Jerks, Schedule, no_change }
 
-pub data Leveling { speed: Positive, distance: Positive }
+// A level time may have made the distance longer than the file's.
+pub data DriveLeveling { speed: Positive, distance: Positive }
 
-pub data Limits {
+// The file's limits, in the planner's units.
+pub data DriveLimits {
   speed: Positive,
   acceleration: Positive,
   braking: Positive,
   jerk: Positive,
-  leveling: Leveling?,
+  leveling: DriveLeveling?,
 } where leveling is not some(slow) or not at_least(slow.speed, speed)
 
 // Says that the distance is enough to level for this time, and then stop within the limits b and j.
-pub spec fn Leveling.has_room_for(self, time: Int, b: Int, j: Int) -> Bool {
+pub spec fn DriveLeveling.is_long_enough_for(self, time: Int, b: Int, j: Int) -> Bool {
   left = @distance.value() - @speed.value() * time
   left >= 0 and drive_reach.can_stop(left, @speed.value(), b, j)
 }
 
 // Says that the car can get up to leveling speed before the leveling distance, on a trip of d. That
 // takes as far as it would to stop, with the same limits.
-pub spec fn Leveling.leaves_room_to_speed_up(self, d: Int, limits: Limits) -> Bool {
+pub spec fn DriveLeveling.leaves_room_to_speed_up(self, d: Int, limits: DriveLimits) -> Bool {
   room = d - @distance.value()
   room > 0
     and drive_reach.can_stop(room, @speed.value(), limits.acceleration.value(), limits.jerk.value())
@@ -37,19 +39,24 @@ pub spec fn Leveling.leaves_room_to_speed_up(self, d: Int, limits: Limits) -> Bo
 
 // Lengthens the distance, if that's needed to level for `time` and then stop. It's never shortened,
 // since the car may not be any faster within it.
-pub fn Leveling.lasting(self, time: Positive, braking: Positive, jerk: Positive) -> Leveling {
+pub fn DriveLeveling.lasting(
+  self,
+  time: Positive,
+  braking: Positive,
+  jerk: Positive,
+) -> DriveLeveling {
   claim result.speed.value() == @speed.value(), result.distance.value() >= @distance.value()
-  claim result.has_room_for(time.value(), braking.value(), jerk.value())
+  claim result.is_long_enough_for(time.value(), braking.value(), jerk.value())
 
   stopping = drive_reach.stopping_distance(@speed, braking, jerk)
   distance = larger(@distance, @speed.mul(time).add(stopping))
   spec left = distance.value() - @speed.value() * time.value()
   proof more_room_is_enough(stopping.value(), left, @speed.value(), braking.value(), jerk.value())
-  Leveling { ..self, distance }
+  DriveLeveling { ..self, distance }
 }
 
 // The limits on a trip up, with lengths in units of 1 / `scale`.
-pub spec fn Limits.bounds(self, scale: Int) -> Bounds {
+pub spec fn DriveLimits.bounds(self, scale: Int) -> Bounds {
   Bounds.heading(
     true,
     @speed.value() * scale,
@@ -60,7 +67,7 @@ pub spec fn Limits.bounds(self, scale: Int) -> Bounds {
 }
 
 // The end of a trip up from 0 to d, in the same units.
-pub spec fn Leveling.zone(self, d: Int, scale: Int) -> Zone {
+pub spec fn DriveLeveling.zone(self, d: Int, scale: Int) -> Zone {
   Zone { is_up: true, edge: (d - @distance.value()) * scale, speed: @speed.value() * scale }
 }
 
@@ -101,7 +108,7 @@ fn quickest_change(gain: Natural, acceleration: Positive, jerk: Positive) -> Cha
 // The car speeds up from rest to `gain` above the `base` speed, cruises, and brakes to `base`.
 pub data Run { base: Natural, gain: Natural, times: Schedule }
 
-spec fn Run.fits(self, limits: Limits) -> Bool {
+spec fn Run.fits(self, limits: DriveLimits) -> Bool {
   top = @base.value() + @gain.value()
   top <= limits.speed.value()
     and can_gain(@times.speed_up, top, limits.acceleration.value(), limits.jerk.value())
@@ -109,14 +116,14 @@ spec fn Run.fits(self, limits: Limits) -> Bool {
     and (@gain.value() > 0 or @times.cruise.value() == 0)
 }
 
-spec fn Run.changes_promptly(self, limits: Limits) -> Bool {
+spec fn Run.changes_promptly(self, limits: DriveLimits) -> Bool {
   top = @base.value() + @gain.value()
   is_prompt(@times.speed_up, top, limits.acceleration.value(), limits.jerk.value())
     and is_prompt(@times.brake, @gain.value(), limits.braking.value(), limits.jerk.value())
 }
 
 // Says that the run fits the limits, and ends as soon as it has braked to `base`.
-spec fn Run.ends_at(self, base: Int, limits: Limits) -> Bool {
+spec fn Run.ends_at(self, base: Int, limits: DriveLimits) -> Bool {
   @fits(limits) and @base.value() == base and @times.level.value() == 0 and @times.stop.rise() == 0
 }
 
@@ -126,7 +133,7 @@ spec fn Run.length_x2(self) -> Int {
 
 // Puts the runs in order of length. Each unit of effort adds a unit of speed until the car reaches
 // its limit, and then a tick of cruising.
-fn Run.at(effort: Natural, base: Natural, limits: Limits) -> Run {
+fn Run.at(effort: Natural, base: Natural, limits: DriveLimits) -> Run {
   require not at_least(base, limits.speed)
   claim result.ends_at(base.value(), limits), result.changes_promptly(limits)
   claim result.gain.value() == min(effort.value(), limits.speed.value() - base.value())
@@ -157,7 +164,7 @@ fn Run.distance_x2(self) -> Natural {
 data Bracket { short: Run, long: Run }
 
 // The long run goes a little too far, unless the ideal times are whole ticks.
-fn search(distance: Positive, base: Natural, limits: Limits) -> Bracket {
+fn search(distance: Positive, base: Natural, limits: DriveLimits) -> Bracket {
   require not at_least(base, limits.speed)
   claim result.short.ends_at(base.value(), limits), result.long.ends_at(base.value(), limits)
   claim result.short.gain.value() == 0 or result.short.length_x2() < 2 * distance.value()
@@ -189,10 +196,10 @@ fn search(distance: Positive, base: Natural, limits: Limits) -> Bracket {
 // which is at most the run's `gain`, and stopping sheds the level part, which is at most its
 // `base`. `fast_x2` and `level_x2` are twice the distance that each covers, and are 0 for a part
 // that the trip doesn't have.
-pub data Timing { run: Run, fast_x2: Natural, level_x2: Natural }
+pub data DriveTiming { run: Run, fast_x2: Natural, level_x2: Natural }
 
 // Says that the parts add up to the distance d, and can cover it within the limits.
-pub spec fn Timing.fits(self, d: Int, limits: Limits) -> Bool {
+pub spec fn DriveTiming.fits(self, d: Int, limits: DriveLimits) -> Bool {
   Run { base, gain, times } = @run
   @run.fits(limits)
     and can_gain(times.stop, base.value(), limits.braking.value(), limits.jerk.value())
@@ -203,7 +210,7 @@ pub spec fn Timing.fits(self, d: Int, limits: Limits) -> Bool {
 }
 
 // Says that the car is never above leveling speed, or has braked to it by the leveling distance.
-pub spec fn Timing.levels(self, d: Int, leveling: Leveling) -> Bool {
+pub spec fn DriveTiming.levels(self, d: Int, leveling: DriveLeveling) -> Bool {
   Run { base, gain, times } = @run
   approach_x2 = @fast_x2.value() + base.value() * (times.fast_ticks_x2() + times.brake.ticks())
   0 < base.value() <= leveling.speed.value()
@@ -211,14 +218,18 @@ pub spec fn Timing.levels(self, d: Int, leveling: Leveling) -> Bool {
 }
 
 // Says that leveling and a prompt stop cover the leveling distance, or would with one more tick.
-pub spec fn Timing.levels_throughout(self, leveling: Leveling, limits: Limits) -> Bool {
+pub spec fn DriveTiming.levels_throughout(
+  self,
+  leveling: DriveLeveling,
+  limits: DriveLimits,
+) -> Bool {
   Schedule { level, stop, .. } = @run.times
   speed = leveling.speed.value()
   is_prompt(stop, speed, limits.braking.value(), limits.jerk.value())
     and speed * (2 * (level.value() + 1) + stop.ticks()) >= 2 * leveling.distance.value()
 }
 
-pub spec fn Timing.has_its_ramps(self) -> Bool {
+pub spec fn DriveTiming.has_its_ramps(self) -> Bool {
   @run.times.speed_up.ramp.value() > 0
     and (@fast_x2.value() > 0) == (@run.times.brake.ramp.value() > 0)
     and (@level_x2.value() > 0) == (@run.times.stop.ramp.value() > 0)
@@ -226,7 +237,7 @@ pub spec fn Timing.has_its_ramps(self) -> Bool {
 
 // Leveling speed is the whole trip's limit, so the car levels where it would cruise, and stops
 // where it would brake.
-fn only_leveling(distance: Positive, limits: Limits, leveling: Leveling) -> Timing {
+fn only_leveling(distance: Positive, limits: DriveLimits, leveling: DriveLeveling) -> DriveTiming {
   require not at_least(leveling.speed, limits.speed)
   claim result.fits(distance.value(), limits), result.levels(distance.value(), leveling)
   claim result.run.times.only_levels()
@@ -234,17 +245,17 @@ fn only_leveling(distance: Positive, limits: Limits, leveling: Leveling) -> Timi
     result.levels_throughout(leveling, limits)
   }
 
-  slow = Limits { ..limits, speed: leveling.speed, leveling: none }
+  slow = DriveLimits { ..limits, speed: leveling.speed, leveling: none }
   Run { gain, times, .. } = search(distance, zero, slow).long
   Schedule { speed_up, cruise, brake, .. } = times
   leveled = Schedule { speed_up, cruise: zero, brake: no_change, level: cruise, stop: brake }
   proof slow_trip_levels_throughout(leveled, gain.value(), distance.value(), leveling, limits)
   run = Run { base: gain, gain: zero, times: leveled }
-  Timing { run, fast_x2: zero, level_x2: distance.mul_int(2) }
+  DriveTiming { run, fast_x2: zero, level_x2: distance.mul_int(2) }
 }
 
 // Adds a stop to the run, and enough leveling for the two to cover at least `left_x2` / 2.
-fn Run.finished(self, left_x2: Integer, limits: Limits) -> Run {
+fn Run.finished(self, left_x2: Integer, limits: DriveLimits) -> Run {
   require not @base.is_zero()
   claim result.base.value() == @base.value(), result.gain.value() == @gain.value()
   claim result.times.speed_up == @times.speed_up, result.times.cruise == @times.cruise
@@ -260,7 +271,7 @@ fn Run.finished(self, left_x2: Integer, limits: Limits) -> Run {
 }
 
 // With its times rounded up, the car would go too far, so one part of its speed is eased.
-fn with_leveling(distance: Positive, limits: Limits, leveling: Leveling) -> Timing {
+fn with_leveling(distance: Positive, limits: DriveLimits, leveling: DriveLeveling) -> DriveTiming {
   require not at_least(leveling.speed, limits.speed), not at_least(leveling.distance, distance)
   proved require leveling.leaves_room_to_speed_up(distance.value(), limits)
   claim result.fits(distance.value(), limits), result.levels(distance.value(), leveling)
@@ -276,7 +287,7 @@ fn with_leveling(distance: Positive, limits: Limits, leveling: Leveling) -> Timi
   prove level_x2.value()
     >= long.base.value() * long.times.level_ticks_x2() + 2 * leveling.distance.value()
   if not at_least(level_x2, distance_x2) {
-    return Timing { run, fast_x2: distance_x2.sub(level_x2), level_x2 }
+    return DriveTiming { run, fast_x2: distance_x2.sub(level_x2), level_x2 }
   }
 
   // If that would leave none of it, the fast part saves only a few ticks. Then the car can afford
@@ -285,11 +296,11 @@ fn with_leveling(distance: Positive, limits: Limits, leveling: Leveling) -> Timi
   early = short.finished(distance_x2.sub(short.distance_x2()), limits)
   prove early.times.fast_ticks_x2() == short.times.fast_ticks_x2()
   fast_x2 = early.fast_x2()
-  Timing { run: early, level_x2: distance_x2.sub(fast_x2), fast_x2 }
+  DriveTiming { run: early, level_x2: distance_x2.sub(fast_x2), fast_x2 }
 }
 
 // Returns whole times that are within a few ticks of the ideal ones, and are those if they can be.
-pub fn quickest(distance: Positive, limits: Limits) -> Timing {
+pub fn quickest_by_search(distance: Positive, limits: DriveLimits) -> DriveTiming {
   claim never panics except ["deep recursion"]
   claim terminates
   claim result.fits(distance.value(), limits)
@@ -312,42 +323,46 @@ pub fn quickest(distance: Positive, limits: Limits) -> Timing {
     return with_leveling(distance, limits, leveling)
   }
 
-  Timing { run: search(distance, zero, limits).long, fast_x2: distance.mul_int(2), level_x2: zero }
+  DriveTiming {
+    run: search(distance, zero, limits).long,
+    fast_x2: distance.mul_int(2),
+    level_x2: zero,
+  }
 }
 
 // The smaller of the parts that the trip has.
-pub fn Timing.least_part_x2(self) -> Integer {
+pub fn DriveTiming.least_part_x2(self) -> Integer {
   if @fast_x2.is_zero() { return @level_x2 }
   if @level_x2.is_zero() { @fast_x2 } else { smaller(@fast_x2, @level_x2) }
 }
 
 // Twice the distance that each part covers for a unit of jerk in the change that sheds it.
-spec fn Timing.fast_per_jerk(self) -> Int {
+spec fn DriveTiming.fast_per_jerk(self) -> Int {
   @run.times.brake.gain_per_jerk() * @run.times.fast_ticks_x2()
 }
 
-spec fn Timing.level_per_jerk(self) -> Int {
+spec fn DriveTiming.level_per_jerk(self) -> Int {
   @run.times.stop.gain_per_jerk() * @run.times.level_ticks_x2()
 }
 
-fn Timing.fast_leverage_x2(self) -> Natural {
+fn DriveTiming.fast_leverage_x2(self) -> Natural {
   claim result.value() == @fast_per_jerk()
 
   @run.times.brake.leverage().mul(@run.times.fast_span_x2())
 }
 
-fn Timing.level_leverage_x2(self) -> Natural {
+fn DriveTiming.level_leverage_x2(self) -> Natural {
   claim result.value() == @level_per_jerk()
 
   @run.times.stop.leverage().mul(@run.times.level_span_x2())
 }
 
-pub spec fn Timing.grain(self) -> Int {
+pub spec fn DriveTiming.grain(self) -> Int {
   @run.times.speed_up.gain_per_jerk() * (@fast_per_jerk() + @level_per_jerk())
 }
 
 // Twice the distance that the car may lose when `jerks` rounds down, at a scale of 1.
-pub fn Timing.grain_x2(self) -> Natural {
+pub fn DriveTiming.grain_x2(self) -> Natural {
   claim result.value() == @grain()
 
   @run.times.speed_up.leverage().mul(@fast_leverage_x2().add(@level_leverage_x2()))
@@ -362,7 +377,7 @@ spec fn covers(jerk: Int, distance: Int, leverage: Int, step: Int) -> Bool {
   }
 }
 
-pub spec fn Timing.is_covered_by(self, jerks: Jerks, scale: Int) -> Bool {
+pub spec fn DriveTiming.is_covered_by(self, jerks: Jerks, scale: Int) -> Bool {
   step = @run.times.speed_up.gain_per_jerk()
   jerks.are_balanced(@run.times)
     and jerks.speed_up.value() >= 0
@@ -372,7 +387,7 @@ pub spec fn Timing.is_covered_by(self, jerks: Jerks, scale: Int) -> Bool {
 
 // Returns the jerks that make each part cover its distance, in units of 1 / `scale`. They're
 // rounded down, so the car can't exceed a limit or pass the floor.
-pub fn Timing.jerks(self, scale: Positive) -> Jerks {
+pub fn DriveTiming.jerks(self, scale: Positive) -> Jerks {
   proved require @has_its_ramps()
   claim @is_covered_by(result, scale.value())
 
@@ -411,7 +426,13 @@ fn speed_lost(times: Schedule, brake: Natural, stop: Natural) -> Natural {
 }
 
 // The jerks keep the car within the limits, and bring it to rest at most half a grain short.
-pub proof fn jerks_are_safe(timing: Timing, jerks: Jerks, d: Int, limits: Limits, scale: Int) {
+pub proof fn jerks_are_safe(
+  timing: DriveTiming,
+  jerks: Jerks,
+  d: Int,
+  limits: DriveLimits,
+  scale: Int,
+) {
   spec course = Course.of(0, timing.run.times, jerks)
 
   require scale > 0, timing.fits(d, limits), timing.is_covered_by(jerks, scale)
@@ -424,11 +445,16 @@ pub proof fn jerks_are_safe(timing: Timing, jerks: Jerks, d: Int, limits: Limits
 }
 
 // A trip that levels throughout a distance with room for this time levels for about that long.
-pub proof fn levels_for_the_time(timing: Timing, leveling: Leveling, limits: Limits, time: Int) {
+pub proof fn levels_for_the_time(
+  timing: DriveTiming,
+  leveling: DriveLeveling,
+  limits: DriveLimits,
+  time: Int,
+) {
   spec b = limits.braking.value()
   spec j = limits.jerk.value()
 
-  require timing.levels_throughout(leveling, limits), leveling.has_room_for(time, b, j)
+  require timing.levels_throughout(leveling, limits), leveling.is_long_enough_for(time, b, j)
 
   claim timing.run.times.level.value() >= time - 2
 
@@ -438,11 +464,11 @@ pub proof fn levels_for_the_time(timing: Timing, leveling: Leveling, limits: Lim
 
 // The jerks also keep the car to leveling speed near the floor.
 pub proof fn jerks_level_in_time(
-  timing: Timing,
+  timing: DriveTiming,
   jerks: Jerks,
   d: Int,
-  limits: Limits,
-  leveling: Leveling,
+  limits: DriveLimits,
+  leveling: DriveLeveling,
   scale: Int,
 ) {
   require scale > 0, timing.fits(d, limits), timing.is_covered_by(jerks, scale)

@@ -1,7 +1,7 @@
 import ./helpers { Amount, ticks, whole }
 
-fn limits_of(speed: Int, acceleration: Int, braking: Int, jerk: Int) -> Limits {
-  Limits {
+fn limits_of(speed: Int, acceleration: Int, braking: Int, jerk: Int) -> DriveLimits {
+  DriveLimits {
     speed: whole(speed),
     acceleration: whole(acceleration),
     braking: whole(braking),
@@ -13,7 +13,7 @@ fn limits_of(speed: Int, acceleration: Int, braking: Int, jerk: Int) -> Limits {
 // The ramp and the hold of speeding up, the cruise, and the ramp and the hold of braking.
 fn outline(distance: Int, speed: Int, acceleration: Int, braking: Int, jerk: Int) -> List<Int> {
   Schedule { speed_up, cruise, brake, .. } =
-    quickest(whole(distance), limits_of(speed, acceleration, braking, jerk)).run.times
+    quickest_by_search(whole(distance), limits_of(speed, acceleration, braking, jerk)).run.times
   [ticks(speed_up.ramp), ticks(speed_up.hold), ticks(cruise), ticks(brake.ramp), ticks(brake.hold)]
 }
 
@@ -25,8 +25,8 @@ test outline {
   1, 900, 10, 50, 1      => [1, 0, 0, 1, 0]
 }
 
-fn Limits.leveled(self, speed: Int, distance: Int) -> Limits {
-  Limits { ..self, leveling: Leveling { speed: whole(speed), distance: whole(distance) } }
+fn DriveLimits.leveled(self, speed: Int, distance: Int) -> DriveLimits {
+  DriveLimits { ..self, leveling: DriveLeveling { speed: whole(speed), distance: whole(distance) } }
 }
 
 fn Schedule.total(self) -> Int {
@@ -37,7 +37,8 @@ fn Schedule.total(self) -> Int {
 // speed takes a distance of 20,000, and so does stopping.
 fn leveled_outline(distance: Int) -> List<Int> {
   limits = limits_of(50_000, 5000, 5000, 2500).leveled(10_000, 300_000)
-  Schedule { speed_up, cruise, brake, level, stop } = quickest(whole(distance), limits).run.times
+  Schedule { speed_up, cruise, brake, level, stop } =
+    quickest_by_search(whole(distance), limits).run.times
   [
     ticks(speed_up.duration()),
     ticks(cruise),
@@ -88,7 +89,7 @@ fn Model.run(self, distance: F64) -> Ideal {
 
 fn real(n: Integer) -> F64 { F64(ticks(n)) }
 
-fn expect_ideal(distance: Int, limits: Limits) {
+fn expect_ideal(distance: Int, limits: DriveLimits) {
   var model = Model {
     speed: real(limits.speed),
     acceleration: real(limits.acceleration),
@@ -110,7 +111,7 @@ fn expect_ideal(distance: Int, limits: Limits) {
   }
 
   ideal = model.run(room)
-  times = quickest(whole(distance), limits).run.times
+  times = quickest_by_search(whole(distance), limits).run.times
   expect -0.001 <= F64(times.total()) - ideal.time - leveling_time <= 10.0
 
   almost = 1.0 - 1e-13
@@ -128,7 +129,7 @@ fn expect_ideal(distance: Int, limits: Limits) {
 }
 
 // Levels for `spare` more than it takes to stop.
-fn Limits.leveled_with_spare(self, speed: Int, spare: Int) -> Limits {
+fn DriveLimits.leveled_with_spare(self, speed: Int, spare: Int) -> DriveLimits {
   stop = quickest_change(whole(speed), @braking, @jerk)
   @leveled(speed, (speed * ticks(stop.duration())).ceil_div(2) + spare)
 }

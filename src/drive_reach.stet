@@ -6,7 +6,7 @@
 part proofs/drive_reach_stopping
 
 import big { Integer }
-import ./drive { Leveling, Limits }
+import ./drive { DriveLeveling, DriveLimits }
 import ./exact { Cubic, Positive, at_least, scaling_keeps_order, squares_keep_order, zero }
 import ./verdicts { Shape, Verdict }
 
@@ -50,10 +50,10 @@ fn roots_fit(x: Integer, y: Integer, total: Integer) -> Bool {
 
 // Says whether the car can get above leveling speed and back before the leveling distance, which it
 // can if it has any room to spare once it's up to that speed.
-pub fn runs_above(leveling: Leveling, distance: Integer, limits: Limits) -> Bool {
+pub fn runs_above(leveling: DriveLeveling, distance: Integer, limits: DriveLimits) -> Bool {
   claim if result { leveling.leaves_room_to_speed_up(distance.value(), limits) }
 
-  Limits { acceleration, jerk, .. } = limits
+  DriveLimits { acceleration, jerk, .. } = limits
   if at_least(leveling.distance, distance) { return false }
   room = distance.sub(leveling.distance).mul(acceleration).mul(squared(jerk)).mul_int(2)
   proof squares_tell_if_it_stops(
@@ -66,8 +66,8 @@ pub fn runs_above(leveling: Leveling, distance: Integer, limits: Limits) -> Bool
 }
 
 // Says whether the car can reach this speed, and then brake to `base_xj`, within the distance.
-fn has_room_for(speed_xj: Integer, base_xj: Integer, distance: Integer, limits: Limits) -> Bool {
-  Limits { acceleration, braking, jerk, .. } = limits
+fn can_reach(speed_xj: Integer, base_xj: Integer, distance: Integer, limits: DriveLimits) -> Bool {
+  DriveLimits { acceleration, braking, jerk, .. } = limits
   at_least(base_xj, speed_xj)
     or roots_fit(
       change_squared(zero, speed_xj, acceleration).mul(squared(braking)),
@@ -77,26 +77,26 @@ fn has_room_for(speed_xj: Integer, base_xj: Integer, distance: Integer, limits: 
 }
 
 // Full acceleration means that of speeding up, which takes a top speed of a²/j.
-fn shape_of(distance: Integer, base: Integer, limits: Limits) -> Shape {
+fn drive_shape(distance: Integer, base: Integer, limits: DriveLimits) -> Shape {
   base_xj = base.mul(limits.jerk)
   cruising_xj = limits.speed.mul(limits.jerk)
   holding_xj = squared(limits.acceleration)
-  cruises = has_room_for(cruising_xj, base_xj, distance, limits)
+  cruises = can_reach(cruising_xj, base_xj, distance, limits)
   if not at_least(cruising_xj, holding_xj) {
     return if cruises { :slow } else { :slow_and_short }
   }
 
   if cruises { return :full }
-  if has_room_for(holding_xj, base_xj, distance, limits) { :short } else { :very_short }
+  if can_reach(holding_xj, base_xj, distance, limits) { :short } else { :very_short }
 }
 
-pub fn verdict(distance: Integer, limits: Limits) -> Verdict {
+pub fn verdict(distance: Integer, limits: DriveLimits) -> Verdict {
   claim (result is :only_levels)
     == (limits.leveling is some(leveling) and not runs_above(leveling, distance, limits))
 
-  leveling = limits.leveling else return :runs(shape_of(distance, zero, limits))
+  leveling = limits.leveling else return :runs(drive_shape(distance, zero, limits))
   if not runs_above(leveling, distance, limits) { return :only_levels }
-  :runs(shape_of(distance.sub(leveling.distance), leveling.speed, limits))
+  :runs(drive_shape(distance.sub(leveling.distance), leveling.speed, limits))
 }
 
 // Says that the distance d is enough to stop in from the speed v, within the limits b and j. It

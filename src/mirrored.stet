@@ -14,10 +14,11 @@ import ./exact {
 import ./schedule { Change, Schedule, no_change }
 import ./verdicts { Shape }
 
-pub data Limits { speed: Positive, acceleration: Positive, jerk: Positive }
+// The file's limits, in the planner's units.
+pub data MirroredLimits { speed: Positive, acceleration: Positive, jerk: Positive }
 
-// Says that the distance d and the limits v, a and j call for this shape. `shape_of` explains the
-// thresholds.
+// Says that the distance d and the limits v, a and j call for this shape. `mirrored_shape` explains
+// the thresholds.
 pub spec fn has_shape(shape: Shape, d: Int, v: Int, a: Int, j: Int) -> Bool {
   d > 0 and v > 0 and a > 0 and j > 0 and match shape {
     :full => v * j >= a * a and d * a * j >= v * (v * j + a * a)
@@ -43,9 +44,9 @@ pub proof fn finer_ticks_keep_shape(shape: Shape, d: Int, v: Int, a: Int, j: Int
 
 // The car ramps its acceleration up, holds it, and ramps it down. Then it cruises, and brakes in
 // the mirror image of how it sped up. So a trip has four ramps, two holds and one cruise.
-pub data Timing { shape: Shape, ramp: Positive, hold: Natural, cruise: Natural }
+pub data MirroredTiming { shape: Shape, ramp: Positive, hold: Natural, cruise: Natural }
 
-pub fn Timing.schedule(self) -> Schedule {
+pub fn MirroredTiming.schedule(self) -> Schedule {
   change = Change { ramp: @ramp, hold: @hold }
   Schedule { speed_up: change, cruise: @cruise, brake: change, level: zero, stop: no_change }
 }
@@ -54,7 +55,7 @@ pub fn Timing.schedule(self) -> Schedule {
 // acceleration begins to fall at `rise`, and braking begins at `span`.
 pub spec data Times { ramp: Int, rise: Int, span: Int }
 
-pub spec fn Timing.times(self) -> Times {
+pub spec fn MirroredTiming.times(self) -> Times {
   rise = @ramp.value() + @hold.value()
   Times { ramp: @ramp.value(), rise, span: @ramp.value() + rise + @cruise.value() }
 }
@@ -86,7 +87,7 @@ pub spec fn Times.reach_acceleration(self, parts: Int, d: Int, a: Int) -> Bool {
 pub spec fn Times.total(self) -> Int { @span + @ramp + @rise }
 
 // How far the car travels for each unit of jerk in its ramps.
-pub fn Timing.leverage(self) -> Positive {
+pub fn MirroredTiming.leverage(self) -> Positive {
   claim result.value() == @times().ramp * @times().rise * @times().span
 
   rise = @ramp.add(@hold)
@@ -95,7 +96,7 @@ pub fn Timing.leverage(self) -> Positive {
 
 // In these comments d is the distance, and v, a and j are the limits. Each test is multiplied out,
 // so that it's exact.
-fn shape_of(distance: Positive, limits: Limits) -> Shape {
+fn mirrored_shape(distance: Positive, limits: MirroredLimits) -> Shape {
   claim has_shape(
     result,
     distance.value(),
@@ -104,7 +105,7 @@ fn shape_of(distance: Positive, limits: Limits) -> Shape {
     limits.jerk.value(),
   )
 
-  Limits { speed, acceleration, jerk } = limits
+  MirroredLimits { speed, acceleration, jerk } = limits
 
   // Ramping up to full acceleration and straight down again gains a speed of a²/j.
   if at_least(speed.mul(jerk), acceleration.mul(acceleration)) {
@@ -124,7 +125,7 @@ fn shape_of(distance: Positive, limits: Limits) -> Shape {
 
 // Each time is the ideal one, rounded up to a whole tick. Rounding up means that the car covers the
 // distance with a little less than the jerk limit, and so stays within the other limits too.
-pub fn quickest(distance: Positive, limits: Limits) -> Timing {
+pub fn quickest_by_formula(distance: Positive, limits: MirroredLimits) -> MirroredTiming {
   spec d = distance.value()
   spec v = limits.speed.value()
   spec a = limits.acceleration.value()
@@ -137,8 +138,8 @@ pub fn quickest(distance: Positive, limits: Limits) -> Timing {
   claim result.shape.reaches_speed or result.cruise.value() == 0
   claim result.shape.reaches_acceleration or result.hold.value() == 0
 
-  Limits { speed, acceleration, jerk } = limits
-  shape = shape_of(distance, limits)
+  MirroredLimits { speed, acceleration, jerk } = limits
+  shape = mirrored_shape(distance, limits)
 
   ramp = match shape {
     :full | :short => divide(acceleration, jerk, :ceiling)                             // j·t = a
@@ -168,12 +169,17 @@ pub fn quickest(distance: Positive, limits: Limits) -> Timing {
 
   proof rounded_up_times_fit(shape, d, v, a, j, times)
   proof shortened_times_are_tight(shape, d, v, a, j, times)
-  Timing { shape, ramp, hold: rise.sub(ramp), cruise }
+  MirroredTiming { shape, ramp, hold: rise.sub(ramp), cruise }
 }
 
 // No trip that's made of these phases and fits the limits is more than 4 ticks quicker, however
 // finely it's timed.
-pub proof fn no_rival_is_quicker(distance: Positive, limits: Limits, rival: Times, parts: Int) {
+pub proof fn no_rival_is_quicker(
+  distance: Positive,
+  limits: MirroredLimits,
+  rival: Times,
+  parts: Int,
+) {
   spec d = distance.value()
   spec v = limits.speed.value()
   spec a = limits.acceleration.value()
@@ -181,9 +187,17 @@ pub proof fn no_rival_is_quicker(distance: Positive, limits: Limits, rival: Time
 
   require parts > 0, rival.fit_in_parts(parts, d, v, a, j)
 
-  claim (quickest(distance, limits).times().total() - 4) * parts <= rival.total()
+  claim (quickest_by_formula(distance, limits).times().total() - 4) * parts <= rival.total()
 
-  tight_times_are_quickest(quickest(distance, limits).times().shortened(), rival, parts, d, v, a, j)
+  tight_times_are_quickest(
+    quickest_by_formula(distance, limits).times().shortened(),
+    rival,
+    parts,
+    d,
+    v,
+    a,
+    j,
+  )
 }
 
 // A shape that falls short of a limit does so with reason: no trip that's made of these phases and

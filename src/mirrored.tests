@@ -1,7 +1,7 @@
 import ./helpers { Amount, ticks, whole }
 
-fn solve(distance: Int, speed: Int, acceleration: Int, jerk: Int) -> Timing {
-  quickest(whole(distance), Limits {
+fn solve(distance: Int, speed: Int, acceleration: Int, jerk: Int) -> MirroredTiming {
+  quickest_by_formula(whole(distance), MirroredLimits {
     speed: whole(speed),
     acceleration: whole(acceleration),
     jerk: whole(jerk),

@@ -3,11 +3,11 @@
 part proofs/profiles_jerks
 
 import big { Integer }
-import ./drive
+import ./drive { DriveLeveling, DriveLimits, DriveTiming, quickest_by_search }
 import ./drive_reach
 import ./exact { Natural, Positive, at_least, cancel, divide, smaller, zero }
 import ./limits { Leveling, Limits }
-import ./mirrored { Times }
+import ./mirrored { MirroredLimits, MirroredTiming, Times, quickest_by_formula }
 import ./motion { Bounds, Course, Leg, Zone }
 import ./schedule { Jerks, Schedule }
 import ./units { acceleration_unit, in_units, is_power_of_ten, million, position_unit, speed_unit }
@@ -61,7 +61,7 @@ pub spec fn Profile.has_its_times(self, limits: Limits) -> Bool {
 }
 
 // Says that the profile has these times, and brakes with the jerk that it speeds up with.
-pub spec fn Profile.mirrors(self, times: mirrored.Timing) -> Bool {
+pub spec fn Profile.mirrors(self, times: MirroredTiming) -> Bool {
   @verdict == :runs(times.shape) and @times == times.schedule() and @jerks.brake == @jerks.speed_up
 }
 
@@ -82,8 +82,8 @@ fn scale_for(leverage: Natural, tolerance: Positive) -> Positive {
   scale
 }
 
-pub fn mirrored_limits_of(limits: Limits) -> mirrored.Limits {
-  mirrored.Limits {
+pub fn mirrored_limits_of(limits: Limits) -> MirroredLimits {
+  MirroredLimits {
     speed: in_units(limits.speed.units, speed_unit),
     acceleration: in_units(limits.acceleration.units, acceleration_unit),
     jerk: in_units(limits.jerk.units, 1),
@@ -93,9 +93,9 @@ pub fn mirrored_limits_of(limits: Limits) -> mirrored.Limits {
 pub fn mirrored_profile(distance: Positive, limits: Limits) -> Profile {
   require limits.are_mirrored()
   claim result.is_safe(distance.value(), limits), result.has_its_times(limits)
-  claim result.mirrors(mirrored.quickest(distance, mirrored_limits_of(limits)))
+  claim result.mirrors(quickest_by_formula(distance, mirrored_limits_of(limits)))
 
-  times = mirrored.quickest(distance, mirrored_limits_of(limits))
+  times = quickest_by_formula(distance, mirrored_limits_of(limits))
 
   // The jerk is rounded down, so the car can't exceed a limit or pass the floor.
   leverage = times.leverage()
@@ -119,8 +119,8 @@ pub fn mirrored_profile(distance: Positive, limits: Limits) -> Profile {
   Profile { verdict: :runs(times.shape), times: times.schedule(), jerks, scale }
 }
 
-fn drive_limits_of(limits: Limits) -> drive.Limits {
-  mirrored.Limits { speed, acceleration, jerk } = mirrored_limits_of(limits)
+fn drive_limits_of(limits: Limits) -> DriveLimits {
+  MirroredLimits { speed, acceleration, jerk } = mirrored_limits_of(limits)
   braking = in_units((limits.braking else limits.acceleration).units, acceleration_unit)
   leveling = if limits.leveling is some(slow) {
     some(drive_leveling_of(slow, braking, jerk))
@@ -128,16 +128,16 @@ fn drive_limits_of(limits: Limits) -> drive.Limits {
     none
   }
 
-  drive.Limits { speed, acceleration, braking, jerk, leveling }
+  DriveLimits { speed, acceleration, braking, jerk, leveling }
 }
 
-fn drive_leveling_of(leveling: Leveling, braking: Positive, jerk: Positive) -> drive.Leveling {
+fn drive_leveling_of(leveling: Leveling, braking: Positive, jerk: Positive) -> DriveLeveling {
   claim is_kept_by(leveling, result)
   claim if leveling.time is some(time) {
-    result.has_room_for(time.units, braking.value(), jerk.value())
+    result.is_long_enough_for(time.units, braking.value(), jerk.value())
   }
 
-  given = drive.Leveling {
+  given = DriveLeveling {
     speed: in_units(leveling.speed.units, speed_unit),
     distance: in_units(leveling.distance.units, position_unit),
   }
@@ -147,7 +147,7 @@ fn drive_leveling_of(leveling: Leveling, braking: Positive, jerk: Positive) -> d
 }
 
 // A level time may have lengthened the drive's leveling distance, which then includes the file's.
-spec fn is_kept_by(leveling: Leveling, longer: drive.Leveling) -> Bool {
+spec fn is_kept_by(leveling: Leveling, longer: DriveLeveling) -> Bool {
   longer.speed.value() == leveling.speed.units * speed_unit
     and longer.distance.value() >= leveling.distance.units * position_unit
 }
@@ -170,7 +170,7 @@ pub fn drive_profile(distance: Positive, limits: Limits) -> Profile {
   }
 
   drive_limits = drive_limits_of(limits)
-  quickest = drive.quickest(distance, drive_limits)
+  quickest = quickest_by_search(distance, drive_limits)
   scale = drive_scale(quickest.grain_x2(), quickest.least_part_x2())
   jerks = quickest.jerks(scale)
   verdict = drive_reach.verdict(distance, drive_limits)

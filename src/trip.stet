@@ -7,7 +7,7 @@ part proofs/trip_heading, proofs/trip_shape
 import big { Integer }
 import ./exact { Positive, zero }
 import ./limits { Leveling, Limits }
-import ./mirrored { Times }
+import ./mirrored { MirroredTiming, Times, quickest_by_formula }
 import ./motion { Bounds, Course, Leg, Motion, Phase, Stage, State, has_stage }
 import ./profiles { Profile, drive_profile, mirrored_limits_of, mirrored_profile }
 import ./rules { calls_for, have_their_stages, is_arrival, levels_for, suit }
@@ -63,7 +63,7 @@ pub fn plan(origin: Meters, destination: Meters, limits: Limits) -> Trip {
   claim result.origin == origin, result.destination == destination, result.limits == limits
   claim if origin != destination and limits.are_mirrored() {
     motion.total_time(result.phases)
-      == mirrored.quickest(distance_between(origin, destination), mirrored_limits_of(limits))
+      == quickest_by_formula(distance_between(origin, destination), mirrored_limits_of(limits))
         .times()
         .total()
   }
@@ -105,7 +105,7 @@ pub fn plan(origin: Meters, destination: Meters, limits: Limits) -> Trip {
   }
 
   proof if limits.are_mirrored() {
-    quickest = mirrored.quickest(distance, mirrored_limits_of(limits))
+    quickest = quickest_by_formula(distance, mirrored_limits_of(limits))
     shape_holds_in_seconds(quickest.shape, origin, destination, limits, million)
     phases_suit_shape(phases, course, quickest)
   }

@@ -42,7 +42,13 @@ proof fn parts_add_up(times: Schedule, jerks: Jerks) {
     == fast * times.fast_ticks_x2() + level * (times.fast_ticks_x2() + times.brake.ticks())
 }
 
-proof fn eased_speeds_are_lower(timing: Timing, jerks: Jerks, d: Int, limits: Limits, scale: Int) {
+proof fn eased_speeds_are_lower(
+  timing: DriveTiming,
+  jerks: Jerks,
+  d: Int,
+  limits: DriveLimits,
+  scale: Int,
+) {
   spec times = timing.run.times
   spec fast = jerks.brake.value() * times.brake.gain_per_jerk()
   spec level = jerks.stop.value() * times.stop.gain_per_jerk()
@@ -52,12 +58,18 @@ proof fn eased_speeds_are_lower(timing: Timing, jerks: Jerks, d: Int, limits: Li
   claim 0 <= fast <= timing.run.gain.value() * scale
   claim 0 <= level <= timing.run.base.value() * scale
 
-  Timing { run, fast_x2, level_x2 } = timing
+  DriveTiming { run, fast_x2, level_x2 } = timing
   easing_lowers_speed(fast, run.gain.value(), times.fast_ticks_x2(), fast_x2.value(), scale)
   easing_lowers_speed(level, run.base.value(), times.level_ticks_x2(), level_x2.value(), scale)
 }
 
-proof fn eased_course_fits(timing: Timing, jerks: Jerks, d: Int, limits: Limits, scale: Int) {
+proof fn eased_course_fits(
+  timing: DriveTiming,
+  jerks: Jerks,
+  d: Int,
+  limits: DriveLimits,
+  scale: Int,
+) {
   require scale > 0, timing.fits(d, limits), timing.is_covered_by(jerks, scale)
   claim Course.of(0, timing.run.times, jerks).fits(limits.bounds(scale))
 
@@ -72,7 +84,13 @@ proof fn eased_course_fits(timing: Timing, jerks: Jerks, d: Int, limits: Limits,
   eased_change_fits(times.stop, jerks.stop.value(), base, b, j, scale)
 }
 
-proof fn eased_course_arrives(timing: Timing, jerks: Jerks, d: Int, limits: Limits, scale: Int) {
+proof fn eased_course_arrives(
+  timing: DriveTiming,
+  jerks: Jerks,
+  d: Int,
+  limits: DriveLimits,
+  scale: Int,
+) {
   spec course = Course.of(0, timing.run.times, jerks)
 
   require scale > 0, timing.fits(d, limits), timing.is_covered_by(jerks, scale)
@@ -83,11 +101,11 @@ proof fn eased_course_arrives(timing: Timing, jerks: Jerks, d: Int, limits: Limi
 }
 
 proof fn eased_course_levels(
-  timing: Timing,
+  timing: DriveTiming,
   jerks: Jerks,
   d: Int,
-  limits: Limits,
-  leveling: Leveling,
+  limits: DriveLimits,
+  leveling: DriveLeveling,
   scale: Int,
 ) {
   require scale > 0, timing.fits(d, limits), timing.is_covered_by(jerks, scale)

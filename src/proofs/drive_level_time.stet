@@ -34,8 +34,8 @@ proof fn slow_trip_levels_throughout(
   times: Schedule,
   top: Int,
   d: Int,
-  leveling: Leveling,
-  limits: Limits,
+  leveling: DriveLeveling,
+  limits: DriveLimits,
 ) {
   spec v = leveling.speed.value()
   spec a = limits.acceleration.value()

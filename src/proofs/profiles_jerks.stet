@@ -20,7 +20,7 @@ proof fn jerk_keeps_limits(limits: Limits, times: Times, scale: Int, d: Int, j: 
 
 proof fn longer_zone_covers(
   course: Course,
-  longer: drive.Leveling,
+  longer: DriveLeveling,
   leveling: Leveling,
   d: Int,
   scale: Int,
@@ -31,9 +31,9 @@ proof fn longer_zone_covers(
 
 proof fn drive_profile_is_safe(
   profile: Profile,
-  quickest: drive.Timing,
+  quickest: DriveTiming,
   d: Int,
-  drive_limits: drive.Limits,
+  drive_limits: DriveLimits,
   limits: Limits,
 ) {
   spec scale = profile.scale.value()

@@ -22,7 +22,7 @@ proof fn shape_holds_in_seconds(
   mirrored.finer_ticks_keep_shape(shape, d, v, a, j, ticks)
 }
 
-proof fn phases_suit_shape(phases: [Phase], course: Course, times: mirrored.Timing) {
+proof fn phases_suit_shape(phases: [Phase], course: Course, times: MirroredTiming) {
   require every phase in phases { course.has(phase) }, course.brake.jerk == -course.speed_up.jerk
   require motion.are_in_order(phases)
   require every stage: motion.Stage {
