@@ -66,14 +66,14 @@ fn is_line_break(c: Char) -> Bool {
 }
 
 fn runs_on(comment: Str) -> Bool {
-  claim result == has_text_after_a_break(comment.chars.remaining())
+  claim result == spec_runs_on(comment.chars.remaining())
 
   spec var seen: [Char] = []
   var is_past_a_break = false
   for c in comment.chars {
     invariant seen + _rest.chars.remaining() == comment.chars.remaining()
-    invariant is_past_a_break == seen.any(may_show_as_new_line)
-    invariant not has_text_after_a_break(seen)
+    invariant is_past_a_break == seen.any(spec_is_line_break)
+    invariant not spec_runs_on(seen)
 
     spec seen = seen + [c]
     if is_line_break(c) {
@@ -134,18 +134,19 @@ fn Draft.limit(self, quantity: Quantity) -> Limit {
 }
 
 // The claim has its own list of the line breaks, so that a slip in the code's can't hide in it.
-spec fn may_show_as_new_line(c: Char) -> Bool { Int(c) is 11 | 12 | 13 | 0x85 | 0x2028 | 0x2029 }
-spec fn is_text(c: Char) -> Bool { c != ' ' and c != '\t' and not may_show_as_new_line(c) }
+spec fn spec_is_line_break(c: Char) -> Bool { Int(c) is 11 | 12 | 13 | 0x85 | 0x2028 | 0x2029 }
+spec fn is_text(c: Char) -> Bool { c != ' ' and c != '\t' and not spec_is_line_break(c) }
 
-spec fn has_text_after_a_break(chars: [Char]) -> Bool {
+// Says that some text comes after a line break.
+spec fn spec_runs_on(chars: [Char]) -> Bool {
   any at, c in chars {
-    is_text(c) and any earlier in 0..at { may_show_as_new_line(chars[earlier]) }
+    is_text(c) and any earlier in 0..at { spec_is_line_break(chars[earlier]) }
   }
 }
 
 // Says that an editor could show some of the line's comment on a line of its own.
 spec fn hides_text(line: Str) -> Bool {
-  line.cut('#').1 is some(comment) and has_text_after_a_break(comment.chars.remaining())
+  line.cut('#').1 is some(comment) and spec_runs_on(comment.chars.remaining())
 }
 
 pub fn parse(text: Str) -> Building {

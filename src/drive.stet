@@ -81,7 +81,7 @@ pub spec fn can_gain(change: Change, gain: Int, a: Int, j: Int) -> Bool {
 // Says that it lasts at most 2 ticks more than the ideal change, which takes gain/a + a/j if
 // there's a hold, and 2√(gain/j) if not.
 spec fn is_prompt(change: Change, gain: Int, a: Int, j: Int) -> Bool {
-  t = change.ticks() - 2
+  t = change.spec_duration() - 2
   t <= 0 or if gain * j >= a * a { t * a * j <= gain * j + a * a } else { t * t * j <= 4 * gain }
 }
 
@@ -127,8 +127,8 @@ spec fn Run.ends_at(self, base: Int, limits: DriveLimits) -> Bool {
   @fits(limits) and @base.value() == base and @times.level.value() == 0 and @times.stop.rise() == 0
 }
 
-spec fn Run.length_x2(self) -> Int {
-  @gain.value() * @times.fast_ticks_x2() + @base.value() * @times.level_ticks_x2()
+spec fn Run.spec_distance_x2(self) -> Int {
+  @gain.value() * @times.spec_fast_span_x2() + @base.value() * @times.spec_level_span_x2()
 }
 
 // Puts the runs in order of length. Each unit of effort adds a unit of speed until the car reaches
@@ -154,7 +154,7 @@ fn Run.at(effort: Natural, base: Natural, limits: DriveLimits) -> Run {
 fn Run.fast_x2(self) -> Natural { @gain.mul(@times.fast_span_x2()) }
 
 fn Run.distance_x2(self) -> Natural {
-  claim result.value() == @length_x2()
+  claim result.value() == @spec_distance_x2()
 
   @fast_x2().add(@base.mul(@times.level_span_x2()))
 }
@@ -167,15 +167,15 @@ data Bracket { short: Run, long: Run }
 fn search(distance: Positive, base: Natural, limits: DriveLimits) -> Bracket {
   require not at_least(base, limits.speed)
   claim result.short.ends_at(base.value(), limits), result.long.ends_at(base.value(), limits)
-  claim result.short.gain.value() == 0 or result.short.length_x2() < 2 * distance.value()
-  claim result.long.gain.value() > 0, result.long.length_x2() >= 2 * distance.value()
+  claim result.short.gain.value() == 0 or result.short.spec_distance_x2() < 2 * distance.value()
+  claim result.long.gain.value() > 0, result.long.spec_distance_x2() >= 2 * distance.value()
   claim result.long.changes_promptly(limits)
 
   var low = zero, high = limits.speed.add(distance)
   var short = Run.at(low, base, limits), long = Run.at(high, base, limits)
   while at_least(high, low.add_int(2)) {
     invariant 0 <= low.value() < high.value()
-    invariant long.gain.value() > 0, long.length_x2() >= 2 * distance.value()
+    invariant long.gain.value() > 0, long.spec_distance_x2() >= 2 * distance.value()
     decreases high.value() - low.value()
 
     middle = low.add(high).shr(1)
@@ -204,15 +204,16 @@ pub spec fn DriveTiming.fits(self, d: Int, limits: DriveLimits) -> Bool {
   @run.fits(limits)
     and can_gain(times.stop, base.value(), limits.braking.value(), limits.jerk.value())
     and @fast_x2.value() + @level_x2.value() == 2 * d
-    and @fast_x2.value() <= gain.value() * times.fast_ticks_x2()
-    and @level_x2.value() <= base.value() * times.level_ticks_x2()
+    and @fast_x2.value() <= gain.value() * times.spec_fast_span_x2()
+    and @level_x2.value() <= base.value() * times.spec_level_span_x2()
     and @has_its_ramps()
 }
 
 // Says that the car is never above leveling speed, or has braked to it by the leveling distance.
 pub spec fn DriveTiming.levels(self, d: Int, leveling: DriveLeveling) -> Bool {
   Run { base, gain, times } = @run
-  approach_x2 = @fast_x2.value() + base.value() * (times.fast_ticks_x2() + times.brake.ticks())
+  approach_x2 =
+    @fast_x2.value() + base.value() * (times.spec_fast_span_x2() + times.brake.spec_duration())
   0 < base.value() <= leveling.speed.value()
     and (gain.value() == 0 or approach_x2 <= 2 * (d - leveling.distance.value()))
 }
@@ -226,7 +227,7 @@ pub spec fn DriveTiming.levels_throughout(
   Schedule { level, stop, .. } = @run.times
   speed = leveling.speed.value()
   is_prompt(stop, speed, limits.braking.value(), limits.jerk.value())
-    and speed * (2 * (level.value() + 1) + stop.ticks()) >= 2 * leveling.distance.value()
+    and speed * (2 * (level.value() + 1) + stop.spec_duration()) >= 2 * leveling.distance.value()
 }
 
 pub spec fn DriveTiming.has_its_ramps(self) -> Bool {
@@ -262,7 +263,7 @@ fn Run.finished(self, left_x2: Integer, limits: DriveLimits) -> Run {
   claim result.times.brake == @times.brake
   claim can_gain(result.times.stop, @base.value(), limits.braking.value(), limits.jerk.value())
   claim is_prompt(result.times.stop, @base.value(), limits.braking.value(), limits.jerk.value())
-  claim @base.value() * (2 * result.times.level.value() + result.times.stop.ticks())
+  claim @base.value() * (2 * result.times.level.value() + result.times.stop.spec_duration())
     >= left_x2.value()
 
   stop = quickest_change(@base, limits.braking, limits.jerk)
@@ -283,9 +284,9 @@ fn with_leveling(distance: Positive, limits: DriveLimits, leveling: DriveLevelin
   // That's the fast part if it can be, since easing a low leveling speed could cost a lot of time.
   run = long.finished(leveling.distance.mul_int(2), limits)
   level_x2 = run.base.mul(run.times.level_span_x2())
-  prove run.times.fast_ticks_x2() == long.times.fast_ticks_x2()
+  prove run.times.spec_fast_span_x2() == long.times.spec_fast_span_x2()
   prove level_x2.value()
-    >= long.base.value() * long.times.level_ticks_x2() + 2 * leveling.distance.value()
+    >= long.base.value() * long.times.spec_level_span_x2() + 2 * leveling.distance.value()
   if not at_least(level_x2, distance_x2) {
     return DriveTiming { run, fast_x2: distance_x2.sub(level_x2), level_x2 }
   }
@@ -294,7 +295,7 @@ fn with_leveling(distance: Positive, limits: DriveLimits, leveling: DriveLevelin
   // to brake early, and make up the distance by leveling.
   if short.gain.is_zero() { return only_leveling(distance, limits, leveling) }
   early = short.finished(distance_x2.sub(short.distance_x2()), limits)
-  prove early.times.fast_ticks_x2() == short.times.fast_ticks_x2()
+  prove early.times.spec_fast_span_x2() == short.times.spec_fast_span_x2()
   fast_x2 = early.fast_x2()
   DriveTiming { run: early, level_x2: distance_x2.sub(fast_x2), fast_x2 }
 }
@@ -337,35 +338,35 @@ pub fn DriveTiming.least_part_x2(self) -> Integer {
 }
 
 // Twice the distance that each part covers for a unit of jerk in the change that sheds it.
-spec fn DriveTiming.fast_per_jerk(self) -> Int {
-  @run.times.brake.gain_per_jerk() * @run.times.fast_ticks_x2()
+spec fn DriveTiming.spec_fast_leverage_x2(self) -> Int {
+  @run.times.brake.spec_gain_per_jerk() * @run.times.spec_fast_span_x2()
 }
 
-spec fn DriveTiming.level_per_jerk(self) -> Int {
-  @run.times.stop.gain_per_jerk() * @run.times.level_ticks_x2()
+spec fn DriveTiming.spec_level_leverage_x2(self) -> Int {
+  @run.times.stop.spec_gain_per_jerk() * @run.times.spec_level_span_x2()
 }
 
 fn DriveTiming.fast_leverage_x2(self) -> Natural {
-  claim result.value() == @fast_per_jerk()
+  claim result.value() == @spec_fast_leverage_x2()
 
-  @run.times.brake.leverage().mul(@run.times.fast_span_x2())
+  @run.times.brake.gain_per_jerk().mul(@run.times.fast_span_x2())
 }
 
 fn DriveTiming.level_leverage_x2(self) -> Natural {
-  claim result.value() == @level_per_jerk()
+  claim result.value() == @spec_level_leverage_x2()
 
-  @run.times.stop.leverage().mul(@run.times.level_span_x2())
+  @run.times.stop.gain_per_jerk().mul(@run.times.level_span_x2())
 }
 
-pub spec fn DriveTiming.grain(self) -> Int {
-  @run.times.speed_up.gain_per_jerk() * (@fast_per_jerk() + @level_per_jerk())
+pub spec fn DriveTiming.spec_grain_x2(self) -> Int {
+  @run.times.speed_up.spec_gain_per_jerk() * (@spec_fast_leverage_x2() + @spec_level_leverage_x2())
 }
 
 // Twice the distance that the car may lose when `jerks` rounds down, at a scale of 1.
 pub fn DriveTiming.grain_x2(self) -> Natural {
-  claim result.value() == @grain()
+  claim result.value() == @spec_grain_x2()
 
-  @run.times.speed_up.leverage().mul(@fast_leverage_x2().add(@level_leverage_x2()))
+  @run.times.speed_up.gain_per_jerk().mul(@fast_leverage_x2().add(@level_leverage_x2()))
 }
 
 // Says that the jerk covers the distance, or would with at most `step` more.
@@ -378,11 +379,11 @@ spec fn covers(jerk: Int, distance: Int, leverage: Int, step: Int) -> Bool {
 }
 
 pub spec fn DriveTiming.is_covered_by(self, jerks: Jerks, scale: Int) -> Bool {
-  step = @run.times.speed_up.gain_per_jerk()
+  step = @run.times.speed_up.spec_gain_per_jerk()
   jerks.are_balanced(@run.times)
     and jerks.speed_up.value() >= 0
-    and covers(jerks.brake.value(), @fast_x2.value() * scale, @fast_per_jerk(), step)
-    and covers(jerks.stop.value(), @level_x2.value() * scale, @level_per_jerk(), step)
+    and covers(jerks.brake.value(), @fast_x2.value() * scale, @spec_fast_leverage_x2(), step)
+    and covers(jerks.stop.value(), @level_x2.value() * scale, @spec_level_leverage_x2(), step)
 }
 
 // Returns the jerks that make each part cover its distance, in units of 1 / `scale`. They're
@@ -396,12 +397,12 @@ pub fn DriveTiming.jerks(self, scale: Positive) -> Jerks {
   stop = jerk_to_cover(@level_x2.mul(scale), @level_leverage_x2())
 
   // The car only ends at rest if speeding up gains exactly the speed that it then loses.
-  step = times.speed_up.leverage()
+  step = times.speed_up.gain_per_jerk()
   top_speed = speed_lost(times, brake, stop)
   speed_up = divide(top_speed, step, :floor)
   if at_least(speed_up.mul(step), top_speed) { return Jerks { speed_up, brake, stop } }
 
-  // No whole jerk does, but one will if the other two are multiples of its leverage.
+  // No whole jerk does, but one will if the other two are multiples of its gain per jerk.
   brake_steps = divide(brake, step, :floor)
   stop_steps = divide(stop, step, :floor)
   Jerks {
@@ -420,12 +421,13 @@ fn jerk_to_cover(distance: Natural, leverage: Natural) -> Natural {
 
 fn speed_lost(times: Schedule, brake: Natural, stop: Natural) -> Natural {
   claim result.value()
-    == brake.value() * times.brake.gain_per_jerk() + stop.value() * times.stop.gain_per_jerk()
+    == brake.value() * times.brake.spec_gain_per_jerk()
+      + stop.value() * times.stop.spec_gain_per_jerk()
 
-  brake.mul(times.brake.leverage()).add(stop.mul(times.stop.leverage()))
+  brake.mul(times.brake.gain_per_jerk()).add(stop.mul(times.stop.gain_per_jerk()))
 }
 
-// The jerks keep the car within the limits, and bring it to rest at most half a grain short.
+// The jerks keep the car within the limits, and bring it to rest at most a grain short.
 pub proof fn jerks_are_safe(
   timing: DriveTiming,
   jerks: Jerks,
@@ -438,7 +440,7 @@ pub proof fn jerks_are_safe(
   require scale > 0, timing.fits(d, limits), timing.is_covered_by(jerks, scale)
 
   claim course.fits(limits.bounds(scale))
-  claim course.end_speed() == 0, 0 <= 2 * d * scale - course.travel_x2() <= timing.grain()
+  claim course.end_speed() == 0, 0 <= 2 * d * scale - course.travel_x2() <= timing.spec_grain_x2()
 
   eased_course_fits(timing, jerks, d, limits, scale)
   eased_course_arrives(timing, jerks, d, limits, scale)

@@ -34,24 +34,24 @@ pub fn divide(dividend: Integer, divisor: Positive, rounding: Round) -> Integer 
 pub data Cubic { cubed: Natural = zero, squared: Natural = zero, linear: Natural = zero }
   where not (cubed.is_zero() and squared.is_zero() and linear.is_zero())
 
-pub spec fn Cubic.value_at(self, t: Int) -> Int {
+pub spec fn Cubic.spec_at(self, t: Int) -> Int {
   @cubed.value() * t * t * t + @squared.value() * t * t + @linear.value() * t
 }
 
 fn Cubic.at(self, t: Integer) -> Integer {
-  claim result.value() == @value_at(t.value())
+  claim result.value() == @spec_at(t.value())
 
   @cubed.mul(t).add(@squared).mul(t).add(@linear).mul(t)
 }
 
 // Solves for the t at which the polynomial equals `target`, and rounds it up.
 pub fn Cubic.solve(self, target: Positive) -> Positive {
-  claim @value_at(result.value() - 1) < target.value() <= @value_at(result.value())
+  claim @spec_at(result.value() - 1) < target.value() <= @spec_at(result.value())
 
   var low = zero, high: Integer = target
   while at_least(high, low.add_int(2)) {
     invariant 0 <= low.value() < high.value()
-    invariant @value_at(low.value()) < target.value() <= @value_at(high.value())
+    invariant @spec_at(low.value()) < target.value() <= @spec_at(high.value())
     decreases high.value() - low.value()
 
     middle = low.add(high).shr(1)

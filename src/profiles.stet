@@ -154,13 +154,13 @@ spec fn is_kept_by(leveling: Leveling, longer: DriveLeveling) -> Bool {
 
 // The landing tolerance alone would let rounding take away much of a tiny part's jerk, or all of
 // it, so it may take at most a millionth of any part.
-fn drive_scale(grain: Natural, least_part: Positive) -> Positive {
+fn drive_scale(grain_x2: Natural, least_part_x2: Positive) -> Positive {
   claim is_power_of_ten(result.value())
-  claim grain.value() <= result.value() * min(landing_tolerance, least_part.value())
+  claim grain_x2.value() <= result.value() * min(landing_tolerance, least_part_x2.value())
 
-  millionth = divide(least_part, Integer.from_int(million), :ceiling)
+  millionth = divide(least_part_x2, Integer.from_int(million), :ceiling)
   tolerance = smaller(Integer.from_int(landing_tolerance), millionth)
-  scale_for(grain, tolerance)
+  scale_for(grain_x2, tolerance)
 }
 
 pub fn drive_profile(distance: Positive, limits: Limits) -> Profile {

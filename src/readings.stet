@@ -75,6 +75,6 @@ pub proof fn readings_keep_limits(ride: Trip, index: Size, elapsed: Int, reading
 
 // The car stops a little short, but that's never enough to show.
 pub proof fn end_reads_as_the_floor(ride: Trip, reading: Reading) {
-  require reads_as(ride, ride.last_state(), reading)
+  require reads_as(ride, ride.spec_end(), reading)
   claim reading.is_at_rest(ride.destination)
 }

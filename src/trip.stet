@@ -27,8 +27,8 @@ pub type Trip {
   pub readonly scale: Positive,
 }
   // The car starts at rest at the origin, and each phase begins where the last one ended.
-  claim motion.leads(@phases, @first_state(), @last_state())
-  claim is_arrival(@last_state(), @origin, @destination, micrometer(@scale.value()))
+  claim motion.leads(@phases, @spec_start(), @spec_end())
+  claim is_arrival(@spec_end(), @origin, @destination, micrometer(@scale.value()))
   claim every phase in @phases { phase.is_within(@bounds()) }
   claim if @limits.leveling is some(leveling) {
     every phase in @phases {
@@ -162,10 +162,10 @@ pub proof fn stays_between_the_floors(ride: Trip, index: Size, elapsed: Int, par
     <= ride.phases[index].state_at(elapsed, parts).position_x6
     <= max(origin, destination)
 
-  last = ride.last_state()
+  last = ride.spec_end()
   motion.every_instant_is_on_the_way(
     ride.phases,
-    ride.first_state(),
+    ride.spec_start(),
     last,
     ride.bounds(),
     index,
@@ -226,18 +226,18 @@ pub fn Trip.duration(self) -> Integer {
 
 // Where the phases leave the car.
 pub fn Trip.end(self) -> Motion {
-  claim result.state() == @last_state()
+  claim result.state() == @spec_end()
 
   if @phases.last() is some(last) { return last.after(last.duration) }
   Motion.at_rest(in_units(@origin.units, position_unit).mul(@scale))
 }
 
-pub spec fn Trip.first_state(self) -> State {
+pub spec fn Trip.spec_start(self) -> State {
   motion.resting_at(@origin.units * micrometer(@scale.value()))
 }
 
-pub spec fn Trip.last_state(self) -> State {
-  if @phases.last() is some(last) { last.end() } else { @first_state() }
+pub spec fn Trip.spec_end(self) -> State {
+  if @phases.last() is some(last) { last.end() } else { @spec_start() }
 }
 
 pub spec fn Trip.bounds(self) -> Bounds { @limits.bounds(@origin, @destination, @scale.value()) }

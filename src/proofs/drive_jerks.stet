@@ -21,7 +21,7 @@ proof fn easing_lowers_speed(eased: Int, speed: Int, span_x2: Int, part_x2: Int,
 // A change that gains no more than it was timed for is within the limits a and j.
 proof fn eased_change_fits(change: Change, jerk: Int, gain: Int, a: Int, j: Int, scale: Int) {
   require can_gain(change, gain, a, j), a > 0, j > 0, scale > 0, gain > 0 or jerk == 0
-  require jerk >= 0, jerk * change.gain_per_jerk() <= gain * scale
+  require jerk >= 0, jerk * change.spec_gain_per_jerk() <= gain * scale
   claim 0 <= jerk * change.ramp.value() <= a * scale, jerk <= j * scale
 
   if gain > 0 {
@@ -31,15 +31,16 @@ proof fn eased_change_fits(change: Change, jerk: Int, gain: Int, a: Int, j: Int,
 
 proof fn parts_add_up(times: Schedule, jerks: Jerks) {
   spec course = Course.of(0, times, jerks)
-  spec fast = jerks.brake.value() * times.brake.gain_per_jerk()
-  spec level = jerks.stop.value() * times.stop.gain_per_jerk()
+  spec fast = jerks.brake.value() * times.brake.spec_gain_per_jerk()
+  spec level = jerks.stop.value() * times.stop.spec_gain_per_jerk()
 
   require jerks.are_balanced(times)
 
   claim course.top_speed() == fast + level, course.level_speed() == level, course.end_speed() == 0
-  claim course.travel_x2() == fast * times.fast_ticks_x2() + level * times.level_ticks_x2()
+  claim course.travel_x2() == fast * times.spec_fast_span_x2() + level * times.spec_level_span_x2()
   claim course.approach_x2()
-    == fast * times.fast_ticks_x2() + level * (times.fast_ticks_x2() + times.brake.ticks())
+    == fast * times.spec_fast_span_x2()
+      + level * (times.spec_fast_span_x2() + times.brake.spec_duration())
 }
 
 proof fn eased_speeds_are_lower(
@@ -50,8 +51,8 @@ proof fn eased_speeds_are_lower(
   scale: Int,
 ) {
   spec times = timing.run.times
-  spec fast = jerks.brake.value() * times.brake.gain_per_jerk()
-  spec level = jerks.stop.value() * times.stop.gain_per_jerk()
+  spec fast = jerks.brake.value() * times.brake.spec_gain_per_jerk()
+  spec level = jerks.stop.value() * times.stop.spec_gain_per_jerk()
 
   require scale > 0, timing.fits(d, limits), timing.is_covered_by(jerks, scale)
 
@@ -59,8 +60,8 @@ proof fn eased_speeds_are_lower(
   claim 0 <= level <= timing.run.base.value() * scale
 
   DriveTiming { run, fast_x2, level_x2 } = timing
-  easing_lowers_speed(fast, run.gain.value(), times.fast_ticks_x2(), fast_x2.value(), scale)
-  easing_lowers_speed(level, run.base.value(), times.level_ticks_x2(), level_x2.value(), scale)
+  easing_lowers_speed(fast, run.gain.value(), times.spec_fast_span_x2(), fast_x2.value(), scale)
+  easing_lowers_speed(level, run.base.value(), times.spec_level_span_x2(), level_x2.value(), scale)
 }
 
 proof fn eased_course_fits(
@@ -95,7 +96,7 @@ proof fn eased_course_arrives(
 
   require scale > 0, timing.fits(d, limits), timing.is_covered_by(jerks, scale)
 
-  claim course.end_speed() == 0, 0 <= 2 * d * scale - course.travel_x2() <= timing.grain()
+  claim course.end_speed() == 0, 0 <= 2 * d * scale - course.travel_x2() <= timing.spec_grain_x2()
 
   parts_add_up(timing.run.times, jerks)
 }
@@ -114,14 +115,14 @@ proof fn eased_course_levels(
 
   Run { base, gain, times } = timing.run
   course = Course.of(0, times, jerks)
-  approach_ticks_x2 = times.fast_ticks_x2() + times.brake.ticks()
+  approach_span_x2 = times.spec_fast_span_x2() + times.brake.spec_duration()
   parts_add_up(times, jerks)
   eased_speeds_are_lower(timing, jerks, d, limits, scale)
   mul_monotonic(base.value(), leveling.speed.value(), scale)
   if gain.value() > 0 {
-    mul_monotonic(course.level_speed(), base.value() * scale, approach_ticks_x2)
+    mul_monotonic(course.level_speed(), base.value() * scale, approach_span_x2)
     mul_monotonic(
-      timing.fast_x2.value() + base.value() * approach_ticks_x2,
+      timing.fast_x2.value() + base.value() * approach_span_x2,
       2 * (d - leveling.distance.value()),
       scale,
     )

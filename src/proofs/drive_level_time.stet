@@ -12,16 +12,16 @@ proof fn prompt_for_more_speed(change: Change, less: Int, more: Int, a: Int, j: 
   claim is_prompt(change, more, a, j)
 
   // A change with no hold takes at most 2a/j, and one with a hold takes at least that.
-  t = change.ticks() - 2
+  t = change.spec_duration() - 2
   if t > 0 and less * j < a * a { exact.squares_keep_order(t * j, 2 * a) }
 }
 
 // Without its last 2 ticks, a prompt change between rest and v covers no more than the ideal one.
 proof fn prompt_change_fits(change: Change, d: Int, v: Int, a: Int, j: Int) {
   require d >= 0, v > 0, a > 0, j > 0, is_prompt(change, v, a, j), drive_reach.can_stop(d, v, a, j)
-  claim v * (change.ticks() - 2) <= 2 * d
+  claim v * (change.spec_duration() - 2) <= 2 * d
 
-  t = change.ticks() - 2
+  t = change.spec_duration() - 2
   if t > 0 and v * j >= a * a {
     mul_monotonic(t * a * j, v * j + a * a, v)
   } else if t > 0 {
@@ -41,14 +41,16 @@ proof fn slow_trip_levels_throughout(
   spec a = limits.acceleration.value()
   spec b = limits.braking.value()
   spec j = limits.jerk.value()
-  spec span_x2 = times.speed_up.ticks() + 2 * times.level.value() + times.stop.ticks()
+  spec span_x2 =
+    times.speed_up.spec_duration() + 2 * times.level.value() + times.stop.spec_duration()
 
   require 0 < top <= v, top * span_x2 >= 2 * d
   require is_prompt(times.speed_up, top, a, j), is_prompt(times.stop, top, b, j)
 
   claim is_prompt(times.stop, v, b, j)
   claim if leveling.leaves_room_to_speed_up(d, limits) {
-    v * (2 * (times.level.value() + 1) + times.stop.ticks()) >= 2 * leveling.distance.value()
+    v * (2 * (times.level.value() + 1) + times.stop.spec_duration())
+      >= 2 * leveling.distance.value()
   }
 
   // The trip would cover at least as much at full leveling speed, and its changes are still prompt.

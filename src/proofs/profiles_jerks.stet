@@ -38,7 +38,7 @@ proof fn drive_profile_is_safe(
 ) {
   spec scale = profile.scale.value()
 
-  require is_power_of_ten(scale), quickest.grain() <= scale * landing_tolerance
+  require is_power_of_ten(scale), quickest.spec_grain_x2() <= scale * landing_tolerance
   require profile.times == quickest.run.times
   require quickest.fits(d, drive_limits), quickest.is_covered_by(profile.jerks, scale)
   require drive_limits.bounds(scale) == upward_bounds(limits, scale)
