@@ -13,7 +13,7 @@ test "what's written is read back exactly" (limits: Limits, heights: List<Meters
   var text = "speed {limits.speed}\nacceleration {limits.acceleration}\njerk {limits.jerk}\n"
   if limits.braking is some(braking) { text.add("braking {braking}\n") }
   for index, height in heights { text.add("floor F{index} {height}\n") }
-  if limits.leveling is some(Leveling { speed, distance, time: _ }) {
+  if limits.leveling is some(Leveling { speed, distance }) {
     text.add("leveling {speed} {distance}\n")
     if not at_least(Integer.from_int(distance.units), limits.stopping_distance(speed)) {
       expect parse(text) fails :bad_line(_, :leveling_too_short(_))
@@ -22,8 +22,7 @@ test "what's written is read back exactly" (limits: Limits, heights: List<Meters
   }
 
   building = parse(text)
-  untimed = limits.leveling.map(slow => Leveling { ..slow, time: none })  // A file has no time.
-  expect building.limits == Limits { ..limits, leveling: untimed }
+  expect building.limits == limits
   expect building.floors.values() == heights
 }
 

@@ -78,21 +78,25 @@ pub fn braking_distance(ride: Trip) -> Integer? {
   divide(left_x6, micrometer_x6, :half_up)
 }
 
+// Phase 8 may outlast the level time by this many microseconds, and the summary won't mention it.
+const unmentioned_overrun = 1ms.micros()
+
 // How long phase 8 lasts, and the level time that was asked for, in microseconds.
 pub data Overrun { duration: Integer, asked: Integer }
 
 // Returns both times if phase 8 is more than a millisecond longer than the level time.
 pub fn level_overrun(ride: Trip) -> Overrun? {
+  // The claim has its own millisecond, so that a slip in the constant can't hide in it.
   claim (result is not none)
-    == (ride.limits.level_time() is some(time) and levels_for(ride.phases, time.units + 1001))
-  claim if result is some(overrun) and ride.limits.level_time() is some(time) {
+    == (ride.level_time is some(time) and levels_for(ride.phases, time.units + 1001))
+  claim if result is some(overrun) and ride.level_time is some(time) {
     overrun.asked.value() == time.units and any phase in ride.phases {
       phase.stage is :level and phase.duration.value() == overrun.duration.value()
     }
   }
 
-  asked = Integer.from_int((try ride.limits.leveling?.time).units)
+  asked = Integer.from_int((try ride.level_time).units)
   level = try ride.phases.first_where(phase => phase.stage is :level)
-  if at_least(asked.add_int(1000), level.duration) { return none }
+  if at_least(asked.add_int(unmentioned_overrun), level.duration) { return none }
   Overrun { duration: level.duration, asked }
 }

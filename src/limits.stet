@@ -2,11 +2,10 @@
 import big { Integer }
 import ./drive_reach
 import ./motion { Bounds, Zone }
-import ./units { Limit, Meters, Seconds, micrometer, million, signed }
+import ./units { Limit, Meters, micrometer, million, signed }
 
-// The speed limit for the last `distance` meters of a trip. With a `time`, the car slows to it soon
-// enough to hold it for that long, if the trip has room.
-pub data Leveling { speed: Limit, distance: Meters, time: Seconds? = none } where distance > 0
+// The speed limit for the last `distance` meters of a trip.
+pub data Leveling { speed: Limit, distance: Meters } where distance > 0
 
 // In m/s, m/s² and m/s³.
 pub data Limits {
@@ -17,10 +16,8 @@ pub data Limits {
   leveling: Leveling? = none,
 } where leveling is not some(slow) or slow.speed < speed
 
-// Says that slowing down simply mirrors speeding up, since nothing else was asked for.
+// Says that slowing down simply mirrors speeding up, since the file gives nothing else.
 pub fn Limits.are_mirrored(self) -> Bool { @braking is none and @leveling is none }
-
-pub spec fn Limits.level_time(self) -> Seconds? { (try @leveling).time }
 
 // Returns the fewest whole micrometers in which the car can stop from this speed.
 pub fn Limits.stopping_distance(self, speed: Limit) -> Integer {

@@ -4,7 +4,6 @@ import cli
 import io
 import system
 import ./building { Building }
-import ./limits { Leveling, Limits }
 import ./report
 import ./trip
 import ./units { Meters, Seconds }
@@ -34,22 +33,16 @@ Options is cli.Cli {
 type NoLeveling {}
 type UnknownFloor { name: Text }
 
-fn limits_of(site: Building, level_time: Seconds?) -> Limits {
-  time = level_time else return site.limits
-  leveling = site.limits.leveling else fail NoLeveling {}
-  Limits { ..site.limits, leveling: Leveling { ..leveling, time } }
-}
-
 fn height_of(site: Building, name: Str) -> Meters {
   site.floors.get(name) else fail UnknownFloor { name }
 }
 
 fn run(options: Options) {
   site = building.parse(io.read_text(options.file.path()))
-  limits = limits_of(site, options.level_time)
+  if options.level_time is not none and site.limits.leveling is none { fail NoLeveling {} }
   origin = height_of(site, options.origin)
   destination = height_of(site, options.destination)
-  ride = trip.plan(origin, destination, limits)
+  ride = trip.plan(origin, destination, site.limits, options.level_time)
   step = big.Integer.from_int(options.step.units)
   io.with_stdout(add => report.write(ride, options.origin, options.destination, step, add))
 }

@@ -10,7 +10,9 @@ import ./limits { Leveling, Limits }
 import ./mirrored { MirroredLimits, MirroredTiming, Times, quickest_by_formula }
 import ./motion { Bounds, Course, Leg, Zone }
 import ./schedule { Jerks, Schedule }
-import ./units { acceleration_unit, in_units, is_power_of_ten, million, position_unit, speed_unit }
+import ./units {
+  Seconds, acceleration_unit, in_units, is_power_of_ten, million, position_unit, speed_unit,
+}
 import ./verdicts { Verdict }
 
 // A trip ends less than 0.0001 mm short, so its last position rounds to the floor's exact height.
@@ -119,11 +121,11 @@ pub fn mirrored_profile(distance: Positive, limits: Limits) -> Profile {
   Profile { verdict: :runs(times.shape), times: times.schedule(), jerks, scale }
 }
 
-fn drive_limits_of(limits: Limits) -> DriveLimits {
+fn drive_limits_of(limits: Limits, level_time: Seconds?) -> DriveLimits {
   MirroredLimits { speed, acceleration, jerk } = mirrored_limits_of(limits)
   braking = in_units((limits.braking else limits.acceleration).units, acceleration_unit)
   leveling = if limits.leveling is some(slow) {
-    some(drive_leveling_of(slow, braking, jerk))
+    some(drive_leveling_of(slow, level_time, braking, jerk))
   } else {
     none
   }
@@ -131,9 +133,15 @@ fn drive_limits_of(limits: Limits) -> DriveLimits {
   DriveLimits { speed, acceleration, braking, jerk, leveling }
 }
 
-fn drive_leveling_of(leveling: Leveling, braking: Positive, jerk: Positive) -> DriveLeveling {
+// The planner knows only a leveling distance, so a level time becomes the distance that it takes.
+fn drive_leveling_of(
+  leveling: Leveling,
+  level_time: Seconds?,
+  braking: Positive,
+  jerk: Positive,
+) -> DriveLeveling {
   claim is_kept_by(leveling, result)
-  claim if leveling.time is some(time) {
+  claim if level_time is some(time) {
     result.is_long_enough_for(time.units, braking.value(), jerk.value())
   }
 
@@ -142,7 +150,7 @@ fn drive_leveling_of(leveling: Leveling, braking: Positive, jerk: Positive) -> D
     distance: in_units(leveling.distance.units, position_unit),
   }
 
-  time = leveling.time else return given
+  time = level_time else return given
   given.lasting(Integer.from_int(time.units), braking, jerk)
 }
 
@@ -163,18 +171,19 @@ fn drive_scale(grain_x2: Natural, least_part_x2: Positive) -> Positive {
   scale_for(grain_x2, tolerance)
 }
 
-pub fn drive_profile(distance: Positive, limits: Limits) -> Profile {
+pub fn drive_profile(distance: Positive, limits: Limits, level_time: Seconds?) -> Profile {
+  proved require level_time is none or limits.leveling is not none
   claim result.is_safe(distance.value(), limits), result.has_its_times(limits)
-  claim if limits.level_time() is some(time) and result.verdict is :runs(_) {
+  claim if level_time is some(time) and result.verdict is :runs(_) {
     result.times.level.value() >= time.units - 2
   }
 
-  drive_limits = drive_limits_of(limits)
+  drive_limits = drive_limits_of(limits, level_time)
   quickest = quickest_by_search(distance, drive_limits)
   scale = drive_scale(quickest.grain_x2(), quickest.least_part_x2())
   jerks = quickest.jerks(scale)
   verdict = drive_reach.verdict(distance, drive_limits)
-  proof if limits.level_time() is some(time) and drive_limits.leveling is some(slow) {
+  proof if level_time is some(time) and drive_limits.leveling is some(slow) {
     if verdict is :runs(_) {
       drive.levels_for_the_time(quickest, slow, drive_limits, time.units)
     }

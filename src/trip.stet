@@ -12,8 +12,8 @@ import ./motion { Bounds, Course, Leg, Motion, Phase, Stage, State, has_stage }
 import ./profiles { Profile, drive_profile, mirrored_limits_of, mirrored_profile }
 import ./rules { calls_for, have_their_stages, is_arrival, levels_for, suit }
 import ./units {
-  Meters, distance_between, in_units, is_power_of_ten, micrometer, micrometers_between, million,
-  position_unit, signed,
+  Meters, Seconds, distance_between, in_units, is_power_of_ten, micrometer, micrometers_between,
+  million, position_unit, signed,
 }
 import ./verdicts { Shape, Verdict }
 
@@ -22,7 +22,8 @@ pub type Trip {
   pub readonly origin: Meters,
   pub readonly destination: Meters,
   pub readonly limits: Limits,
-  pub readonly verdict: Verdict?,  // It's none if the car doesn't have to move.
+  pub readonly level_time: Seconds?,  // How long phase 8 was asked to last.
+  pub readonly verdict: Verdict?,     // It's none if the car doesn't have to move.
   pub readonly phases: List<Phase>,
   pub readonly scale: Positive,
 }
@@ -37,9 +38,9 @@ pub type Trip {
     }
   }
 
-  // Phase 8 is at most a millisecond short of a time that's set, unless the trip is said to be too
+  // Phase 8 is at most a millisecond short of the level time, unless the trip is said to be too
   // short to run above leveling speed, or doesn't move.
-  claim if @limits.level_time() is some(time) and @verdict is some(:runs(_)) {
+  claim if @level_time is some(time) and @verdict is some(:runs(_)) {
     levels_for(@phases, time.units - 1000)
   }
 
@@ -58,9 +59,18 @@ pub type Trip {
     @origin == @destination and @phases.size == 0
   }
 
-// Returns the quickest trip from rest at one height to rest at the other.
-pub fn plan(origin: Meters, destination: Meters, limits: Limits) -> Trip {
+// Returns the quickest trip from rest at one height to rest at the other, within the file's limits.
+// With a `level_time`, the car slows to leveling speed soon enough to hold it for that long, if the
+// trip has room.
+pub fn plan(
+  origin: Meters,
+  destination: Meters,
+  limits: Limits,
+  level_time: Seconds? = none,
+) -> Trip {
+  proved require level_time is none or limits.leveling is not none
   claim result.origin == origin, result.destination == destination, result.limits == limits
+  claim result.level_time == level_time
   claim if origin != destination and limits.are_mirrored() {
     motion.total_time(result.phases)
       == quickest_by_formula(distance_between(origin, destination), mirrored_limits_of(limits))
@@ -77,6 +87,7 @@ pub fn plan(origin: Meters, destination: Meters, limits: Limits) -> Trip {
       origin,
       destination,
       limits,
+      level_time,
       verdict: none,
       phases: [],
       scale: Integer.from_int(1),
@@ -87,7 +98,7 @@ pub fn plan(origin: Meters, destination: Meters, limits: Limits) -> Trip {
   profile = if limits.are_mirrored() {
     mirrored_profile(distance, limits)
   } else {
-    drive_profile(distance, limits)
+    drive_profile(distance, limits, level_time)
   }
 
   Profile { verdict, times, jerks, scale } = profile
@@ -110,7 +121,7 @@ pub fn plan(origin: Meters, destination: Meters, limits: Limits) -> Trip {
     phases_suit_shape(phases, course, quickest)
   }
 
-  Trip { origin, destination, limits, verdict, phases, scale }
+  Trip { origin, destination, limits, level_time, verdict, phases, scale }
 }
 
 // No limit is exceeded at the instant that's `elapsed / parts` microseconds into a phase.
