@@ -1,4 +1,4 @@
-// Writes a trip as text.
+// Writes a trip as text: a summary, a table of its phases, and a table of its motion over time.
 import printf
 import unicode
 import ./exact { Positive }
@@ -20,7 +20,7 @@ table shape_text(shape: Shape) -> Str {
   :slow_and_short => "The trip is too short for cruising speed, which is too low to allow full acceleration."
 }
 
-fn verdict_text(verdict: Verdict) -> Str {
+fn verdict_line(verdict: Verdict) -> Str {
   match verdict {
     :runs(shape) => shape_text(shape)
     :only_levels => "The trip is too short to run above leveling speed."
@@ -29,6 +29,47 @@ fn verdict_text(verdict: Verdict) -> Str {
 
 fn floor_text(name: Str, height: Meters) -> Text {
   "floor {printf.replace_control_chars(name)} ({height.text().without_trailing_zeros()} m)"
+}
+
+fn route_line(ride: Trip, origin_name: Str, destination_name: Str) -> Text {
+  route = "From {floor_text(origin_name, ride.origin)} "
+    + "to {floor_text(destination_name, ride.destination)}"
+  if ride.verdict is none { return "{route}: the car doesn't move." }
+
+  direction = if ride.is_up() { "up" } else { "down" }
+  "{route}: {brief(ride.distance())} m {direction} in {brief(ride.duration())} s"
+}
+
+fn peaks_line(ride: Trip) -> Text {
+  top = peaks.of(ride)
+  speed = "Peak speed {brief(top.speed)} m/s"
+  if ride.limits.are_mirrored() {
+    "{speed}, peak acceleration {brief(top.hardest())} m/s²"
+  } else {
+    "{speed}, peak acceleration {brief(top.acceleration)} m/s², "
+      + "peak braking {brief(top.braking)} m/s²"
+  }
+}
+
+fn braking_line(ride: Trip) -> Text {
+  distance = figures.braking_distance(ride) else panic("a car that moves has to slow down")
+  "Braking starts {brief(distance)} m from the floor."
+}
+
+fn overrun_line(overrun: Overrun) -> Text {
+  "Phase 8 lasts {brief(overrun.duration)} s, not the {brief(overrun.asked)} s asked for, "
+    + "to keep the leveling distance."
+}
+
+fn summary_lines(ride: Trip, origin_name: Str, destination_name: Str) -> List<Text> {
+  var lines: List<Text> = [route_line(ride, origin_name, destination_name)]
+  verdict = ride.verdict else return lines  // The car doesn't move.
+
+  lines.push(verdict_line(verdict))
+  lines.push(peaks_line(ride))
+  if not ride.limits.are_mirrored() { lines.push(braking_line(ride)) }
+  if figures.level_overrun(ride) is some(overrun) { lines.push(overrun_line(overrun)) }
+  lines
 }
 
 // A phase keeps its number from 1 to 11 when others are dropped.
@@ -46,44 +87,6 @@ fn phase_table(ride: Trip) -> Text {
   }
 
   unicode.format_table(rows, [:left, :right, :right])
-}
-
-// The peaks, and for a drive with its own way of braking, where that starts.
-fn peaks_and_braking(ride: Trip) -> Text {
-  top = peaks.of(ride)
-  speed = "Peak speed {brief(top.speed)} m/s"
-  if ride.limits.are_mirrored() {
-    return "{speed}, peak acceleration {brief(top.hardest())} m/s²"
-  }
-
-  distance = figures.braking_distance(ride) else panic("a car that moves has to slow down")
-  """
-    {speed}, peak acceleration {brief(top.acceleration)} m/s², peak braking {brief(top.braking)} m/s²
-    Braking starts {brief(distance)} m from the floor.
-    """
-}
-
-// A further line, if phase 8 is longer than was asked.
-fn overrun_line(ride: Trip) -> Text {
-  Overrun { duration, asked } = figures.level_overrun(ride) else return ""
-  "\nPhase 8 lasts {brief(duration)} s, not the {brief(asked)} s asked for, "
-    + "to keep the leveling distance."
-}
-
-// Says what kind of trip it is, and lists its phases.
-fn summary(ride: Trip, origin_name: Str, destination_name: Str) -> Text {
-  route = "From {floor_text(origin_name, ride.origin)} "
-    + "to {floor_text(destination_name, ride.destination)}"
-  verdict = ride.verdict else return "{route}: the car doesn't move.\n"
-
-  direction = if ride.is_up() { "up" } else { "down" }
-  """
-    {route}: {brief(ride.distance())} m {direction} in {brief(ride.duration())} s
-    {verdict_text(verdict)}
-    {peaks_and_braking(ride)}{overrun_line(ride)}
-
-    {phase_table(ride)}
-    """
 }
 
 const headings: [Text; 5] = [
@@ -120,7 +123,8 @@ pub fn write<E>(
   step: Positive,
   add: fn([u8]) fails E,
 ) {
-  add(summary(ride, origin_name, destination_name) + "\n")
+  add(summary_lines(ride, origin_name, destination_name).join("\n") + "\n\n")
+  if ride.verdict is not none { add(phase_table(ride) + "\n") }
 
   widths = column_widths(ride)
   add(row(headings, widths))

@@ -382,7 +382,7 @@ test "the summary mentions a long phase 8 on a trip that's too short to run abov
   })
 }
 
-test "the summary rounds none of a long phase 8, on a trip down whose jerks take 20 places"
+test "the summary gives a long phase 8 to the microsecond, if its times aren't round"
     with scenarios {
   with_tool(() => {
     write_site("braking 0.8\nleveling 0.1 0.15", "0", "-3.5")
