@@ -3,8 +3,10 @@
 import itertools
 import os
 import random
+import re
 import subprocess
 import sys
+from collections import namedtuple
 from decimal import Decimal
 from fractions import Fraction
 
@@ -25,11 +27,19 @@ PHASES = [
     ("level", 0), ("ramp stopping up", -1), ("hold stopping", 0), ("ramp stopping down", 1),
 ]
 
+# What the program is asked for. The numbers are text, as the file and the command line have them.
+Trip = namedtuple("Trip", "origin destination limits step", defaults=[LARGEST])
 
-def ride(*arguments):
-    command = [os.environ["PROGRAM"], "site", *arguments]
-    return subprocess.run(command, check=True, capture_output=True, encoding="utf-8").stdout
+# What it prints: the summary's lines, the phases, and the table's first rows.
+Report = namedtuple("Report", "summary phases rows")
+Phase = namedtuple("Phase", "number name duration jerk jerk_decimals")
+Row = namedtuple("Row", "time position speed acceleration phase")
 
+# The car's exact state at an instant. Up is positive.
+Car = namedtuple("Car", "position speed acceleration")
+
+
+# Running the program
 
 def write_site(limits, floors):
     with open("site", "w") as site:
@@ -40,68 +50,79 @@ def write_site(limits, floors):
         site.writelines(f"floor {name} {height}\n" for name, height in floors)
 
 
+def read_phase(line):
+    number, *name, duration, jerk = line.split()
+    return Phase(number, " ".join(name), Fraction(duration), Fraction(jerk), jerk.split(".")[1])
+
+
+def read_section(lines):
+    """Reads as far as the next blank line."""
+    return [line.rstrip("\n") for line in itertools.takewhile(str.strip, lines)]
+
+
+def report_for(trip):
+    write_site(trip.limits, [("A", trip.origin), ("B", trip.destination)])
+    command = [os.environ["PROGRAM"], "site", "A", "B", "--step", trip.step]
+    command += ["--level-time", trip.limits.level_time] if trip.limits.level_time else []
+    with subprocess.Popen(command, stdout=subprocess.PIPE, encoding="utf-8") as program:
+        summary = read_section(program.stdout)
+        _heading, *phases = read_section(program.stdout)
+        _heading, *rows = read_section(itertools.islice(program.stdout, ROWS + 1))
+    return Report(summary, [read_phase(line) for line in phases], [Row(*line.split()) for line in rows])
+
+
+# Following the phases
+
 def after(car, jerk, t):
-    position, speed, acceleration = car
-    return (
-        position + speed * t + acceleration * t**2 / 2 + jerk * t**3 / 6,
-        speed + acceleration * t + jerk * t**2 / 2,
-        acceleration + jerk * t,
+    return Car(
+        car.position + car.speed * t + car.acceleration * t**2 / 2 + jerk * t**3 / 6,
+        car.speed + car.acceleration * t + jerk * t**2 / 2,
+        car.acceleration + jerk * t,
     )
+
+
+def follow(trip, phases):
+    """Returns the car's state at the start of each phase, and then on arrival."""
+    states = [Car(Fraction(trip.origin), 0, 0)]
+    for phase in phases:
+        states.append(after(states[-1], phase.jerk, phase.duration))
+    return states
+
+
+def direction(trip):
+    return 1 if Fraction(trip.destination) > Fraction(trip.origin) else -1
+
+
+def distance_left(trip, car):
+    return abs(Fraction(trip.destination) - car.position)
+
+
+def peaks(trip, states):
+    """Returns the largest speed, acceleration and braking, in the direction of travel."""
+    accelerations = [direction(trip) * car.acceleration for car in states]
+    return max(direction(trip) * car.speed for car in states), max(accelerations), -min(accelerations)
+
+
+def is_mirrored(limits):
+    return not (limits.braking or limits.level_speed)
 
 
 def is_rounded(word, exact):
     return abs(Fraction(word) - exact) <= Fraction(SMALLEST) / 2
 
 
-def expected_rows(origin, phases, step):
-    """Yields the time, the exact state and the phase of each row that the table should have."""
-    start, car = 0, (origin, 0, 0)
-    for number, duration, jerk in phases:
-        time = start
-        while time < start + duration:
-            yield time, after(car, jerk, time - start), number
-            time = (time // step + 1) * step
-        start, car = start + duration, after(car, jerk, duration)
-    yield start, car, "end"
+# The checks
 
-
-def read_report(step, level_time):
-    """Returns the summary, the phases and the table's first rows, each as lines of words."""
-    command = [os.environ["PROGRAM"], "site", "A", "B", "--step", step]
-    command += ["--level-time", level_time] if level_time else []
-    with subprocess.Popen(command, stdout=subprocess.PIPE, encoding="utf-8") as program:
-        summary, phases, table = [
-            [line.split() for line in itertools.takewhile(str.strip, lines)]
-            for lines in [program.stdout, program.stdout, itertools.islice(program.stdout, ROWS + 1)]
-        ]
-    return summary, phases[1:], table[1:]
-
-
-def check_leveling(states, destination, limits):
-    """The speed is monotonic in a phase, so one that enters the zone has to be slow at both ends."""
-    slow, last = Fraction(limits.level_speed), Fraction(limits.level_distance)
-    for start, end in zip(states, states[1:]):
-        left = abs(destination - end[0])
-        assert left > last or abs(end[1]) <= slow
-        assert left >= last or abs(start[1]) <= slow
-
-
-def overrun_lines(phases, level_time):
-    """Returns the lines that the summary should have after its fourth."""
-    level = sum(t for number, t, _ in phases if number == "8")
-    if not level_time or level - Fraction(level_time) <= Fraction("0.001"):
-        return []
-    lasts, asked = (Decimal(level.numerator) / level.denominator).normalize(), Decimal(level_time).normalize()
-    return [f"Phase 8 lasts {lasts:f} s, not the {asked:f} s asked for, to keep the leveling distance."]
-
-
-def check_against_ideal(summary, phases, distance, limits):
-    verdict, durations = ideal.trip(distance, limits)
-    assert " ".join(summary[1]) == verdict
+def check_against_ideal(trip, report):
+    """Returns whether the ideal trip is in whole microseconds, and so had to be printed exactly."""
+    limits = trip.limits
+    verdict, durations = ideal.trip(abs(Decimal(trip.destination) - Decimal(trip.origin)), limits)
+    _route, printed_verdict, *_ = report.summary
+    assert printed_verdict == verdict
 
     durations = {str(n + 1): Fraction(ideal.settled(t)) for n, t in enumerate(durations)}
-    printed = {number: t for number, t, _ in phases}
-    allowed = "0.001" if limits.braking or limits.level_speed else "0.000004"
+    printed = {phase.number: phase.duration for phase in report.phases}
+    allowed = "0.000004" if is_mirrored(limits) else "0.001"
     assert 0 <= sum(printed.values()) - sum(durations.values()) + Fraction("1e-30") <= Fraction(allowed)
 
     # Leveling takes up what rounding leaves over, so it's the only phase that the ideal may lack.
@@ -115,63 +136,138 @@ def check_against_ideal(summary, phases, distance, limits):
     is_whole = all((t * 1_000_000).denominator == 1 for t in durations.values())
     if is_whole:
         assert printed == {number: t for number, t in durations.items() if t}
-        assert all(abs(jerk) in [0, Fraction(limits.jerk)] for _, _, jerk in phases)
+        assert all(abs(phase.jerk) in [0, Fraction(limits.jerk)] for phase in report.phases)
     return is_whole
 
 
-def check(origin, destination, limits, step=LARGEST):
-    """Returns whether the ideal trip was one that can be printed exactly."""
-    print(limits, origin, destination, step)
-    write_site(limits, [("A", origin), ("B", destination)])
-    summary, rows, table = read_report(step, limits.level_time)
-    phases = [(row[0], Fraction(row[-2]), Fraction(row[-1])) for row in rows]
-    is_whole = check_against_ideal(summary, phases, abs(Decimal(destination) - Decimal(origin)), limits)
+def check_phases(trip, phases):
+    for phase in phases:
+        name, sign = PHASES[int(phase.number) - 1]
+        assert phase.name == name and phase.duration > 0
+        assert (phase.jerk > 0) - (phase.jerk < 0) == sign * direction(trip)
 
-    decimals = [row[-1].split(".")[1] for row in rows]
-    assert len(set(map(len, decimals))) == 1 and len(decimals[0]) >= 6
-    assert len(decimals[0]) == 6 or any(digits[-1] != "0" for digits in decimals)
 
-    origin, destination = Fraction(origin), Fraction(destination)
-    forward = 1 if destination > origin else -1
-    max_speed, max_acceleration, max_jerk, max_braking = map(Fraction, ideal.numbers(limits)[:4])
-    states = [(origin, 0, 0)]
-    for row, (number, t, jerk) in zip(rows, phases):
-        name, sign = PHASES[int(number) - 1]
-        assert " ".join(row[1:-2]) == name and (jerk > 0) - (jerk < 0) == sign * forward
-        assert t > 0 and abs(jerk) <= max_jerk
+def check_jerk_places(phases):
+    """The jerks all have the fewest places that make them exact, and six at least."""
+    [places] = {len(phase.jerk_decimals) for phase in phases}
+    assert places >= 6
+    assert places == 6 or any(not phase.jerk_decimals.endswith("0") for phase in phases)
 
-        # If the acceleration keeps its sign, a phase's extremes are at its ends.
-        assert states[-1][2] * (states[-1][2] + jerk * t) >= 0
-        states.append(after(states[-1], jerk, t))
 
-    speeds = [forward * speed for _, speed, _ in states]
-    accelerations = [forward * acceleration for _, _, acceleration in states]
-    assert min(speeds) >= 0 and max(speeds) <= max_speed
-    assert max(accelerations) <= max_acceleration and -min(accelerations) <= max_braking
-    assert speeds[-1] == 0 and accelerations[-1] == 0
-    assert 0 <= forward * (destination - states[-1][0]) < Fraction("0.0000001")
-    if limits.level_speed:
-        check_leveling(states, destination, limits)
+def check_limits(trip, phases, states):
+    # If the acceleration keeps its sign, a phase's extremes are at its ends.
+    assert all(start.acceleration * end.acceleration >= 0 for start, end in zip(states, states[1:]))
 
-    distance, _, direction, _, duration, _ = summary[0][-6:]
-    assert Fraction(distance) == abs(destination - origin)
-    assert direction == ("up" if destination > origin else "down")
-    assert Fraction(duration) == sum(t for _, t, _ in phases)
-    assert is_rounded(summary[2][2], max(speeds)) and is_rounded(summary[2][6], max(accelerations))
-    if limits.braking or limits.level_speed:
-        assert is_rounded(summary[2][10], -min(accelerations))
-        start = next(car for row, car in zip(rows, states) if row[0] in ["5", "9"])
-        assert is_rounded(summary[3][2], abs(destination - start[0]))
-        assert [" ".join(line) for line in summary[4:]] == overrun_lines(phases, limits.level_time)
+    limits = trip.limits
+    speed, acceleration, braking = peaks(trip, states)
+    assert speed <= Fraction(limits.speed)
+    assert acceleration <= Fraction(limits.acceleration)
+    assert braking <= Fraction(limits.braking or limits.acceleration)
+    assert all(abs(phase.jerk) <= Fraction(limits.jerk) for phase in phases)
+
+
+def check_landing(trip, states):
+    """The car never turns back, and ends at rest, at the floor or a hair short of it."""
+    assert all(direction(trip) * car.speed >= 0 for car in states)
+    end = states[-1]
+    assert end.speed == 0 and end.acceleration == 0
+    assert 0 <= direction(trip) * (Fraction(trip.destination) - end.position) < Fraction("0.0000001")
+
+
+def check_leveling(trip, states):
+    """The speed is monotonic in a phase, so one that enters the zone has to be slow at both ends."""
+    slow, last = Fraction(trip.limits.level_speed), Fraction(trip.limits.level_distance)
+    for start, end in zip(states, states[1:]):
+        assert distance_left(trip, end) > last or abs(end.speed) <= slow
+        assert distance_left(trip, end) >= last or abs(start.speed) <= slow
+
+
+def words_in(line, pattern):
+    """Returns the word that the line has for each {} in the pattern. The rest has to match."""
+    match = re.fullmatch(r"(\S+)".join(map(re.escape, pattern.split("{}"))), line)
+    assert match, line
+    return match.groups()
+
+
+def check_route_line(line, trip, phases):
+    _, _, distance, way, duration = words_in(line, "From floor A ({} m) to floor B ({} m): {} m {} in {} s")
+    assert Fraction(distance) == abs(Fraction(trip.destination) - Fraction(trip.origin))
+    assert way == ("up" if direction(trip) > 0 else "down")
+    assert Fraction(duration) == sum(phase.duration for phase in phases)
+
+
+def check_peaks_line(line, trip, states):
+    pattern = "Peak speed {} m/s, peak acceleration {} m/s²"
+    if not is_mirrored(trip.limits):
+        pattern += ", peak braking {} m/s²"
+    assert all(map(is_rounded, words_in(line, pattern), peaks(trip, states)))
+
+
+def check_braking_line(line, trip, phases, states):
+    [distance] = words_in(line, "Braking starts {} m from the floor.")
+    start = next(car for phase, car in zip(phases, states) if phase.number in ["5", "9"])
+    assert is_rounded(distance, distance_left(trip, start))
+
+
+def level_duration(phases):
+    return sum(phase.duration for phase in phases if phase.number == "8")
+
+
+def overrun_lines(phases, level_time):
+    """Returns the lines that the summary should have after its fourth."""
+    level = level_duration(phases)
+    if not level_time or level - Fraction(level_time) <= Fraction("0.001"):
+        return []
+    lasts, asked = (Decimal(level.numerator) / level.denominator).normalize(), Decimal(level_time).normalize()
+    return [f"Phase 8 lasts {lasts:f} s, not the {asked:f} s asked for, to keep the leveling distance."]
+
+
+def check_summary(trip, report, states):
+    route_line, _verdict, peaks_line, *more_lines = report.summary
+    check_route_line(route_line, trip, report.phases)
+    check_peaks_line(peaks_line, trip, states)
+    if is_mirrored(trip.limits):
+        assert more_lines == []
     else:
-        assert len(summary) == 3 and len(summary[2]) == 8
+        braking_line, *last_lines = more_lines
+        check_braking_line(braking_line, trip, report.phases, states)
+        assert last_lines == overrun_lines(report.phases, trip.limits.level_time)
 
-    expected = list(itertools.islice(expected_rows(origin, phases, Fraction(step)), ROWS))
-    assert len(table) == len(expected)
-    for row, (time, car, number) in zip(table, expected):
-        assert Fraction(row[0]) == time and row[4] == number
-        assert all(map(is_rounded, row[1:4], car))
-    return is_whole
+
+def expected_rows(phases, states, step):
+    """Yields the time, the exact state and the phase of each row that the table should have."""
+    start = 0
+    for phase, car in zip(phases, states):
+        time = start
+        while time < start + phase.duration:
+            yield time, after(car, phase.jerk, time - start), phase.number
+            time = (time // step + 1) * step
+        start += phase.duration
+    yield start, states[-1], "end"
+
+
+def check_table(trip, report, states):
+    expected = list(itertools.islice(expected_rows(report.phases, states, Fraction(trip.step)), ROWS))
+    assert len(report.rows) == len(expected)
+    for row, (time, car, number) in zip(report.rows, expected):
+        assert Fraction(row.time) == time and row.phase == number
+        assert all(map(is_rounded, [row.position, row.speed, row.acceleration], car))
+
+
+def check(trip):
+    """Returns whether the ideal trip was one that can be printed exactly."""
+    print(trip.limits, trip.origin, trip.destination, trip.step)
+    report = report_for(trip)
+    states = follow(trip, report.phases)
+    check_phases(trip, report.phases)
+    check_jerk_places(report.phases)
+    check_limits(trip, report.phases, states)
+    check_landing(trip, states)
+    if trip.limits.level_speed:
+        check_leveling(trip, states)
+    check_summary(trip, report, states)
+    check_table(trip, report, states)
+    return check_against_ideal(trip, report)
 
 
 def leveled(limits, speed, spare):
@@ -186,7 +282,7 @@ EXTREME_TRIPS = [("0", SMALLEST), ("828.1", "-3.7"), ("-" + LARGEST, LARGEST)]
 for numbers in itertools.product(EXTREMES, repeat=3):
     for trip in EXTREME_TRIPS:
         for step in [SMALLEST, "0.7", LARGEST]:
-            check(*trip, Limits(*numbers), step)
+            check(Trip(*trip, Limits(*numbers), step))
 
 for numbers in itertools.product(EXTREMES, repeat=4):
     plain = Limits(*numbers)
@@ -194,9 +290,9 @@ for numbers in itertools.product(EXTREMES, repeat=4):
     for limits in [plain] + [leveled(plain, str(speed), 1) for speed in speeds]:
         if Decimal(limits.level_distance or 0) <= Decimal(LARGEST):
             for trip in EXTREME_TRIPS:
-                check(*trip, limits)
+                check(Trip(*trip, limits))
                 for level_time in EXTREMES * bool(limits.level_speed):
-                    check(*trip, limits._replace(level_time=level_time))
+                    check(Trip(*trip, limits._replace(level_time=level_time)))
 
 # Ordinary drives, on trips of any length, and on those within a hair of where the verdict changes.
 rng = random.Random(1)
@@ -211,7 +307,7 @@ def check_any_lengths(limits):
     for threshold in ideal.thresholds(limits):
         lengths += [ideal.micrometers_up(threshold) + n * Decimal(SMALLEST) for n in [-1, 0, 20]]
     for length in filter(lambda length: length > 0, lengths):
-        check(*rng.sample(["-3.5", str(length - Decimal("3.5"))], 2), limits, "1")
+        check(Trip(*rng.sample(["-3.5", str(length - Decimal("3.5"))], 2), limits, "1"))
 
 
 for _ in range(60):
@@ -235,10 +331,10 @@ for _ in range(20):
     limits = leveled(limits, any_number(0.001, float(limits.speed) - 0.001), any_number(0.1, 3))
     for spare in ["-0.01", any_number(0.01, 100)]:
         length = ideal.micrometers_up(ideal.thresholds(limits)[0]) + Decimal(spare)
-        write_site(limits, [("A", 0), ("B", length)])
-        level = next(Decimal(row[-2]) for row in read_report(LARGEST, None)[1] if row[0] == "8")
+        lasts = level_duration(report_for(Trip("0", str(length), limits)).phases)
+        level = round(Decimal(lasts.numerator) / lasts.denominator, 6)
         for less in ["0.000999", "0.001", "0.001001"]:
-            check(*rng.sample(["0", str(length)], 2), limits._replace(level_time=str(level - Decimal(less))))
+            check(Trip(*rng.sample(["0", str(length)], 2), limits._replace(level_time=str(level - Decimal(less)))))
 
 # Round numbers, which often have an ideal trip in whole microseconds.
 whole_trips = 0
@@ -247,18 +343,20 @@ for speed, braking, slow in itertools.product(["1", "2.5"], ["0.4", "1", "2"], [
     for limits in [leveled(plain, slow, 0), leveled(plain, slow, "0.2")] if slow else [plain]:
         for length in [Decimal("0.16"), Decimal(30)] + ideal.thresholds(limits):
             if length > 0:
-                whole_trips += check("0", str(ideal.micrometers_up(length)), limits)
+                whole_trips += check(Trip("0", str(ideal.micrometers_up(length)), limits))
 assert whole_trips >= 60, whole_trips
 
 whole_trips = 0
 for braking, slow, level_time in itertools.product(["0.4", "1"], ["0.2", "0.8"], ["0.1", "2", "2.000005"]):
     limits = leveled(Limits("2.5", "1", "1.25", braking, level_time=level_time), slow, "0.2")
     for length in [Decimal(30)] + ideal.thresholds(limits):
-        whole_trips += check("0", str(ideal.micrometers_up(length)), limits)
+        whole_trips += check(Trip("0", str(ideal.micrometers_up(length)), limits))
 assert whole_trips >= 20, whole_trips
 
 # A large file, and a table of 153,001 rows.
 write_site(Limits(2.5, 1, 1.25), [(floor, floor * 3) for floor in range(100_000)])
-table = ride("99999", "99989", "--step", "0.0001").split("\n\n")[2].splitlines()[1:]
+command = [os.environ["PROGRAM"], "site", "99999", "99989", "--step", "0.0001"]
+output = subprocess.run(command, check=True, capture_output=True, encoding="utf-8").stdout
+table = output.split("\n\n")[2].splitlines()[1:]
 assert len(table) == 153_001
 assert table[-1].split() == ["15.300000", "299967.000000", "0.000000", "0.000000", "end"]
