@@ -270,93 +270,152 @@ def check(trip):
     return check_against_ideal(trip, report)
 
 
+# The families of trips
+
+EXTREMES = [SMALLEST, "1.3", LARGEST]
+EXTREME_HEIGHTS = [("0", SMALLEST), ("828.1", "-3.7"), ("-" + LARGEST, LARGEST)]
+
+
 def leveled(limits, speed, spare):
     """Levels for `spare` meters more than it takes to stop."""
     limits = limits._replace(level_speed=speed)
     return limits._replace(level_distance=str(ideal.least_level_distance(limits) + Decimal(spare)))
 
 
-EXTREMES = [SMALLEST, "1.3", LARGEST]
-EXTREME_TRIPS = [("0", SMALLEST), ("828.1", "-3.7"), ("-" + LARGEST, LARGEST)]
-
-for numbers in itertools.product(EXTREMES, repeat=3):
-    for trip in EXTREME_TRIPS:
-        for step in [SMALLEST, "0.7", LARGEST]:
-            check(Trip(*trip, Limits(*numbers), step))
-
-for numbers in itertools.product(EXTREMES, repeat=4):
-    plain = Limits(*numbers)
-    speeds = [Decimal(SMALLEST), Decimal(plain.speed) - Decimal(SMALLEST)] * (plain.speed != SMALLEST)
-    for limits in [plain] + [leveled(plain, str(speed), 1) for speed in speeds]:
-        if Decimal(limits.level_distance or 0) <= Decimal(LARGEST):
-            for trip in EXTREME_TRIPS:
-                check(Trip(*trip, limits))
-                for level_time in EXTREMES * bool(limits.level_speed):
-                    check(Trip(*trip, limits._replace(level_time=level_time)))
-
-# Ordinary drives, on trips of any length, and on those within a hair of where the verdict changes.
-rng = random.Random(1)
+def extreme_mirrored_trips():
+    for numbers in itertools.product(EXTREMES, repeat=3):
+        for heights, step in itertools.product(EXTREME_HEIGHTS, [SMALLEST, "0.7", LARGEST]):
+            yield Trip(*heights, Limits(*numbers), step)
 
 
-def any_number(low, high):
+def extreme_drives():
+    """Each comes without leveling, and with the least and the greatest leveling speed that it allows."""
+    for numbers in itertools.product(EXTREMES, repeat=4):
+        plain = Limits(*numbers)
+        yield plain
+        if plain.speed != SMALLEST:
+            for speed in [Decimal(SMALLEST), Decimal(plain.speed) - Decimal(SMALLEST)]:
+                limits = leveled(plain, str(speed), 1)
+                if Decimal(limits.level_distance) <= Decimal(LARGEST):
+                    yield limits
+
+
+def extreme_drive_trips():
+    for limits in extreme_drives():
+        level_times = [None] + EXTREMES if limits.level_speed else [None]
+        for heights, level_time in itertools.product(EXTREME_HEIGHTS, level_times):
+            yield Trip(*heights, limits._replace(level_time=level_time))
+
+
+def any_number(rng, low, high):
     return str(round(Decimal(low * (high / low) ** rng.random()), rng.choice([3, 6])))
 
 
-def check_any_lengths(limits):
-    lengths = [Decimal(any_number(0.001, 500)) for _ in range(3)]
+def any_limits(rng):
+    """Returns ordinary limits on speed, acceleration, jerk and braking."""
+    return Limits(*(any_number(rng, 0.1, 20) for _ in range(4)))
+
+
+def any_level_speed(rng, limits):
+    return any_number(rng, 0.001, float(limits.speed) - 0.001)
+
+
+def trips_of_any_length(rng, limits):
+    """Three are of any length, and the rest are within a hair of where the verdict changes."""
+    lengths = [Decimal(any_number(rng, 0.001, 500)) for _ in range(3)]
     for threshold in ideal.thresholds(limits):
         lengths += [ideal.micrometers_up(threshold) + n * Decimal(SMALLEST) for n in [-1, 0, 20]]
     for length in filter(lambda length: length > 0, lengths):
-        check(Trip(*rng.sample(["-3.5", str(length - Decimal("3.5"))], 2), limits, "1"))
+        yield Trip(*rng.sample(["-3.5", str(length - Decimal("3.5"))], 2), limits, "1")
 
 
-for _ in range(60):
-    limits = Limits(*(any_number(0.1, 20) for _ in range(4)))
-    if rng.random() < 0.8:
-        limits = limits._replace(braking=rng.choice([limits.braking, None]))
-        speed = any_number(0.001, float(limits.speed) - 0.001)
-        limits = leveled(limits, speed, rng.choice(["0", any_number(0.001, 300)]))
-    check_any_lengths(limits)
+def ordinary_drive_trips(rng):
+    for _ in range(60):
+        limits = any_limits(rng)
+        if rng.random() < 0.8:
+            limits = limits._replace(braking=rng.choice([limits.braking, None]))
+            speed = any_level_speed(rng, limits)
+            limits = leveled(limits, speed, rng.choice(["0", any_number(rng, 0.001, 300)]))
+        yield from trips_of_any_length(rng, limits)
 
-# The same with a level time, which may be more or less than the leveling distance takes.
-for _ in range(30):
-    limits = Limits(*(any_number(0.1, 20) for _ in range(4)), level_time=any_number(0.001, 30))
-    speed = any_number(0.001, float(limits.speed) - 0.001)
-    check_any_lengths(leveled(limits, speed, rng.choice(["0", any_number(0.001, 3)])))
 
-# Level times within a microsecond of where the summary starts to say that phase 8 is longer, on a
-# trip that's too short to run above leveling speed, and on one that isn't.
-for _ in range(20):
-    limits = Limits(*(any_number(0.1, 20) for _ in range(4)))
-    limits = leveled(limits, any_number(0.001, float(limits.speed) - 0.001), any_number(0.1, 3))
-    for spare in ["-0.01", any_number(0.01, 100)]:
-        length = ideal.micrometers_up(ideal.thresholds(limits)[0]) + Decimal(spare)
-        lasts = level_duration(report_for(Trip("0", str(length), limits)).phases)
-        level = round(Decimal(lasts.numerator) / lasts.denominator, 6)
-        for less in ["0.000999", "0.001", "0.001001"]:
-            check(Trip(*rng.sample(["0", str(length)], 2), limits._replace(level_time=str(level - Decimal(less)))))
+def level_time_trips(rng):
+    """The level time may be more or less than the leveling distance takes."""
+    for _ in range(30):
+        level_time = any_number(rng, 0.001, 30)
+        limits = any_limits(rng)._replace(level_time=level_time)
+        speed = any_level_speed(rng, limits)
+        limits = leveled(limits, speed, rng.choice(["0", any_number(rng, 0.001, 3)]))
+        yield from trips_of_any_length(rng, limits)
 
-# Round numbers, which often have an ideal trip in whole microseconds.
-whole_trips = 0
-for speed, braking, slow in itertools.product(["1", "2.5"], ["0.4", "1", "2"], [None, "0.2", "0.8"]):
-    plain = Limits(speed, "1", "1.25", braking)
-    for limits in [leveled(plain, slow, 0), leveled(plain, slow, "0.2")] if slow else [plain]:
-        for length in [Decimal("0.16"), Decimal(30)] + ideal.thresholds(limits):
-            if length > 0:
-                whole_trips += check(Trip("0", str(ideal.micrometers_up(length)), limits))
-assert whole_trips >= 60, whole_trips
 
-whole_trips = 0
-for braking, slow, level_time in itertools.product(["0.4", "1"], ["0.2", "0.8"], ["0.1", "2", "2.000005"]):
-    limits = leveled(Limits("2.5", "1", "1.25", braking, level_time=level_time), slow, "0.2")
-    for length in [Decimal(30)] + ideal.thresholds(limits):
-        whole_trips += check(Trip("0", str(ideal.micrometers_up(length)), limits))
-assert whole_trips >= 20, whole_trips
+def barely_overrunning_trips(rng):
+    """The level time is within a microsecond of where the summary starts to say that phase 8 is longer.
 
-# A large file, and a table of 153,001 rows.
-write_site(Limits(2.5, 1, 1.25), [(floor, floor * 3) for floor in range(100_000)])
-command = [os.environ["PROGRAM"], "site", "99999", "99989", "--step", "0.0001"]
-output = subprocess.run(command, check=True, capture_output=True, encoding="utf-8").stdout
-table = output.split("\n\n")[2].splitlines()[1:]
-assert len(table) == 153_001
-assert table[-1].split() == ["15.300000", "299967.000000", "0.000000", "0.000000", "end"]
+    Each drive has a trip that's too short to run above leveling speed, and one that isn't.
+    """
+    for _ in range(20):
+        limits = any_limits(rng)
+        limits = leveled(limits, any_level_speed(rng, limits), any_number(rng, 0.1, 3))
+        for spare in ["-0.01", any_number(rng, 0.01, 100)]:
+            length = str(ideal.micrometers_up(ideal.thresholds(limits)[0]) + Decimal(spare))
+            lasts = level_duration(report_for(Trip("0", length, limits)).phases)
+            level = round(Decimal(lasts.numerator) / lasts.denominator, 6)
+            for less in ["0.000999", "0.001", "0.001001"]:
+                timed = limits._replace(level_time=str(level - Decimal(less)))
+                yield Trip(*rng.sample(["0", length], 2), timed)
+
+
+def random_trips(seed):
+    """The families draw from one generator in turn, so a change to one changes those after it."""
+    rng = random.Random(seed)
+    for family in [ordinary_drive_trips, level_time_trips, barely_overrunning_trips]:
+        yield from family(rng)
+
+
+def round_drive_trips():
+    """Round numbers often have an ideal trip in whole microseconds."""
+    for speed, braking, slow in itertools.product(["1", "2.5"], ["0.4", "1", "2"], [None, "0.2", "0.8"]):
+        plain = Limits(speed, "1", "1.25", braking)
+        for limits in [leveled(plain, slow, 0), leveled(plain, slow, "0.2")] if slow else [plain]:
+            for length in [Decimal("0.16"), Decimal(30)] + ideal.thresholds(limits):
+                if length > 0:
+                    yield Trip("0", str(ideal.micrometers_up(length)), limits)
+
+
+def round_level_time_trips():
+    for braking, slow, level_time in itertools.product(["0.4", "1"], ["0.2", "0.8"], ["0.1", "2", "2.000005"]):
+        limits = leveled(Limits("2.5", "1", "1.25", braking, level_time=level_time), slow, "0.2")
+        for length in [Decimal(30)] + ideal.thresholds(limits):
+            yield Trip("0", str(ideal.micrometers_up(length)), limits)
+
+
+# The whole run
+
+def check_family(trips, least_whole=0):
+    """At least `least_whole` of the trips have to be ones that can be printed exactly."""
+    whole = sum(check(trip) for trip in trips)
+    assert whole >= least_whole, whole
+
+
+def check_large_file_and_long_table():
+    write_site(Limits(2.5, 1, 1.25), [(floor, floor * 3) for floor in range(100_000)])
+    command = [os.environ["PROGRAM"], "site", "99999", "99989", "--step", "0.0001"]
+    output = subprocess.run(command, check=True, capture_output=True, encoding="utf-8").stdout
+    _summary, _phases, table = output.split("\n\n")
+    _heading, *rows = table.splitlines()
+    assert len(rows) == 153_001
+    assert rows[-1].split() == ["15.300000", "299967.000000", "0.000000", "0.000000", "end"]
+
+
+def main():
+    check_family(extreme_mirrored_trips())
+    check_family(extreme_drive_trips())
+    check_family(random_trips(seed=1))
+    check_family(round_drive_trips(), least_whole=60)
+    check_family(round_level_time_trips(), least_whole=20)
+    check_large_file_and_long_table()
+
+
+if __name__ == "__main__":
+    main()

@@ -1,4 +1,10 @@
-"""A plain model of the ideal trip, from the ticket's words, in 120-digit decimals."""
+"""A plain model of the ideal trip, in 120-digit decimals and with none of the program's code.
+
+The ideal trip is the quickest one within the limits, before its durations are rounded. The car speeds
+up, cruises if there's room, and brakes. With leveling, it brakes to leveling speed by the start of the
+leveling distance, holds that speed, and stops at the floor. A level time lengthens that distance if it
+has to. A trip that's too short to run above leveling speed takes that as its speed limit.
+"""
 from collections import namedtuple
 from decimal import ROUND_CEILING, Decimal, getcontext
 
