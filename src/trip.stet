@@ -117,6 +117,9 @@ pub fn plan(
 
   proof if limits.are_mirrored() {
     quickest = quickest_by_formula(distance, mirrored_limits_of(limits))
+
+    // Without this step, the claim on the total time takes a much longer search.
+    prove motion.total_time(phases) == quickest.times().total()
     shape_holds_in_seconds(quickest.shape, origin, destination, limits, million)
     phases_suit_shape(phases, course, quickest)
   }
