@@ -1,13 +1,15 @@
 # ride
 
-Works out an elevator's quickest trip between two floors, from rest to rest, within limits on speed,
-acceleration and jerk. The drive may have its own braking limit, and may level into the floor. It
-prints the trip's phases, and a table of its motion over time.
+`ride` is a command for elevator engineers. It works out a car's quickest trip between two floors, from
+rest to rest, within limits on speed, acceleration and jerk. Jerk is how quickly acceleration changes,
+which riders feel as a jolt. The drive may also have its own braking limit, and may level into the
+floor at a low speed. The command prints a summary, the trip's phases, and a table of its motion.
 
 ## Running it
-Build it with `stet build`, which writes tmp/main. It takes `FILE FROM TO`, and `--step SECONDS` sets
-the time between the table's rows, which is 0.1 by default. `--level-time SECONDS` sets how long the
-car levels, as described below. An option that's given twice takes its last value.
+Build it with `stet build`, which writes tmp/main. Give that a file of limits and floor heights, the
+floor to leave and the floor to stop at. `--step SECONDS` sets the time between the table's rows,
+which is 0.1 by default. `--level-time SECONDS` sets how long the car levels, as described below. An
+option that's given twice takes its last value.
 
 ```
 $ tmp/main examples/tower.txt G Roof --step 5
@@ -57,6 +59,7 @@ and with 2 for a wrong command line, a file that can't be read or isn't UTF-8, o
 be written.
 
 ## The file
+The file has a line for each limit, and one for each floor:
 ```
 speed 2.5         # m/s
 acceleration 1.0  # m/s²
@@ -83,7 +86,7 @@ speed limit for the last part of every trip. Its speed has to be below `speed`, 
 to be enough to stop in, whatever the options. If it isn't, the message gives the least that would do.
 
 With either line, the summary also gives the peak braking, and where phase 5 starts, or phase 9 if
-there's no 5:
+there's no 5. This example shows only the start of the output, without the two tables:
 ```
 $ tmp/main examples/drive.txt B1 G
 From floor B1 (-3.5 m) to floor G (0 m): 3.5 m up in 6.311992 s
@@ -103,7 +106,8 @@ microseconds, those often take about 20 decimal places, so that the car ends exa
 ## Leveling for a set time
 `--level-time SECONDS` makes phase 8 last that long, at the file's leveling speed. Braking starts
 wherever it has to for that, and on a short trip the top speed gives way. The time has to be above 0,
-with the same limits as the file's numbers, and the file needs a `leveling` line.
+with the same limits as the file's numbers, and the file needs a `leveling` line. This example also
+shows only the start of the output:
 ```
 $ tmp/main examples/drive.txt B1 G --level-time 2
 From floor B1 (-3.5 m) to floor G (0 m): 3.5 m up in 7.049806 s
@@ -125,76 +129,38 @@ that the trip is too short to run above leveling speed. Then phase 8 may be shor
 Otherwise it's right to within a millisecond, and exact if the ideal durations are whole microseconds.
 
 ## What's proved, and what's tested
-The program uses exact integers, and no floating point. The proofs cover all heights and limits. Apart
-from the first below, they start once the file and the command line have been read, and they stop
-before the report is put together.
+You can rely on the planned trip to keep within your limits and to stop at the floor. The program uses
+exact integers, and these things are proved for all heights and limits:
+- The planner always finds a trip, given enough memory and stack.
+- No limit is exceeded at any instant. That includes the braking limit, and the leveling speed within
+  the file's leveling distance, whatever the level time.
+- The car starts at rest, moves with no jump in position, speed or acceleration, and never turns back
+  or passes the floor. It ends exactly at rest, at the floor or less than 0.0001 mm short of it.
+- The phases are in order, with the ramps that they need. Phase 8 is at most a millisecond short of
+  the level time, unless the trip is said to be too short to run above leveling speed, or doesn't move.
+- If the file has neither `braking` nor `leveling`, the trip is within 4 microseconds of the quickest
+  seven-phase trip whose braking mirrors its speeding up. It's said to reach cruising speed or full
+  acceleration exactly when such a trip can, and has no cruise or hold at a limit that it can't reach.
 
-Proved of the file:
-- It's never accepted if a comment runs on past a line break. That other comments are accepted, and
-  which mistake is reported, are only tested.
+The report's numbers are proved too, up to the point where they're laid out. The distance, the time
+and the jerks are exact. The peaks, where braking starts and the table's rows are right to the nearest
+millionth, and no row is left out unless writing fails. The fifth line's times are right, and are
+found exactly when that line is due. Of the file, it's proved that a comment that runs on past a line
+break is never accepted, and that the least leveling distance is the textbook one, rounded up.
 
-Proved of every trip:
-- The planner always finds one, given enough memory and stack.
-- No limit is exceeded at any instant, even between two microseconds. Speeding up is held to the
-  acceleration limit, and slowing down to the braking limit.
-- The car never moves away from its destination, and is always between the two floors.
-- The phases start at rest at the first floor, and join with no jump in position, speed or
-  acceleration. They end with exactly no speed or acceleration, at the floor or less than 0.0001 mm
-  short of it.
-- Within the file's leveling distance of the floor, the car is never faster than leveling speed,
-  whatever the level time.
-- Phase 8 is never more than a millisecond shorter than the level time, unless the trip is said to be
-  too short to run above leveling speed, or doesn't move. That such a trip really is too short is only
-  tested.
-- The phases are in order, with none twice. A trip that moves has phases 1 and 3. With leveling it
-  has 9 and 11, and without, it has 5 and 7 and none from 8 to 11. If it's said to be too short to
-  run above leveling speed, it has none from 4 to 7.
+These things are only tested:
+- The rest of reading the file and the command line, passing them to the planner, and reporting
+  mistakes, including a leveling distance that's too short.
+- The report's words and layout, which number is printed where, that the table has no extra rows, and
+  that the report is finished without a crash.
+- With `braking` or `leveling`, that the trip is within a millisecond of the quickest, that the second
+  line and the dropped phases are right, and that phase 8 is at leveling speed and isn't too long.
+- How near the car comes to a limit that it's said to reach. It's within 0.1% in the tests, which have
+  limits from 0.01 to 30 and neither optional line. A car that speeds up in microseconds can fall short.
 
-Proved if the file has neither `braking` nor `leveling`:
-- The trip is within 4 microseconds of the quickest seven-phase trip whose braking mirrors its
-  speeding up. That no other kind of trip does better is a standard result, which isn't proved here.
-- It's said to reach cruising speed exactly when some trip of that kind can, and the same goes for
-  full acceleration.
-- It has no cruise if it can't reach cruising speed, and no hold if it can't reach full acceleration.
+That no other kind of trip beats the seven-phase one is a standard result, which isn't proved here.
 
-Proved of the report's numbers:
-- The distance is that between the floors, and the time is the sum of the phases' durations.
-- The peaks are the trip's largest speed, acceleration and braking at any instant, to the nearest
-  millionth, and are never above the limits.
-- Where braking starts is the distance left at the start of phase 5, or of phase 9 if there's no 5,
-  to the nearest micrometer.
-- There are times for the summary's fifth line exactly when phase 8 is more than a millisecond longer
-  than the level time, and they're phase 8's duration and the level time. Printing that line is only
-  tested.
-- The table's rows are in order of time. There's one for each multiple of the step during the trip,
-  for the start of each phase and for the arrival, unless writing the output fails.
-- Each row has the phase that's under way, and where that has taken the car, to the nearest
-  millionth. No row is past a limit or outside the two floors, and the last is at rest at the
-  floor's exact height.
-- The jerks are given the fewest decimal places, six at least, that make them all exact.
-- The numbers in both tables are written with the right digits.
-
-Only tested, if the file has `braking` or `leveling`:
-- The trip is within a millisecond of the quickest one, and is exactly that trip if its durations are
-  whole microseconds.
-- The report's second line is right, and the phases that are dropped are those with no room.
-- Phase 8 is at leveling speed, and at most a millisecond longer than the level time or the leveling
-  distance calls for.
-- A leveling distance that's too short is refused. The least distance, which the message gives, is
-  proved to be the textbook stopping distance, rounded up to a micrometer.
-
-Only tested, for any file:
-- The rest of reading the file, reading the command line, passing the level time to the planner, and
-  the messages about mistakes.
-- Which number is printed where, the summary's words and its dropping of trailing zeros, the phases'
-  names, the columns' widths, and the replacing of control characters in a floor's name.
-- That the table has no other rows, and that the report is finished without a crash.
-- How near the car comes to a limit that it's said to reach, since that's judged before the durations
-  are rounded up. It's within 0.1% in the tests, which have limits from 0.01 to 30 and neither optional
-  line. A car that speeds up in a few microseconds can fall well short.
-
-The tests of the report follow the printed phases with their own arithmetic, and check the limits,
-the landing, the summary's figures and each row. Those in src/main.tests use floating point, on
-generated trips with neither optional line. test/follow.py uses exact fractions, on the most extreme
-trips, on random drives, and within a micrometer of where the second line changes. It checks each
-table's first 200 rows, and compares the trip with a plain model of the ideal one, in test/ideal.py.
+`stet prove --thorough` checks the proofs, and `stet test --thorough --scripts` runs the tests. Those in
+src/end_to_end/ run the whole command. test/follow.py follows the printed phases of extreme and random
+trips in exact fractions, and compares them with a plain model, in test/ideal.py. To read the code,
+start at `plan` in src/trip.stet.
