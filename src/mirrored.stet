@@ -38,6 +38,8 @@ pub proof fn finer_ticks_keep_shape(shape: Shape, d: Int, v: Int, a: Int, j: Int
   scaling_keeps_order(0, d, p2 * parts)
   scaling_keeps_order(v * j, a * a, p2)
   scaling_keeps_order(d * a * j, v * (v * j + a * a), p2 * p2)
+
+  // The thresholds of the shapes that ramps alone may cover scale in the same way.
   scaling_keeps_order(d * j * j, 2 * a * a * a, p2 * parts)
   scaling_keeps_order(d * d * j, 4 * v * v * v, p2 * p2 * p2)
 }

@@ -403,7 +403,6 @@ pub fn lay_out(position: Integer, times: Schedule, jerks: Jerks) -> List<Phase> 
   for index, stage in Stage.all {
     invariant start.state() == course.state_after(index)
     invariant leads(phases, resting_at(position.value()), start.state())
-    invariant every phase in phases { course.has(phase) }
     invariant every phase in phases {
       phase.duration.value() == phase.stage.duration(times).value()
     }

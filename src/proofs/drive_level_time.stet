@@ -56,7 +56,7 @@ proof fn slow_trip_levels_throughout(
   // The trip would cover at least as much at full leveling speed, and its changes are still prompt.
   mul_monotonic(top, v, span_x2)
   prompt_for_more_speed(times.speed_up, top, v, a, j)
-  prompt_for_more_speed(times.stop, top, v, b, j)
+  prompt_for_more_speed(times.stop, top, v, b, j)  // Stopping is held to the braking limit.
   if leveling.leaves_room_to_speed_up(d, limits) {
     prompt_change_fits(times.speed_up, d - leveling.distance.value(), v, a, j)
   }

@@ -73,11 +73,9 @@ proof fn short_fits(d: Int, v: Int, a: Int, j: Int, ramp: Int, rise: Int) {
   prove a <= j * rise
   prove ramp <= rise
   prove d <= a * rise * (ramp + rise)
-  mul_monotonic(a, j * ramp, rise * (ramp + rise))
   if a * rise > v {
     mul_monotonic(v, a * rise, v * j)
     mul_monotonic(a, j * ramp, v * a)
-    prove d * (a * j) <= v * (ramp + rise) * (a * j)
   }
 }
 

@@ -26,8 +26,6 @@ proof fn speeding_up_takes_time(v: Int, a: Int, j: Int, ramp: Int, rise: Int) {
   claim v * j + a * a <= a * j * (ramp + rise)
 
   if j * ramp < a {
-    mul_monotonic(v, j * ramp * rise, j)
-
     // A ramp that's shorter than a/j costs the rise at least as much time as it saves.
     mul_nonnegative(a - j * ramp, j * rise - a)
   }

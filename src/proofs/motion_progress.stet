@@ -19,6 +19,7 @@ proof fn phase_moves_one_way(phase: Phase, bounds: Bounds) {
   require phase.is_within(bounds)
   claim bounds.allow_move(phase.start.state(), phase.end())
 
+  // A phase is one stretch of constant jerk.
   moves_one_way(bounds, phase.start.state(), phase.jerk.value(), phase.duration.value())
 }
 
@@ -49,7 +50,6 @@ proof fn tick_is_between_ends(bounds: Bounds, start: State, j: Int, duration: In
   now = start.after(j, t)
   end = start.after(j, duration)
   ends_bound_each_tick(bounds, start, j, duration, t)
-  prove now.after(j, duration - t) == end
 
   // The acceleration keeps its sign on both sides of t, so each is like a phase of its own.
   prove min(start.acceleration, end.acceleration)

@@ -54,9 +54,6 @@ proof fn tick_obeys(zone: Zone, bounds: Bounds, start: State, j: Int, duration: 
   now = start.after(j, t)
   end = start.after(j, duration)
   if zone.is_clear(end) {
-    prove min(start.acceleration, end.acceleration)
-      <= now.acceleration
-      <= max(start.acceleration, end.acceleration)
     was_clear_before(zone, bounds, now, j, duration - t)
   } else {
     ends_bound_each_tick(bounds.slowed(zone), start, j, duration, t)

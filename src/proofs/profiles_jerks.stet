@@ -13,9 +13,9 @@ proof fn jerk_keeps_limits(limits: Limits, times: Times, scale: Int, d: Int, j: 
   claim j * times.ramp <= a * scale, j <= limits.jerk.units * scale
 
   Times { ramp, rise, span } = times
-  cancel(j * ramp * rise, v * scale, span)
-  cancel(j * ramp, a * scale, rise * span)
-  cancel(j, limits.jerk.units * scale, ramp * rise * span)
+  cancel(j * ramp * rise, v * scale, span)                  // the speed
+  cancel(j * ramp, a * scale, rise * span)                  // the acceleration
+  cancel(j, limits.jerk.units * scale, ramp * rise * span)  // the jerk
 }
 
 proof fn longer_zone_covers(
